@@ -1,12 +1,30 @@
-// These tests run the real server on a simulated network, disk and clock.
-import server/scenarios { anonymous }
-import ./scenes { sign_up }
+// Tests of the whole server, which find each route by themselves.
+import server/access_test { Customer }
+import server/request_search
+import server/scenarios
+import ./scenes { found_club, sign_up, with_server }
 
-fn with_server(scenario: fn()) { scenarios.run(main, scenario) }
+with scenarios
 
-test "anyone who has signed up can found a club" with scenarios {
-  with_server(() => {
-    expect sign_up("ann").post("/clubs", `{"name":"Footlights"}`).text_at("name") == "Footlights"
-    expect anonymous().post("/clubs", `{"name":"Footlights"}`).status() == 401
-  })
+// A club with a director, a player, and a spare player to remove.
+fn set_up_customer(name: Str) -> Customer {
+  (director, player, spare) = (sign_up(name), sign_up("{name}player"), sign_up("{name}spare"))
+  club = found_club(director, ["{name}player", "{name}spare"], "{name} club")
+  Customer {
+    people: [director, player],
+    leavers: [(spare, director.new_request("DELETE", "{club}/players/{name}spare", ""))],
+  }
+}
+
+test "each route keeps clubs apart" {
+  set_time_limit(5m)
+
+  // A director may add any account, even one that plays in another club.
+  access_test.run(with_server, set_up_customer, [
+    :shared_input("POST /clubs/:club/players", "name"),
+  ])
+}
+
+test "no sequence of requests breaks a rule" (seed: request_search.Seed) {
+  request_search.run(with_server, seed, set_up_customer)
 }

@@ -1,6 +1,22 @@
 // Helpers for the tests that run the real server on a simulated network, disk and clock.
+import json
 import server/scenarios { TestClient, anonymous, as_user }
+import ./main
+
+pub fn with_server(scene: fn()) { scenarios.run(main.main, scene) }
 
 pub fn sign_up(name: Str) -> TestClient {
   as_user(name).with_login(anonymous().post("/join", "name={name}&password={name}+password", :form))
+}
+
+pub fn named(name: Str) -> Text { json.object().put("name", name).finish() }
+
+// Returns the path of a new club. The players must have signed up.
+pub fn found_club(director: TestClient, players: [Str], name: Str = "Footlights") -> Text {
+  club = "/clubs/{director.post("/clubs", named(name)).text_at("id")}"
+  for player in players {
+    expect director.post("{club}/players", named(player)).status() == 204
+  }
+
+  club
 }

@@ -3,22 +3,91 @@ import server/private_rows { Private }
 import server/saved_state { Tx }
 import server/store
 
+const max_clubs_directed = 10
+const max_players = 100
+
 pub type Title = Text where 1 <= it.char_count() <= 120
 
 pub data Club { name: Title, director: Text }
 
+// A member's place in a club. Its director has one too.
+pub data Seat { name: Text }
+
+pub data ClubIndexes { director: store.Index<Text> }
+
+pub ClubIndexes is store.Indexes<Text, Private<Club>> {
+  fn add_keys(edit self, _id: Text, stored: Private<Club>) {
+    @director.add(stored.read_for_index(@director).director)
+  }
+}
+
+pub data SeatIndexes { member: store.Index<Text> }
+
+pub SeatIndexes is store.Indexes<(Text, Text), Private<Seat>> {
+  fn add_keys(edit self, key: (Text, Text), _stored: Private<Seat>) { @member.add(key.1) }
+}
+
 // The owner of each Private row is its club.
-pub type State { pub clubs: store.Table<Text, Private<Club>> = store.Table() }
+pub type State {
+  pub clubs: store.Table<Text, Private<Club>, store.InMemory, ClubIndexes> = store.Table(),
+  // By club and member.
+  pub seats: store.Table<(Text, Text), Private<Seat>, store.InMemory, SeatIndexes> = store.Table(),
+}
+
 pub State is store.Tables
 
 pub const database = saved_state.Database<State>.new()
+
+fn State.clubs_directed_by(self, member: Str) -> List<Text> {
+  @clubs.all_with_key(it => it.director, member).keys()
+}
+
+pub fn State.directs(self, member: Str, club: Str) -> Bool { @clubs_directed_by(member).has(club) }
+
+pub fn State.remove_club(edit self, club: Str) {
+  State { clubs: _, seats: _ } = self  // A new table won't compile until it's listed here.
+  @clubs.remove(club)
+  _ = @seats.remove_range(:under(club))
+}
+
+// Deletes a removed member's rows, and the clubs that they direct. The library calls it as that
+// member.
+pub fn State.remove_member(edit self, edit tx: Tx, _member_id: Str) {
+  State { clubs: _, seats: _ } = self  // A new table won't compile until it's listed here.
+  for club in @clubs_directed_by(tx.user_id) { @remove_club(club) }
+  for key in @seats.all_with_key(it => it.member, tx.user_id).keys() { @seats.remove(key) }
+}
 
 pub State is saved_state.Stored {
   keeps_members = true
 
   fn rules(before: State, after: State, edit tx: Tx) {
-    State { clubs } = after  // A new table won't compile until it's listed here.
+    State { clubs, seats } = after  // A new table won't compile until it's listed here.
+    user = copy tx.user_id
+    directed = before.clubs_directed_by(user) + after.clubs_directed_by(user)
 
-    tx.guard_rule("a club never changes", clubs.all_old_rows(before.clubs, _ => false))
+    own_clubs = clubs.all_changes(before.clubs, (club, old_row, new_row) => {
+      directed.has(club) and (old_row is none or new_row is none)
+    })
+
+    tx.guard_rule("a club is only founded or deleted, and by its director", own_clubs)
+
+    own_seats = seats.all_changes(before.seats, ((club, member), _, new_row) => {
+      directed.has(club) or (member == user and new_row is none)
+    })
+
+    tx.guard_rule("only the director changes a club's players, unless one leaves", own_seats)
+
+    tx.guard_rule(
+      "a member directs a limited number of clubs",
+      clubs.count_by(it => it.director, user) <= max_clubs_directed,
+      message: "You direct too many clubs.",
+    )
+
+    tx.guard_rule(
+      "a club has a limited number of players",
+      directed.all(club => seats.count_under(club) <= max_players),
+      message: "This club is full.",
+    )
   }
 }

@@ -1,0 +1,50 @@
+// Who may do what. Handlers look inside rows only through these functions, and don't test the
+// caller themselves.
+import error
+import server/http { SignedIn }
+import server/private_rows { Private, Reader }
+import ./state { Club, State }
+
+// A member of one club. The fields are private, so that handlers can't read a row themselves.
+pub check Viewer { reader: Reader, member: Text, pub readonly is_director: Bool }
+
+// Someone else's club gets 404, as if it didn't exist.
+pub fn viewer_for(state: State, caller: SignedIn<Text>, club: Str) -> Viewer {
+  claim succeeds == state.seats.has((club, caller.id))
+  claim if succeeds { result.reader.owner == club and result.member == caller.id }
+
+  if not state.seats.has((club, caller.id)) { fail error.not_found() }
+  Viewer {
+    reader: private_rows.read_as(club),
+    member: caller.id,
+    is_director: state.directs(caller.id, club),
+  }
+}
+
+pub fn Viewer.club(self) -> Str { @reader.owner }
+
+fn Viewer.open<T: Copy>(self, stored: Private<T>) -> T {
+  stored.read(@reader) else panic("a row under a club's key belongs to that club")
+}
+
+pub fn Viewer.permit_directing(self) {
+  if not @is_director {
+    fail error.forbidden("Only the director can do that.", "not_director")
+  }
+}
+
+// A player may leave, and the director may remove anyone else.
+pub fn Viewer.permit_removing(self, member: Str) {
+  if member != @member { return @permit_directing() }
+  if @is_director {
+    fail error.conflict("A club can't lose its director.", "is_director")
+  }
+}
+
+pub fn club(state: State, viewer: Viewer) -> Club {
+  viewer.open(state.clubs.get(viewer.club()) else panic("a club's seats are removed with it"))
+}
+
+pub fn player_names(state: State, viewer: Viewer) -> List<Text> {
+  state.seats.all().under(viewer.club()).values().map(stored => viewer.open(stored).name).sorted()
+}

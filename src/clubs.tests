@@ -1,0 +1,56 @@
+import server/scenarios { anonymous, wait }
+import ./scenes { found_club, named, sign_up, with_server }
+
+with scenarios
+
+test "anyone who has signed up can found a club" {
+  with_server(() => {
+    expect sign_up("ann").post("/clubs", named("Footlights")).text_at("name") == "Footlights"
+    expect anonymous().post("/clubs", named("Footlights")).status() == 401
+  })
+}
+
+test "a player sees a club from when they're added until they leave" {
+  with_server(() => {
+    (ann, bo) = (sign_up("ann"), sign_up("bo"))
+    club = found_club(ann, [])
+    expect bo.get(club).status() == 404
+    expect bo.post("{club}/players", named("bo")).status() == 404
+    expect ann.post("{club}/players", named("nobody")).status() == 422
+    expect ann.post("{club}/players", named("bo")).status() == 204
+    expect bo.get("/clubs").json_at("clubs.0.players") == `["ann","bo"]`
+    expect bo.delete("{club}/players/bo").status() == 204
+    expect bo.get(club).status() == 404 and bo.get("/clubs").int_at("clubs.size") == 0
+  })
+}
+
+test "only the director runs a club" {
+  with_server(() => {
+    (ann, bo, cy) = (sign_up("ann"), sign_up("bo"), sign_up("cy"))
+    club = found_club(ann, ["bo", "cy"])
+    expect bo.delete("{club}/players/cy").status() == 403
+    expect ann.delete("{club}/players/cy").status() == 204 and cy.get(club).status() == 404
+    expect bo.post("{club}/players", named("cy")).status() == 403
+    expect ann.delete("{club}/players/ann").status() == 409
+    expect bo.delete(club).status() == 403
+    expect ann.delete(club).status() == 204 and bo.get(club).status() == 404
+  })
+}
+
+test "a deleted account loses its seats, and takes the clubs that it directs" {
+  with_server(() => {
+    (ann, bo) = (sign_up("ann"), sign_up("bo"))
+    (anns, bos) = (found_club(ann, ["bo"]), found_club(bo, ["ann"]))
+    expect ann.delete("/me").status() == 204
+    wait(1m)
+    expect bo.get(anns).status() == 404
+    expect bo.get(bos).json_at("players") == `["bo"]`
+  })
+}
+
+test "an account's name may look like an email address" {
+  with_server(() => {
+    (ann, bo) = (sign_up("ann"), sign_up("bo@example.com"))
+    expect bo.get(found_club(ann, ["bo@example.com"])).status() == 200
+  })
+}

@@ -1,0 +1,41 @@
+// These tests break each rule in `State.rules` on purpose. The routes never do, so nothing else
+// would notice if a rule were weakened.
+
+// Returns whether the rules let `user` make this edit, where Ann directs a club that Bo plays in.
+fn is_allowed(user: Str, make_edit: fn(edit State)) -> Bool {
+  var before = State {}
+  put_club(edit before, "club", "ann")
+  for member in ["ann", "bo"] { put_seat(edit before, member) }
+  var after = copy before, tx = saved_state.fake_tx(user, Moment.epoch())
+  make_edit(edit after)
+  saved_state.run_rules(before, after, edit tx)
+  tx.broken_rule is none
+}
+
+fn put_club(edit state: State, id: Str, director: Str) {
+  state.clubs.put(id, Private(id, Club { name: "Footlights", director }))
+}
+
+fn put_seat(edit state: State, member: Str) {
+  state.seats.put(("club", member), Private("club", Seat { name: member }))
+}
+
+test "a club is only founded or deleted, and by its director" {
+  expect is_allowed("ann", state => state.remove_club("club"))
+  expect not is_allowed("bo", state => state.clubs.remove("club"))
+  expect not is_allowed("bo", state => put_club(edit state, "club", "bo"))
+  expect not is_allowed("bo", state => put_club(edit state, "other", "ann"))
+}
+
+test "only the director changes a club's players, unless one leaves" {
+  expect is_allowed("bo", state => state.seats.remove(("club", "bo")))
+  expect not is_allowed("bo", state => state.seats.remove(("club", "ann")))
+  expect not is_allowed("cy", state => put_seat(edit state, "cy"))
+}
+
+test "a member directs at most 10 clubs, of at most 100 players" {
+  expect is_allowed("ann", state => for i in 1..10 { put_club(edit state, "{i}", "ann") })
+  expect not is_allowed("ann", state => for i in 0..10 { put_club(edit state, "{i}", "ann") })
+  expect is_allowed("ann", state => for i in 2..100 { put_seat(edit state, "{i}") })
+  expect not is_allowed("ann", state => for i in 1..100 { put_seat(edit state, "{i}") })
+}
