@@ -1,0 +1,102 @@
+// Checks the characters, rooms and props that a director supplies. From here on, each is known by
+// its position in the director's list.
+import json { Json }
+import unicode
+import ./theater { max_rooms, max_walk, Passage, Room, SightLine, Theater, WalkMinutes }
+
+pub const max_characters = 20
+pub const max_props = 40
+
+pub type Person = Int where 0 <= it < max_characters
+pub type Prop = Int where 0 <= it < max_props
+
+pub type Name = Text
+  where it.char_count() <= 80 and not unicode.trim(it).is_empty(), "must have 1 to 80 characters"
+
+// A mystery takes a thief and two witnesses, and two rooms besides the crown's.
+pub type Characters = List<Name> where 3 <= it.size <= max_characters
+pub type Rooms = List<Name> where 3 <= it.size <= max_rooms
+pub type Props = List<Name> where it.size <= max_props
+
+pub data WalkDraft { from: Name, to: Name, minutes: WalkMinutes }
+pub data SightLineDraft { from: Name, to: Name, one_way: Bool = false }
+
+// A setting as the director writes it.
+pub data Draft is Json {
+  characters: Characters,
+  rooms: Rooms,
+  props: Props = [],
+  crown_room: Name,
+  walks: List<WalkDraft>,
+  sight_lines: List<SightLineDraft> = [],
+}
+
+pub type Setting {
+  pub readonly characters: Characters,
+  pub readonly rooms: Rooms,
+  pub readonly props: Props,
+  pub readonly crown_room: Room,
+  pub readonly theater: Theater,
+}
+
+pub type Flaw =
+  | repeated_name(Text)
+  | unknown_room(Text)
+  | too_far_apart(Text, Text)
+  | crown_in_plain_sight
+
+pub fn Flaw.explanation(self) -> Text {
+  match self {
+    :repeated_name(name) => "The name {name} is used twice."
+    :unknown_room(name) => "{name} isn't one of the rooms."
+    :too_far_apart(from, to) => "There's no way to walk from {from} to {to} in {max_walk} minutes."
+    :crown_in_plain_sight => "At least two rooms must have no view of the crown's room."
+  }
+}
+
+pub fn Setting.new(draft: Draft) -> Setting {
+  Draft { characters, rooms, props, .. } = draft
+  var used = Set<Text>()
+  for name in characters + rooms + props {
+    if not used.add(unicode.name_key(name)) { fail Flaw.repeated_name(name) }
+  }
+
+  theater = draft.theater()
+  crown_room = draft.room(draft.crown_room)
+  if theater.rooms_blind_to(crown_room).size < 2 { fail Flaw.crown_in_plain_sight }
+  Setting { characters, rooms, props, crown_room, theater }
+}
+
+fn Draft.theater(self) -> Theater {
+  passages = @walks.map(walk => {
+    Passage { from: @room(walk.from), to: @room(walk.to), minutes: walk.minutes }
+  })
+
+  var sight_lines = List<SightLine>()
+  for line in @sight_lines {
+    (from, to) = (@room(line.from), @room(line.to))
+    sight_lines.push(SightLine { from, to })
+    if not line.one_way { sight_lines.push(SightLine { from: to, to: from }) }
+  }
+
+  Theater(@rooms.size, passages, sight_lines) catch apart {
+    fail Flaw.too_far_apart(@rooms[apart.from], @rooms[apart.to])
+  }
+}
+
+fn Draft.room(self, name: Str) -> Room {
+  Room(find_name(@rooms, name) else fail Flaw.unknown_room(name))
+}
+
+fn find_name(names: [Name], wanted: Str) -> Int? {
+  key = unicode.name_key(wanted)
+  names.find_where(name => unicode.name_key(name) == key)
+}
+
+pub fn Setting.cast(self) -> List<Person> {
+  List.filled_by(@characters.size, person => Person(person))
+}
+
+pub fn Setting.find_person(self, name: Str) -> Person? { Person(try find_name(@characters, name)) }
+
+pub fn Setting.find_prop(self, name: Str) -> Prop? { Prop(try find_name(@props, name)) }

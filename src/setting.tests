@@ -1,0 +1,38 @@
+import ./fixtures { playhouse, playhouse_draft }
+
+test "names are found whatever their case" {
+  expect playhouse().find_person(" FITZ") == 3 and playhouse().find_prop("The Skull") == 1
+  expect playhouse().find_person("the skull") is none
+}
+
+test "a sight line goes both ways, unless it says not" {
+  (theater, stage, wings, gallery) = (playhouse().theater, 0, 1, 5)
+  expect theater.sees(wings, stage) and theater.sees(stage, wings)
+  expect theater.sees(gallery, stage) and not theater.sees(stage, gallery)
+}
+
+test "a name can't stand for two things" {
+  draft = Draft { ..playhouse_draft(), props: ["fitz"] }
+  expect Setting(draft) fails Flaw.repeated_name("fitz")
+}
+
+test "every room has to exist and be within reach" {
+  expect Setting(Draft { ..playhouse_draft(), crown_room: "attic" }) fails Flaw.unknown_room(
+    "attic"
+  )
+  expect Setting(Draft { ..playhouse_draft(), walks: [] }) fails Flaw.too_far_apart(
+    "the stage",
+    "the wings",
+  )
+}
+
+test "two rooms must have no view of the crown" {
+  var draft = playhouse_draft()
+  for room in 0..4 {
+    draft.sight_lines.push(SightLineDraft { from: draft.rooms[room], to: draft.crown_room })
+  }
+
+  expect Setting(draft).crown_room == 4
+  draft.sight_lines.push(SightLineDraft { from: "the foyer", to: draft.crown_room })
+  expect Setting(draft) fails Flaw.crown_in_plain_sight
+}
