@@ -1,4 +1,4 @@
-import ./fixtures { playhouse, playhouse_draft }
+import ./fixtures { gallery, playhouse, playhouse_draft, stage, wings }
 
 test "names are found whatever their case" {
   expect playhouse().find_person(" FITZ") == 3 and playhouse().find_prop("The Skull") == 1
@@ -6,7 +6,7 @@ test "names are found whatever their case" {
 }
 
 test "a sight line goes both ways, unless it says not" {
-  (theater, stage, wings, gallery) = (playhouse().theater, 0, 1, 5)
+  theater = playhouse().theater
   expect theater.sees(wings, stage) and theater.sees(stage, wings)
   expect theater.sees(gallery, stage) and not theater.sees(stage, gallery)
 }
