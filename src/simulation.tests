@@ -1,0 +1,27 @@
+import ./fixtures { any_setting, playhouse }
+import ./model
+
+fn ordinary_evening(edit rng: Rng, setting: Setting) -> Evening {
+  stays = setting.cast().flat_map(person => {
+    wander(edit rng, setting.theater, [Stay { person, room: 0, first: 90, last: 95 }])
+  })
+
+  act_out(edit rng, setting, stays)
+}
+
+test "an evening obeys the laws, keeps its appointments and runs from start to end" (seed: Int) {
+  var rng = random.new(seed)
+  setting = any_setting(edit rng)
+  evening = ordinary_evening(edit rng, setting)
+  expect model.could_happen(setting.theater, evening)
+  for track in evening.tracks {
+    expect track[90..96].all(spot => spot?.room == 0)
+    expect track.chunks(15).all(quarter => quarter.any(spot => spot is not none))
+  }
+}
+
+test "props change hands" {
+  var rng = random.new(1)
+  evening = ordinary_evening(edit rng, playhouse())
+  expect evening.tracks.count(track => track.any(spot => spot?.prop == fixtures.lantern)) > 1
+}
