@@ -47,7 +47,7 @@ test "a prop has one carrier, and has to be walked between rooms" {
 }
 
 fn any_spot(edit rng: random.Rng) -> Spot {
-  room = [stage, wings, gallery, foyer][rng.below(4)]
+  room = Room([stage, wings, gallery, foyer][rng.below(4)])
   Spot { room, prop: if rng.chance(0.3) { Prop(rng.below(2)) } else { none } }
 }
 

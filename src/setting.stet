@@ -8,7 +8,7 @@ pub const max_characters = 20
 pub const max_props = 40
 
 pub type Person = Int where 0 <= it < max_characters
-pub type Prop = Int where 0 <= it < max_props
+pub type Prop = u8 where it < max_props
 
 pub type Name = Text
   where it.char_count() <= 80 and not unicode.trim(it).is_empty(), "must have 1 to 80 characters"

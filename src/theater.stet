@@ -4,8 +4,8 @@ pub const max_rooms = 24
 // The longest walk that still lets a theft fit in half an hour.
 pub const max_walk = 15
 
-// A position in the director's list of rooms.
-pub type Room = Int where 0 <= it < max_rooms
+// A position in the director's list of rooms. It is a byte because an evening stores thousands.
+pub type Room = u8 where it < max_rooms
 pub type WalkMinutes = Int where 1 <= it <= max_walk
 
 pub data Passage { from: Room, to: Room, minutes: WalkMinutes }
