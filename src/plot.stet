@@ -83,7 +83,7 @@ fn place_innocents(
     (rooms, until) = match at {
       0 => (blind.filter(room => theater.sees(room, caper.alibi.room)), caper.theft.last)
       1 => (blind.filter(room => theater.sees(room, caper.refuge.room)), caper.real_arrival)
-      else => (blind, caper.theft.last)
+      else => (copy blind, caper.theft.last)
     }
 
     room = rng.choice(rooms) else panic("both of the thief's rooms are blind, and see themselves")

@@ -1,0 +1,128 @@
+// A mystery's secret, and the only ways to learn about it: asking, accusing and the final solution.
+import random { Rng }
+import ./contradiction { Clash, find_clash }
+import ./evening { Evening, Span }
+import ./plot { Plot }
+import ./setting { Person, Setting }
+import ./testimony { minutes_covered, Question, Statement, testify }
+
+pub type Mystery { pub readonly setting: Setting, plot: Plot }
+
+pub fn Mystery.new(edit rng: Rng, take setting: Setting) -> Mystery {
+  claim result.is_solvable()
+
+  mystery = Mystery { plot: plot.invent(edit rng, setting), setting }
+  if not mystery.is_solvable() { panic("every plot has two witnesses") }
+  mystery
+}
+
+// The crown was taken at some time in this span.
+pub fn Mystery.window(self) -> Span { @plot.window }
+
+// It isn't told who's asking or when, so nobody can change their story.
+pub fn Mystery.answer(self, question: Question) -> List<Statement> uses nothing {
+  claim every statement in result {
+    statement.speaker == question.speaker
+      and (question.speaker == @plot.thief or statement.is_true(@setting.theater, @plot.truth))
+  }
+
+  if question.speaker == @plot.thief { return testify(@setting, @plot.cover, question) }
+  testify(@setting, @plot.truth, question)
+}
+
+pub type Verdict =
+  | caught(Clash)
+  | wrong_suspect(Clash)  // The suspect is contradicted, but it's the other speaker who lied.
+  | alibi_stands
+
+pub fn Mystery.judge(self, suspect: Person, cited: [Statement]) -> Verdict {
+  spec theater = @setting.theater
+  spec is_contradicted = any alibi in cited {
+    alibi.speaker == suspect
+      and any other in cited { find_clash(theater, alibi, other) is not none }
+  }
+
+  // An argument that doesn't work gives no hint of whether the suspect is the thief.
+  claim (result is :alibi_stands) == not is_contradicted
+  claim (result is :caught(_)) == (is_contradicted and suspect == @plot.thief)
+
+  // Nobody wins with statements that could all be true of some evening.
+  claim if result is :caught(_) {
+    every evening: Evening {
+      if evening.is_possible(theater) {
+        any said in cited { not said.is_true(theater, evening) }
+      }
+    }
+  }
+
+  for alibi in cited {
+    if alibi.speaker != suspect { continue }
+    for other in cited {
+      clash = find_clash(@setting.theater, alibi, other) else continue
+      return if suspect == @plot.thief { :caught(clash) } else { :wrong_suspect(clash) }
+    }
+  }
+
+  :alibi_stands
+}
+
+// A statement, and a question whose answer has it.
+pub data Clue { question: Question, statement: Statement }
+
+// A way to catch the thief.
+pub data Exposure { alibi: Clue, rebuttal: Clue, clash: Clash }
+
+// Compares the thief's whereabouts during the window with what a witness saw of them.
+fn Mystery.exposure_by(self, witness: Person) -> Exposure? {
+  claim if result is some(Exposure { alibi, rebuttal, .. }) {
+    @answer(alibi.question).has(alibi.statement)
+      and @answer(rebuttal.question).has(rebuttal.statement)
+      and rebuttal.statement.speaker == witness
+      and @judge(@plot.thief, [alibi.statement, rebuttal.statement]) is :caught(_)
+  }
+
+  Plot { thief, window, .. } = @plot
+  for_thief = Question { speaker: thief, topic: :whereabouts, from: window.first }
+  alibis = @answer(for_thief)
+  for from in window.first..=window.last by minutes_covered(:person(thief)) {
+    for_witness = Question { speaker: witness, topic: :person(thief), from }
+    for rebuttal in @answer(for_witness) {
+      for alibi in alibis {
+        :caught(clash) = @judge(thief, [alibi, rebuttal]) else continue
+        return Exposure {
+          alibi: Clue { question: for_thief, statement: alibi },
+          rebuttal: Clue { question: for_witness, statement: rebuttal },
+          clash,
+        }
+      }
+    }
+  }
+
+  none
+}
+
+fn Mystery.exposures(self) -> List<Exposure> {
+  innocents = @setting.cast().filter(person => person != @plot.thief)
+  innocents.filter_map(witness => @exposure_by(witness))
+}
+
+// One witness only shows that one of two people is lying. A second shows which.
+fn Mystery.is_solvable(self) -> Bool { @exposures().size >= 2 }
+
+pub data Solution {
+  thief: Person,
+  theft: Span,
+  confession: List<Statement>,  // Where the thief really was during the window.
+  exposures: List<Exposure>,
+}
+
+pub fn Mystery.solution(self) -> Solution {
+  Plot { thief, theft, window, truth, .. } = @plot
+  whereabouts = Question { speaker: thief, topic: :whereabouts, from: window.first }
+  Solution {
+    thief,
+    theft,
+    confession: testify(@setting, truth, whereabouts),
+    exposures: @exposures(),
+  }
+}

@@ -1,0 +1,59 @@
+import ./fixtures { any_setting, playhouse }
+import ./model
+import ./testimony { Topic }
+
+fn any_mystery(seed: Int) -> Mystery {
+  var rng = random.new(seed)
+  setting = if rng.chance(0.3) { playhouse() } else { any_setting(edit rng) }
+  Mystery(edit rng, setting)
+}
+
+// All that a speaker can tell. Any other question's answer is a part of this.
+fn Mystery.whole_story(self, speaker: Person) -> List<Statement> {
+  var story = List<Statement>()
+  for from in 0..180 by 5 {
+    story += @answer(Question { speaker, topic: :everyone, from })
+  }
+
+  story
+}
+
+fn Mystery.fits_together(self, statements: [Statement]) -> Bool {
+  model.can_all_be_true(@setting.theater, @setting.characters.size, statements)
+}
+
+test "three questions leave the thief as the only one who can be the liar" (seed: i32) {
+  for offset in 0..20 {
+    mystery = any_mystery(Int(seed) * 20 + offset)
+    Solution { thief, exposures, .. } = mystery.solution()
+    questions = [
+      exposures[0].alibi.question,
+      exposures[0].rebuttal.question,
+      exposures[1].rebuttal.question,
+    ]
+    heard = questions.flat_map(question => mystery.answer(question))
+    for liar in mystery.setting.cast() {
+      expect mystery.fits_together(heard.filter(said => said.speaker != liar)) == (liar == thief)
+    }
+  }
+}
+
+test "the innocents all agree, and the thief's story holds up by itself" (seed: Int) {
+  mystery = any_mystery(seed)
+  innocents = mystery.setting.cast().filter(person => person != mystery.plot.thief)
+  expect mystery.fits_together(innocents.flat_map(person => mystery.whole_story(person)))
+  expect mystery.fits_together(mystery.whole_story(mystery.plot.thief))
+}
+
+test "an accusation needs the thief, their alibi and a statement against it" (seed: Int) {
+  mystery = any_mystery(seed)
+  Solution { thief, exposures, .. } = mystery.solution()
+  (alibi, rebuttal) = (exposures[0].alibi.statement, exposures[0].rebuttal.statement)
+  bystander = exposures[1].rebuttal.statement.speaker
+  expect mystery.judge(thief, [rebuttal, alibi]) is :caught(_)
+  expect mystery.judge(rebuttal.speaker, [rebuttal, alibi]) is :wrong_suspect(_)
+  expect mystery.judge(bystander, [rebuttal, alibi]) is :alibi_stands
+  expect mystery.judge(thief, [alibi, alibi]) is :alibi_stands
+  expect mystery.judge(thief, [rebuttal]) is :alibi_stands
+  expect mystery.judge(thief, []) is :alibi_stands
+}
