@@ -1,0 +1,144 @@
+// A mystery in play: what each player may ask, hear and accuse, and when.
+import ./mystery { Mystery, Solution, Verdict }
+import ./evening { Span }
+import ./schedule { Day, Schedule }
+import ./setting { Person, Setting }
+import ./testimony { Question, Statement }
+
+// The mystery is private, so a route only learns from it what the schedule allows.
+pub type Game { pub readonly title: Text, pub readonly schedule: Schedule, mystery: Mystery }
+
+pub fn Game.new(title: Str, schedule: Schedule, take mystery: Mystery) -> Game {
+  Game { title, schedule, mystery }
+}
+
+pub fn Game.setting(self) -> read Setting { @mystery.setting }
+
+pub fn Game.window(self) -> Span { @mystery.window() }
+
+pub fn Game.solution(self, now: Moment) -> Solution? {
+  claim (result is not none) == (now >= @schedule.closes_at())
+
+  if now >= @schedule.closes_at() { @mystery.solution() } else { none }
+}
+
+// Only `Game.ask` makes one, so no question is answered without being counted.
+pub type Asked { pub readonly day: Day, pub readonly question: Question }
+pub data Accusation { day: Day, suspect: Person, verdict: Verdict }
+
+// One player's part in one game.
+pub type Notebook {
+  pub readonly asked: List<Asked> = [],
+  pub readonly accusations: List<Accusation> = [],
+}
+
+pub fn Notebook.new() -> Notebook { Notebook {} }
+
+pub fn Notebook.solved_on(self) -> Day? {
+  @accusations.first_where(accusation => accusation.verdict is :caught(_))?.day
+}
+
+pub type Refusal =
+  | not_open_yet
+  | closed
+  | already_solved
+  | last_day
+  | out_of_questions
+  | already_asked
+  | already_accused
+  | unknown_statement
+
+// Returns today's number, or fails if the player can't play.
+fn Game.playing_day(self, notebook: Notebook, now: Moment) -> Day {
+  match @schedule.phase(now) {
+    :upcoming => fail Refusal.not_open_yet
+    :closed => fail Refusal.closed
+    :open(_) if notebook.solved_on() is not none => fail Refusal.already_solved
+    :open(day) => day
+  }
+}
+
+pub fn Game.questions_left(self, notebook: Notebook, now: Moment) -> Int {
+  :open(day) = @schedule.phase(now) else return 0
+  if day == @schedule.days or notebook.solved_on() is not none { return 0 }
+  @schedule.questions_per_day - notebook.asked.count(asked => asked.day == day)
+}
+
+pub fn Game.ask(self, edit notebook: Notebook, question: Question, now: Moment) {
+  claim if fails { notebook == old notebook }
+  claim if succeeds {
+    @schedule.phase(now) is :open(day)
+      and notebook.asked == old notebook.asked + [Asked { day, question }]
+      and notebook.asked.count(asked => asked.day == day) <= @schedule.questions_per_day
+  }
+
+  // No question is wasted on an answer that would come too late to use.
+  claim if succeeds { @schedule.phase(now) is :open(day) and day < @schedule.days }
+
+  day = @playing_day(notebook, now)
+  if day == @schedule.days { fail Refusal.last_day }
+  if notebook.asked.any(asked => asked.question == question) { fail Refusal.already_asked }
+  if @questions_left(notebook, now) <= 0 { fail Refusal.out_of_questions }
+  notebook.asked.push(Asked { day, question })
+}
+
+// Returns none until the day of the question is over.
+pub fn Game.answer(self, asked: Asked, now: Moment) -> List<Statement>? {
+  claim (result is none) == (now < @schedule.end_of(asked.day))
+
+  if now < @schedule.end_of(asked.day) { none } else { @mystery.answer(asked.question) }
+}
+
+pub proof fn nobody_changes_their_story(
+  game: Game,
+  mine: Asked,
+  yours: Asked,
+  now: Moment,
+  later: Moment,
+) {
+  require mine.question == yours.question
+
+  claim if game.answer(mine, now) is some(told_me) and game.answer(yours, later) is some(told_you) {
+    told_me == told_you
+  }
+}
+
+// A question in a notebook, and a statement in its answer. Both count from 1.
+pub data Citation { question: Size, statement: Size }
+
+fn Game.cited(self, notebook: Notebook, citations: [Citation], now: Moment) -> List<Statement> {
+  citations.map(citation => @look_up(notebook, citation, now) else fail Refusal.unknown_statement)
+}
+
+fn Game.look_up(self, notebook: Notebook, citation: Citation, now: Moment) -> Statement? {
+  asked = try notebook.asked.get(citation.question - 1)
+  statements = try @answer(asked, now)
+  statements.get(citation.statement - 1)
+}
+
+// A player gets one accusation a day, so that trying every suspect is no way to win.
+pub fn Game.accuse(
+  self,
+  edit notebook: Notebook,
+  suspect: Person,
+  citations: [Citation],
+  now: Moment,
+) -> Accusation {
+  claim if fails { notebook == old notebook }
+  claim if succeeds {
+    result.verdict == @mystery.judge(suspect, @cited(old notebook, citations, now))
+      and notebook.accusations == old notebook.accusations + [result]
+      and @schedule.phase(now) == :open(result.day)
+      and notebook.accusations.count(each => each.day == result.day) == 1
+  }
+
+  // Nobody wins after the solution is out.
+  claim if succeeds { @solution(now) is none }
+
+  day = @playing_day(notebook, now)
+  if notebook.accusations.any(earlier => earlier.day == day) { fail Refusal.already_accused }
+  verdict = @mystery.judge(suspect, @cited(notebook, citations, now))
+  accusation = Accusation { day, suspect, verdict }
+  notebook.accusations.push(accusation)
+  accusation
+}

@@ -1,0 +1,57 @@
+import random
+import ./evening { Minute }
+import ./fixtures { olga, playhouse }
+
+const opening = Moment.from_seconds(1_800_000_000)
+
+fn three_day_game() -> Game {
+  var rng = random.new(1)
+  schedule = Schedule { opens_at: opening, days: 3, questions_per_day: 3 }
+  Game("Test", schedule, Mystery(edit rng, playhouse()))
+}
+
+fn question_at(from: Minute) -> Question { Question { speaker: olga, topic: :whereabouts, from } }
+
+test "each day brings its own questions, and unused ones aren't saved up" {
+  game = three_day_game()
+  var notebook = Notebook()
+  expect game.ask(edit notebook, question_at(0), opening - 1ms) fails :not_open_yet
+  game.ask(edit notebook, question_at(0), opening)
+  expect game.ask(edit notebook, question_at(0), opening) fails :already_asked
+  expect game.questions_left(notebook, opening + 24h - 1ms) == 2
+  for from in 1..=3 { game.ask(edit notebook, question_at(from), opening + 24h) }
+  expect game.ask(edit notebook, question_at(4), opening + 48h - 1ms) fails :out_of_questions
+  expect game.ask(edit notebook, question_at(4), opening + 48h) fails :last_day
+  expect game.ask(edit notebook, question_at(4), opening + 72h) fails :closed
+}
+
+test "answers come when the day ends, and the solution when the game does" {
+  game = three_day_game()
+  var notebook = Notebook()
+  game.ask(edit notebook, question_at(0), opening + 5h)
+  expect game.answer(notebook.asked[0], opening + 24h - 1ms) is none
+  expect game.answer(notebook.asked[0], opening + 24h) is not none
+  expect game.solution(opening + 72h - 1ms) is none and game.solution(opening + 72h) is not none
+}
+
+test "a player cites only what they've heard, once a day, until they win" {
+  game = three_day_game()
+  Solution { thief, exposures, .. } = game.mystery.solution()
+  var notebook = Notebook(), citations = List<Citation>()
+  for clue in [exposures[0].alibi, exposures[0].rebuttal] {
+    game.ask(edit notebook, clue.question, opening)
+    at = game.mystery.answer(clue.question).find(clue.statement) else panic("it's obtainable")
+    citations.push(Citation { question: notebook.asked.size, statement: at + 1 })
+  }
+
+  expect game.accuse(edit notebook, thief, citations, opening) fails :unknown_statement
+  (question, statement) = each((0, 1), (3, 1), (1, 0), (1, 99))
+  unheard = [Citation { question, statement }]
+  expect game.accuse(edit notebook, thief, unheard, opening + 24h) fails :unknown_statement
+  expect game.accuse(edit notebook, thief, citations[..1], opening + 24h).verdict is :alibi_stands
+  expect game.accuse(edit notebook, thief, citations, opening + 25h) fails :already_accused
+  expect game.accuse(edit notebook, thief, citations, opening + 72h) fails :closed
+  expect game.accuse(edit notebook, thief, citations, opening + 48h).verdict is :caught(_)
+  expect notebook.solved_on() == 3
+  expect game.accuse(edit notebook, thief, citations, opening + 49h) fails :already_solved
+}
