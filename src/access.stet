@@ -3,6 +3,7 @@
 import error
 import server/http { SignedIn }
 import server/private_rows { Private, Reader }
+import ./game { Game }
 import ./state { Club, State }
 
 // A member of one club. The fields are private, so that handlers can't read a row themselves.
@@ -47,4 +48,8 @@ pub fn club(state: State, viewer: Viewer) -> Club {
 
 pub fn player_names(state: State, viewer: Viewer) -> List<Text> {
   state.seats.all().under(viewer.club()).values().map(stored => viewer.open(stored).name).sorted()
+}
+
+pub fn game(state: State, viewer: Viewer, id: Str) -> Game {
+  viewer.open(error.found(state.games.get((viewer.club(), id))))
 }

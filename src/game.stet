@@ -1,12 +1,14 @@
 // A mystery in play: what each player may ask, hear and accuse, and when.
-import ./mystery { Mystery, Solution, Verdict }
+import server/store
 import ./evening { Span }
+import ./mystery { Mystery, Solution, Verdict }
 import ./schedule { Day, Schedule }
 import ./setting { Person, Setting }
 import ./testimony { Question, Statement }
 
 // The mystery is private, so a route only learns from it what the schedule allows.
 pub type Game { pub readonly title: Text, pub readonly schedule: Schedule, mystery: Mystery }
+pub Game is store.Row
 
 pub fn Game.new(title: Str, schedule: Schedule, take mystery: Mystery) -> Game {
   Game { title, schedule, mystery }

@@ -12,6 +12,8 @@ import server/saved_state
 import ./access
 import ./accounts
 import ./clubs
+import ./mysteries
+import ./refusals
 import ./state { database }
 
 // A club's rows can only be read for one of its members. That takes this claim and those on
@@ -21,6 +23,7 @@ claim never uses private_rows.read_as except [access.viewer_for]
 fn add_routes(edit router: http.Router<Text>) {
   accounts.add_routes(edit router)
   clubs.add_routes(edit router)
+  mysteries.add_routes(edit router)
   router.health("/healthz", () => true)
 }
 
@@ -34,7 +37,7 @@ pub fn main() {
   host = settings.host("HOST") else "127.0.0.1"
   port = settings.port("PORT") else 8080
 
-  http_config = http.Config { max_body: 65_536, logged_params: ["club"] }
+  http_config = http.Config { max_body: 65_536, logged_params: ["club", "id"] }
 
   // Check the settings first, since opening the data may upgrade it, and that can't be undone.
   http_config.validate(host)
@@ -47,7 +50,7 @@ pub fn main() {
         port,
         http_config,
         sign_in,
-        http.coded_errors,
+        refusals.respond,
         add_routes,
         store: database.upkeep(),
       )

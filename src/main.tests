@@ -2,7 +2,7 @@
 import server/access_test { Customer }
 import server/request_search
 import server/scenarios
-import ./scenes { found_club, sign_up, with_server }
+import ./scenes { found_club, sign_up, stage_mystery, with_server }
 
 with scenarios
 
@@ -10,6 +10,7 @@ with scenarios
 fn set_up_customer(name: Str) -> Customer {
   (director, player, spare) = (sign_up(name), sign_up("{name}player"), sign_up("{name}spare"))
   club = found_club(director, ["{name}player", "{name}spare"], "{name} club")
+  _ = stage_mystery(director, club)
   Customer {
     people: [director, player],
     leavers: [(spare, director.new_request("DELETE", "{club}/players/{name}spare", ""))],

@@ -1,5 +1,6 @@
 // A mystery's secret, and the only ways to learn about it: asking, accusing and the final solution.
 import random { Rng }
+import server/store
 import ./contradiction { Clash, find_clash }
 import ./evening { Evening, Span }
 import ./plot { Plot }
@@ -7,6 +8,7 @@ import ./setting { Person, Setting }
 import ./testimony { minutes_covered, Question, Statement, testify }
 
 pub type Mystery { pub readonly setting: Setting, plot: Plot }
+pub Mystery is store.Row
 
 pub fn Mystery.new(edit rng: Rng, take setting: Setting) -> Mystery {
   claim result.is_solvable()

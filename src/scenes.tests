@@ -1,6 +1,7 @@
 // Helpers for the tests that run the real server on a simulated network, disk and clock.
 import json
 import server/scenarios { TestClient, anonymous, as_user }
+import ./fixtures
 import ./main
 
 pub fn with_server(scene: fn()) { scenarios.run(main.main, scene) }
@@ -19,4 +20,15 @@ pub fn found_club(director: TestClient, players: [Str], name: Str = "Footlights"
   }
 
   club
+}
+
+// The sample mystery's request, with `fields` added, as in `"days":3,`.
+pub fn playhouse_request(fields: Str = "") -> Text {
+  fixtures.playhouse_json.utf8_lossy().replace(`"title"`, fields + `"title"`)
+}
+
+// Returns the path of a new mystery.
+pub fn stage_mystery(director: TestClient, club: Str, fields: Str = "") -> Text {
+  id = director.post("{club}/mysteries", playhouse_request(fields)).text_at("id")
+  "{club}/mysteries/{id}"
 }

@@ -2,6 +2,7 @@
 // its position in the director's list.
 import json { Json }
 import unicode
+import server/store
 import ./theater { max_rooms, max_walk, Passage, Room, SightLine, Theater, WalkMinutes }
 
 pub const max_characters = 20
@@ -38,6 +39,8 @@ pub type Setting {
   pub readonly crown_room: Room,
   pub readonly theater: Theater,
 }
+
+pub Setting is store.Row
 
 pub type Flaw =
   | repeated_name(Text)

@@ -2,9 +2,11 @@
 import server/private_rows { Private }
 import server/saved_state { Tx }
 import server/store
+import ./game { Game }
 
 const max_clubs_directed = 10
 const max_players = 100
+const max_games = 100
 
 pub type Title = Text where 1 <= it.char_count() <= 120
 
@@ -32,6 +34,8 @@ pub type State {
   pub clubs: store.Table<Text, Private<Club>, store.InMemory, ClubIndexes> = store.Table(),
   // By club and member.
   pub seats: store.Table<(Text, Text), Private<Seat>, store.InMemory, SeatIndexes> = store.Table(),
+  // By club and id.
+  pub games: store.Table<(Text, Text), Private<Game>> = store.Table(),
 }
 
 pub State is store.Tables
@@ -45,15 +49,18 @@ fn State.clubs_directed_by(self, member: Str) -> List<Text> {
 pub fn State.directs(self, member: Str, club: Str) -> Bool { @clubs_directed_by(member).has(club) }
 
 pub fn State.remove_club(edit self, club: Str) {
-  State { clubs: _, seats: _ } = self  // A new table won't compile until it's listed here.
+  // A new table won't compile until it's listed here.
+  State { clubs: _, seats: _, games: _ } = self
   @clubs.remove(club)
   _ = @seats.remove_range(:under(club))
+  _ = @games.remove_range(:under(club))
 }
 
 // Deletes a removed member's rows, and the clubs that they direct. The library calls it as that
 // member.
 pub fn State.remove_member(edit self, edit tx: Tx, _member_id: Str) {
-  State { clubs: _, seats: _ } = self  // A new table won't compile until it's listed here.
+  // A new table won't compile until it's listed here.
+  State { clubs: _, seats: _, games: _ } = self
   for club in @clubs_directed_by(tx.user_id) { @remove_club(club) }
   for key in @seats.all_with_key(it => it.member, tx.user_id).keys() { @seats.remove(key) }
 }
@@ -62,7 +69,7 @@ pub State is saved_state.Stored {
   keeps_members = true
 
   fn rules(before: State, after: State, edit tx: Tx) {
-    State { clubs, seats } = after  // A new table won't compile until it's listed here.
+    State { clubs, seats, games } = after  // A new table won't compile until it's listed here.
     user = copy tx.user_id
     directed = before.clubs_directed_by(user) + after.clubs_directed_by(user)
 
@@ -78,6 +85,12 @@ pub State is saved_state.Stored {
 
     tx.guard_rule("only the director changes a club's players, unless one leaves", own_seats)
 
+    fixed_games = games.all_changes(before.games, ((club, _), old_row, new_row) => {
+      directed.has(club) and (old_row is none or new_row is none)
+    })
+
+    tx.guard_rule("a mystery is only staged or deleted, and by the director", fixed_games)
+
     tx.guard_rule(
       "a member directs a limited number of clubs",
       clubs.count_by(it => it.director, user) <= max_clubs_directed,
@@ -88,6 +101,12 @@ pub State is saved_state.Stored {
       "a club has a limited number of players",
       directed.all(club => seats.count_under(club) <= max_players),
       message: "This club is full.",
+    )
+
+    tx.guard_rule(
+      "a club has a limited number of mysteries",
+      directed.all(club => games.count_under(club) <= max_games),
+      message: "This club has too many mysteries. Delete an old one.",
     )
   }
 }

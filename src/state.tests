@@ -1,11 +1,16 @@
 // These tests break each rule in `State.rules` on purpose. The routes never do, so nothing else
 // would notice if a rule were weakened.
+import random
+import ./fixtures { playhouse }
+import ./mystery { Mystery }
+import ./schedule { Schedule }
 
 // Returns whether the rules let `user` make this edit, where Ann directs a club that Bo plays in.
 fn is_allowed(user: Str, make_edit: fn(edit State)) -> Bool {
   var before = State {}
   put_club(edit before, "club", "ann")
   for member in ["ann", "bo"] { put_seat(edit before, member) }
+  put_game(edit before, "game", seed: 0)
   var after = copy before, tx = saved_state.fake_tx(user, Moment.epoch())
   make_edit(edit after)
   saved_state.run_rules(before, after, edit tx)
@@ -18,6 +23,13 @@ fn put_club(edit state: State, id: Str, director: Str) {
 
 fn put_seat(edit state: State, member: Str) {
   state.seats.put(("club", member), Private("club", Seat { name: member }))
+}
+
+fn put_game(edit state: State, id: Str, seed: Int = 1) {
+  var rng = random.new(seed)
+  schedule = Schedule { opens_at: Moment.epoch(), days: 7, questions_per_day: 3 }
+  game = Game("Test", schedule, Mystery(edit rng, playhouse()))
+  state.games.put(("club", id), Private("club", game))
 }
 
 test "a club is only founded or deleted, and by its director" {
@@ -38,4 +50,15 @@ test "a member directs at most 10 clubs, of at most 100 players" {
   expect not is_allowed("ann", state => for i in 0..10 { put_club(edit state, "{i}", "ann") })
   expect is_allowed("ann", state => for i in 2..100 { put_seat(edit state, "{i}") })
   expect not is_allowed("ann", state => for i in 1..100 { put_seat(edit state, "{i}") })
+}
+
+test "a mystery is only staged or deleted, and by the director" {
+  expect is_allowed("ann", state => state.games.remove(("club", "game")))
+  expect not is_allowed("ann", state => put_game(edit state, "game"))
+  expect not is_allowed("bo", state => put_game(edit state, "other"))
+}
+
+test "a club has at most 100 mysteries" {
+  expect is_allowed("ann", state => for i in 1..100 { put_game(edit state, "{i}") })
+  expect not is_allowed("ann", state => for i in 0..100 { put_game(edit state, "{i}") })
 }

@@ -1,4 +1,6 @@
 // The building: how long it takes to walk between rooms, and what can be seen from each.
+import server/store
+
 pub const max_rooms = 24
 
 // The longest walk that still lets a theft fit in half an hour.
@@ -17,6 +19,8 @@ pub type Theater {
   walks: [[u8; max_rooms]; max_rooms],
   sights: [[Bool; max_rooms]; max_rooms],
 }
+
+pub Theater is store.Row
 
 // A passage goes both ways, and a sight line only one.
 pub fn Theater.new(room_count: Size, passages: [Passage], sight_lines: [SightLine]) -> Theater {

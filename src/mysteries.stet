@@ -1,0 +1,161 @@
+// The routes with which a director stages mysteries, and players read what everyone may know.
+import error
+import format
+import json { Json }
+import random
+import server/http { Created, Reply, Request, Response, SignedIn }
+import server/private_rows { Private }
+import server/verbs { Verbs }
+import ./access
+import ./clock_time { ClockTime }
+import ./game { Game }
+import ./mystery { Mystery }
+import ./refusals
+import ./schedule { DailyQuestions, DayCount, Schedule }
+import ./setting { Draft, Name, Setting }
+import ./state { database, Title }
+import ./theater { Room }
+
+pub fn add_routes(edit router: http.Router<Text>) {
+  // A setting may list a walk and a sight line for every pair of its rooms.
+  router.with(http.Options { max_body: 1 << 20 }, group => {
+    group.write("POST /clubs/:club/mysteries", create)
+  })
+
+  router.read("GET /clubs/:club/mysteries", list)
+  router.read("GET /clubs/:club/mysteries/:id", show)
+  router.write("DELETE /clubs/:club/mysteries/:id", delete)
+}
+
+data NewMystery is Json {
+  title: Title,
+  setting: Draft,
+  opens_at: Moment? = none,
+  days: DayCount = 7,
+  questions_per_day: DailyQuestions? = none,
+}
+
+const longest_notice = 24h * 366
+
+fn NewMystery.schedule(self, now: Moment) -> Schedule {
+  opens_at = @opens_at else now
+  if not now <= opens_at <= now + longest_notice {
+    fail refusals.unusable("bad_opening", "A mystery must open within the coming year.")
+  }
+
+  // By default, it takes two days to hear every alibi.
+  questions_per_day = @questions_per_day else max(3, @setting.characters.size.ceil_div(2))
+  Schedule { opens_at, days: @days, questions_per_day }
+}
+
+fn create(caller: SignedIn<Text>, request: Request, club: Str, new: NewMystery) -> Response {
+  database.write(request, caller, (state, tx) => {
+    access.viewer_for(state, caller, club).permit_directing()
+    schedule = new.schedule(tx.now)
+    setting = Setting(new.setting) catch flaw {
+      fail refusals.unusable("bad_setting", flaw.explanation())
+    }
+
+    // The evening is saved, and not its seed, so a later release can't change anyone's story.
+    var rng = random.new(Random.below(Int.max_value()))
+    game = Game(new.title, schedule, Mystery(edit rng, setting))
+    id = tx.new_id()
+    response = Created(briefing(id, game, tx.now)).respond()
+    state.games.insert((club, id), Private(club, game))
+    response
+  })
+}
+
+data Mysteries is Json { mysteries: List<Summary> }
+
+fn list(caller: SignedIn<Text>, request: Request, club: Str) -> Mysteries {
+  now = Clock.now()
+  database.read(request, state => {
+    viewer = access.viewer_for(state, caller, club)
+    keys = state.games.all().under(club).reversed().keys()
+    Mysteries { mysteries: keys.map(((_, id)) => summary(id, access.game(state, viewer, id), now)) }
+  })
+}
+
+fn show(caller: SignedIn<Text>, request: Request, club: Str, id: Str) -> Briefing {
+  now = Clock.now()
+  database.read(request, state => {
+    briefing(id, access.game(state, access.viewer_for(state, caller, club), id), now)
+  })
+}
+
+fn delete(caller: SignedIn<Text>, request: Request, club: Str, id: Str) -> Response {
+  database.write(request, caller, (state, _) => {
+    access.viewer_for(state, caller, club).permit_directing()
+    if not state.games.has((club, id)) { fail error.not_found() }
+    state.games.remove((club, id))
+    http.empty(204)
+  })
+}
+
+type Status = upcoming | open | closed
+
+data Summary is Json {
+  id: Text,
+  title: Text,
+  status: Status,
+  day: Int?,
+  days: Int,
+  questions_per_day: Int,
+  opens_at: Moment,
+  closes_at: Moment,
+}
+
+fn summary(id: Str, game: Game, now: Moment) -> Summary {
+  Schedule { opens_at, days, questions_per_day } = game.schedule
+  phase = game.schedule.phase(now)
+  Summary {
+    id,
+    title: game.title,
+    status: match phase {
+      :upcoming => :upcoming
+      :open(_) => :open
+      :closed => :closed
+    },
+    day: if phase is :open(day) { day } else { none },
+    days,
+    questions_per_day,
+    opens_at,
+    closes_at: game.schedule.closes_at(),
+  }
+}
+
+data Crime { room: Text, from: ClockTime, to: ClockTime, text: Text }
+data RoomView { name: Text, sees: List<Name>, minutes_to: Map<Text, Int> }
+
+data Briefing is Json {
+  summary: format.Flat<Summary>,
+  crime: Crime,
+  characters: List<Name>,
+  props: List<Name>,
+  rooms: List<RoomView>,
+}
+
+fn briefing(id: Str, game: Game, now: Moment) -> Briefing {
+  setting = game.setting()
+  room = setting.rooms[setting.crown_room]
+  (from, to) = (ClockTime(game.window().first), ClockTime(game.window().last))
+  text = "Between {from} and {to}, someone took the crown from its closed box in {room}."
+  Briefing {
+    summary: format.Flat { value: summary(id, game, now) },
+    crime: Crime { room, from, to, text },
+    characters: setting.characters,
+    props: setting.props,
+    rooms: setting.theater.rooms.map(each => room_view(setting, each)),
+  }
+}
+
+fn room_view(setting: Setting, room: Room) -> RoomView {
+  Setting { theater, rooms: names, .. } = setting
+  others = theater.rooms.filter(other => other != room)
+  RoomView {
+    name: names[room],
+    sees: others.filter(other => theater.sees(room, other)).map(other => names[other]),
+    minutes_to: Map.of(others, other => (Text(names[other]), theater.walk(room, other))),
+  }
+}

@@ -1,0 +1,50 @@
+import server/scenarios { day, wait }
+import ./scenes { found_club, playhouse_request, sign_up, stage_mystery, with_server }
+
+with scenarios
+
+test "players are told the crime and the map, and only the director stages or deletes" {
+  with_server(() => {
+    (ann, bo) = (sign_up("ann"), sign_up("bo"))
+    club = found_club(ann, ["bo"])
+    mystery = stage_mystery(ann, club)
+    told = bo.get(mystery)
+    expect told.text_at("crime.room") == "the prop store" and told.int_at("questions_per_day") == 3
+    expect told.json_at("rooms.0.sees") == `["the wings"]`
+    expect told.int_at("rooms.0.minutes_to.the wardrobe") == 5
+
+    expect bo.post("{club}/mysteries", playhouse_request()).status() == 403
+    expect bo.delete(mystery).status() == 403
+    expect ann.delete(mystery).status() == 204 and bo.get(mystery).status() == 404
+  })
+}
+
+test "next week's mystery can be staged ahead of time" {
+  with_server(() => {
+    ann = sign_up("ann")
+    club = found_club(ann, [])
+    _ = stage_mystery(ann, club)
+    next = stage_mystery(ann, club, `"opens_at":"2027-03-08T09:00:00Z",`)
+    expect ann.get(next).text_at("status") == "upcoming"
+    wait(day * 7)
+    listed = ann.get("{club}/mysteries")
+    expect listed.int_at("mysteries.0.day") == 1
+      and listed.text_at("mysteries.1.status") == "closed"
+  })
+}
+
+test "a mystery that couldn't be played is refused, with the reason" {
+  with_server(() => {
+    ann = sign_up("ann")
+    path = "{found_club(ann, [])}/mysteries"
+    refused = ann.post(path, playhouse_request().replace("Tybalt", "Fitz"))
+    expect refused.status() == 422 and refused.text_at("message") == "The name Fitz is used twice."
+    for fields in [`"opens_at":"2027-02-28T09:00:00Z",`, `"opens_at":"9999-12-31T09:00:00Z",`] {
+      expect ann.post(path, playhouse_request(fields)).text_at("error") == "bad_opening"
+    }
+
+    for fields in [`"days":1,`, `"questions_per_day":2,`] {
+      expect ann.post(path, playhouse_request(fields)).status() == 400
+    }
+  })
+}
