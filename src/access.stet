@@ -3,7 +3,7 @@
 import error
 import server/http { SignedIn }
 import server/private_rows { Private, Reader }
-import ./game { Game }
+import ./game { Game, Notebook }
 import ./state { Club, State }
 
 // A member of one club. The fields are private, so that handlers can't read a row themselves.
@@ -52,4 +52,13 @@ pub fn player_names(state: State, viewer: Viewer) -> List<Text> {
 
 pub fn game(state: State, viewer: Viewer, id: Str) -> Game {
   viewer.open(error.found(state.games.get((viewer.club(), id))))
+}
+
+// The viewer's own notebook, which is empty until they've played.
+pub fn notebook(state: State, viewer: Viewer, id: Str) -> Notebook {
+  viewer.open(state.notebooks.get((viewer.club(), id, viewer.member)) else return Notebook())
+}
+
+pub fn save_notebook(edit state: State, viewer: Viewer, id: Str, take changed: Notebook) {
+  state.notebooks.put((viewer.club(), id, viewer.member), Private(viewer.club(), changed))
 }

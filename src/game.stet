@@ -26,6 +26,8 @@ pub fn Game.solution(self, now: Moment) -> Solution? {
 
 // Only `Game.ask` makes one, so no question is answered without being counted.
 pub type Asked { pub readonly day: Day, pub readonly question: Question }
+pub Asked is store.Row
+
 pub data Accusation { day: Day, suspect: Person, verdict: Verdict }
 
 // One player's part in one game.
@@ -33,6 +35,8 @@ pub type Notebook {
   pub readonly asked: List<Asked> = [],
   pub readonly accusations: List<Accusation> = [],
 }
+
+pub Notebook is store.Row
 
 pub fn Notebook.new() -> Notebook { Notebook {} }
 
@@ -105,8 +109,24 @@ pub proof fn nobody_changes_their_story(
   }
 }
 
-// A question in a notebook, and a statement in its answer. Both count from 1.
+// A question in a notebook, and a statement in its answer. Both count from 1, as in "3.2".
 pub data Citation { question: Size, statement: Size }
+
+pub Citation is Shown {
+  fn text(self) -> Text { "{@question}.{@statement}" }
+}
+
+pub Citation is FromText {
+  misfit = "must be a statement's id, such as 3.2"
+
+  fn read(text: Str) -> Citation? {
+    (question, some(statement)) = text.cut('.') else return none
+    Citation {
+      question: try Size.of(try question.to_int()),
+      statement: try Size.of(try statement.to_int()),
+    }
+  }
+}
 
 fn Game.cited(self, notebook: Notebook, citations: [Citation], now: Moment) -> List<Statement> {
   citations.map(citation => @look_up(notebook, citation, now) else fail Refusal.unknown_statement)

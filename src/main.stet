@@ -13,6 +13,7 @@ import ./access
 import ./accounts
 import ./clubs
 import ./mysteries
+import ./play
 import ./refusals
 import ./state { database }
 
@@ -24,6 +25,7 @@ fn add_routes(edit router: http.Router<Text>) {
   accounts.add_routes(edit router)
   clubs.add_routes(edit router)
   mysteries.add_routes(edit router)
+  play.add_routes(edit router)
   router.health("/healthz", () => true)
 }
 

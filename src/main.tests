@@ -2,7 +2,7 @@
 import server/access_test { Customer }
 import server/request_search
 import server/scenarios
-import ./scenes { found_club, sign_up, stage_mystery, with_server }
+import ./scenes { ask, found_club, playhouse_request, sign_up, stage_mystery, with_server }
 
 with scenarios
 
@@ -10,7 +10,18 @@ with scenarios
 fn set_up_customer(name: Str) -> Customer {
   (director, player, spare) = (sign_up(name), sign_up("{name}player"), sign_up("{name}spare"))
   club = found_club(director, ["{name}player", "{name}spare"], "{name} club")
-  _ = stage_mystery(director, club)
+  suspect = "{name} understudy"
+  staged = director.post("{club}/mysteries", playhouse_request().replace("Tybalt", suspect))
+  mystery = "{club}/mysteries/{staged.text_at("id")}"
+  _ = stage_mystery(
+    director,
+    club,
+    `"opens_at":"2027-12-01T09:00:00Z","days":2,"questions_per_day":3,`,
+  )
+  for person in [director, player] {
+    expect ask(person, mystery, suspect, "whereabouts", "20:00").status() == 202
+  }
+
   Customer {
     people: [director, player],
     leavers: [(spare, director.new_request("DELETE", "{club}/players/{name}spare", ""))],

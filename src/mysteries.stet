@@ -88,7 +88,7 @@ fn delete(caller: SignedIn<Text>, request: Request, club: Str, id: Str) -> Respo
   database.write(request, caller, (state, _) => {
     access.viewer_for(state, caller, club).permit_directing()
     if not state.games.has((club, id)) { fail error.not_found() }
-    state.games.remove((club, id))
+    state.remove_game(club, id)
     http.empty(204)
   })
 }

@@ -2,10 +2,27 @@
 import error { Error }
 import json { Json }
 import server/http { Request, Response }
+import ./game { Refusal }
 
 // A 422 whose message may repeat what the client wrote, since it isn't logged.
 pub fn unusable(code: Literal, message: Str) -> Error {
   error.with_sentence(error.new(422, code: "{code}"), `{message}`, [("message", message)])
+}
+
+pub fn of_move(refusal: Refusal) -> Error {
+  reason: error.Sentence = match refusal {
+    :not_open_yet => "This mystery hasn't opened yet."
+    :closed => "This mystery is over."
+    :already_solved => "You've already caught the thief."
+    :last_day => "No answer would come in time. The last day is for accusations."
+    :out_of_questions => "You've asked all of today's questions."
+    :already_asked => "You've asked that before, and nobody changes their story."
+    :already_accused => "You've made today's accusation."
+    :unknown_statement =>
+      return unusable("unknown_statement", "Cite only statements in your notebook.")
+  }
+
+  error.conflict(reason, "{refusal}")
 }
 
 data ErrorBody is Json { error: Text, message: Text }

@@ -1,6 +1,6 @@
 // Helpers for the tests that run the real server on a simulated network, disk and clock.
 import json
-import server/scenarios { TestClient, anonymous, as_user }
+import server/scenarios { Reply, TestClient, anonymous, as_user }
 import ./fixtures
 import ./main
 
@@ -31,4 +31,9 @@ pub fn playhouse_request(fields: Str = "") -> Text {
 pub fn stage_mystery(director: TestClient, club: Str, fields: Str = "") -> Text {
   id = director.post("{club}/mysteries", playhouse_request(fields)).text_at("id")
   "{club}/mysteries/{id}"
+}
+
+pub fn ask(player: TestClient, mystery: Str, speaker: Str, about: Str, from: Str) -> Reply {
+  body = json.object().put("ask", speaker).put("about", about).put("from", from).finish()
+  player.post("{mystery}/questions", body)
 }

@@ -44,6 +44,7 @@ pub Setting is store.Row
 
 pub type Flaw =
   | repeated_name(Text)
+  | reserved_name(Text)
   | unknown_room(Text)
   | too_far_apart(Text, Text)
   | crown_in_plain_sight
@@ -51,6 +52,7 @@ pub type Flaw =
 pub fn Flaw.explanation(self) -> Text {
   match self {
     :repeated_name(name) => "The name {name} is used twice."
+    :reserved_name(name) => "The name {name} is kept for a kind of question."
     :unknown_room(name) => "{name} isn't one of the rooms."
     :too_far_apart(from, to) => "There's no way to walk from {from} to {to} in {max_walk} minutes."
     :crown_in_plain_sight => "At least two rooms must have no view of the crown's room."
@@ -61,7 +63,9 @@ pub fn Setting.new(draft: Draft) -> Setting {
   Draft { characters, rooms, props, .. } = draft
   var used = Set<Text>()
   for name in characters + rooms + props {
-    if not used.add(unicode.name_key(name)) { fail Flaw.repeated_name(name) }
+    key = unicode.name_key(name)
+    if key is "whereabouts" | "everyone" { fail Flaw.reserved_name(name) }
+    if not used.add(key) { fail Flaw.repeated_name(name) }
   }
 
   theater = draft.theater()

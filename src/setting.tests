@@ -14,6 +14,7 @@ test "a sight line goes both ways, unless it says not" {
 test "a name can't stand for two things" {
   draft = Draft { ..playhouse_draft(), props: ["fitz"] }
   expect Setting(draft) fails Flaw.repeated_name("fitz")
+  expect Setting(Draft { ..draft, props: ["Everyone"] }) fails Flaw.reserved_name("Everyone")
 }
 
 test "every room has to exist and be within reach" {

@@ -2,7 +2,7 @@
 import server/private_rows { Private }
 import server/saved_state { Tx }
 import server/store
-import ./game { Game }
+import ./game { Game, Notebook }
 
 const max_clubs_directed = 10
 const max_players = 100
@@ -29,6 +29,13 @@ pub SeatIndexes is store.Indexes<(Text, Text), Private<Seat>> {
   fn add_keys(edit self, key: (Text, Text), _stored: Private<Seat>) { @member.add(key.1) }
 }
 
+pub type NotebookKey = (Text, Text, Text)  // A club, a game and a member.
+pub data NotebookIndexes { member: store.Index<Text> }
+
+pub NotebookIndexes is store.Indexes<NotebookKey, Private<Notebook>> {
+  fn add_keys(edit self, key: NotebookKey, _stored: Private<Notebook>) { @member.add(key.2) }
+}
+
 // The owner of each Private row is its club.
 pub type State {
   pub clubs: store.Table<Text, Private<Club>, store.InMemory, ClubIndexes> = store.Table(),
@@ -36,6 +43,9 @@ pub type State {
   pub seats: store.Table<(Text, Text), Private<Seat>, store.InMemory, SeatIndexes> = store.Table(),
   // By club and id.
   pub games: store.Table<(Text, Text), Private<Game>> = store.Table(),
+  // A notebook outlasts its seat, so that leaving and coming back gains no questions.
+  pub notebooks: store.Table<NotebookKey, Private<Notebook>, store.InMemory, NotebookIndexes> =
+    store.Table(),
 }
 
 pub State is store.Tables
@@ -50,26 +60,34 @@ pub fn State.directs(self, member: Str, club: Str) -> Bool { @clubs_directed_by(
 
 pub fn State.remove_club(edit self, club: Str) {
   // A new table won't compile until it's listed here.
-  State { clubs: _, seats: _, games: _ } = self
+  State { clubs: _, seats: _, games: _, notebooks: _ } = self
   @clubs.remove(club)
   _ = @seats.remove_range(:under(club))
   _ = @games.remove_range(:under(club))
+  _ = @notebooks.remove_range(:under(club))
+}
+
+pub fn State.remove_game(edit self, club: Str, id: Str) {
+  @games.remove((club, id))
+  _ = @notebooks.remove_range(:under((club, id)))
 }
 
 // Deletes a removed member's rows, and the clubs that they direct. The library calls it as that
 // member.
 pub fn State.remove_member(edit self, edit tx: Tx, _member_id: Str) {
   // A new table won't compile until it's listed here.
-  State { clubs: _, seats: _, games: _ } = self
+  State { clubs: _, seats: _, games: _, notebooks: _ } = self
   for club in @clubs_directed_by(tx.user_id) { @remove_club(club) }
   for key in @seats.all_with_key(it => it.member, tx.user_id).keys() { @seats.remove(key) }
+  for key in @notebooks.all_with_key(it => it.member, tx.user_id).keys() { @notebooks.remove(key) }
 }
 
 pub State is saved_state.Stored {
   keeps_members = true
 
   fn rules(before: State, after: State, edit tx: Tx) {
-    State { clubs, seats, games } = after  // A new table won't compile until it's listed here.
+    // A new table won't compile until it's listed here.
+    State { clubs, seats, games, notebooks } = after
     user = copy tx.user_id
     directed = before.clubs_directed_by(user) + after.clubs_directed_by(user)
 
@@ -90,6 +108,12 @@ pub State is saved_state.Stored {
     })
 
     tx.guard_rule("a mystery is only staged or deleted, and by the director", fixed_games)
+
+    own_notebooks = notebooks.all_changes(before.notebooks, ((club, id, member), _, new_row) => {
+      if games.has((club, id)) { member == user } else { new_row is none }
+    })
+
+    tx.guard_rule("only its player changes a notebook, until its mystery goes", own_notebooks)
 
     tx.guard_rule(
       "a member directs a limited number of clubs",

@@ -11,6 +11,7 @@ fn is_allowed(user: Str, make_edit: fn(edit State)) -> Bool {
   put_club(edit before, "club", "ann")
   for member in ["ann", "bo"] { put_seat(edit before, member) }
   put_game(edit before, "game", seed: 0)
+  put_notebook(edit before, "bo")
   var after = copy before, tx = saved_state.fake_tx(user, Moment.epoch())
   make_edit(edit after)
   saved_state.run_rules(before, after, edit tx)
@@ -30,6 +31,10 @@ fn put_game(edit state: State, id: Str, seed: Int = 1) {
   schedule = Schedule { opens_at: Moment.epoch(), days: 7, questions_per_day: 3 }
   game = Game("Test", schedule, Mystery(edit rng, playhouse()))
   state.games.put(("club", id), Private("club", game))
+}
+
+fn put_notebook(edit state: State, member: Str) {
+  state.notebooks.put(("club", "game", member), Private("club", Notebook()))
 }
 
 test "a club is only founded or deleted, and by its director" {
@@ -61,4 +66,21 @@ test "a mystery is only staged or deleted, and by the director" {
 test "a club has at most 100 mysteries" {
   expect is_allowed("ann", state => for i in 1..100 { put_game(edit state, "{i}") })
   expect not is_allowed("ann", state => for i in 0..100 { put_game(edit state, "{i}") })
+}
+
+test "only its player changes a notebook, until its mystery goes" {
+  expect is_allowed("ann", state => put_notebook(edit state, "ann"))
+  expect is_allowed("ann", state => state.remove_game("club", "game"))
+  expect not is_allowed("ann", state => state.notebooks.remove(("club", "game", "bo")))
+  expect not is_allowed("bo", state => put_notebook(edit state, "ann"))
+}
+
+test "notebooks go with their player, their mystery or their club" {
+  var state = State {}, tx = saved_state.fake_tx("bo", Moment.epoch())
+  put_game(edit state, "game")
+  for member in ["ann", "bo"] { put_notebook(edit state, member) }
+  state.remove_member(edit tx, "bo")
+  expect state.notebooks.all().keys() == [("club", "game", "ann")]
+  if each(true, false) { state.remove_game("club", "game") } else { state.remove_club("club") }
+  expect state.notebooks.size() == 0 and state.games.size() == 0
 }

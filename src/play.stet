@@ -1,0 +1,102 @@
+// The routes with which a player works on a mystery.
+import json { Json }
+import unicode
+import server/http { Accepted, Reply, Request, Response, SignedIn }
+import server/verbs { Verbs }
+import ./access
+import ./clock_time { ClockTime }
+import ./game { Asked, Citation, Game }
+import ./refusals
+import ./setting { Name, Person, Setting }
+import ./state { database }
+import ./testimony { Question, Topic }
+import ./views { statement_view, StatementView }
+import ./wording
+
+pub fn add_routes(edit router: http.Router<Text>) {
+  router.write("POST /clubs/:club/mysteries/:id/questions", ask)
+  router.read("GET /clubs/:club/mysteries/:id/notebook", show_notebook)
+}
+
+data NewQuestion is Json { ask: Name, about: Name, from: ClockTime }
+
+fn NewQuestion.resolve(self, setting: Setting) -> Question {
+  speaker = character(setting, @ask)
+  about = unicode.name_key(@about)
+  topic: Topic = if about == "whereabouts" {
+    :whereabouts
+  } else if about == "everyone" {
+    :everyone
+  } else if setting.find_person(@about) is some(person) {
+    if person == speaker { :whereabouts } else { :person(person) }
+  } else if setting.find_prop(@about) is some(prop) {
+    :prop(prop)
+  } else {
+    fail refusals.unusable(
+      "unknown_topic",
+      `Ask about "whereabouts", "everyone", a character or a prop.`,
+    )
+  }
+
+  Question { speaker, topic, from: @from.minute }
+}
+
+fn character(setting: Setting, name: Str) -> Person {
+  setting.find_person(name)
+    else fail refusals.unusable("unknown_character", "{name} isn't in the cast.")
+}
+
+fn ask(caller: SignedIn<Text>, request: Request, club: Str, id: Str, new: NewQuestion) -> Response {
+  database.write(request, caller, (state, tx) => {
+    viewer = access.viewer_for(state, caller, club)
+    game = access.game(state, viewer, id)
+    question = new.resolve(game.setting())
+    var notebook = access.notebook(state, viewer, id)
+    game.ask(edit notebook, question, tx.now) catch refusal { fail refusals.of_move(refusal) }
+    access.save_notebook(edit state, viewer, id, notebook)
+    number = notebook.asked.size
+    Accepted(question_view(game, number, notebook.asked[number - 1], tx.now)).respond()
+  })
+}
+
+// `statements` is left out until the answer is due.
+data QuestionView is Json {
+  number: Int,
+  day: Int,
+  text: Text,
+  answer_at: Moment,
+  statements: List<StatementView>?,
+  note: Text?,
+}
+
+fn question_view(game: Game, number: Size, asked: Asked, now: Moment) -> QuestionView {
+  statements = game.answer(asked, now).map(answer => List.filled_by(answer.size, at => {
+    statement_view(game.setting(), answer[at], Citation { question: number, statement: at + 1 })
+  }))
+
+  QuestionView {
+    number,
+    day: asked.day,
+    text: wording.question(game.setting(), asked.question),
+    answer_at: game.schedule.end_of(asked.day),
+    note: if statements is some([]) { "I was in the corridors, and saw nobody." } else { none },
+    statements,
+  }
+}
+
+data NotebookView is Json { questions_left_today: Int, questions: List<QuestionView> }
+
+fn show_notebook(caller: SignedIn<Text>, request: Request, club: Str, id: Str) -> NotebookView {
+  now = Clock.now()
+  database.read(request, state => {
+    viewer = access.viewer_for(state, caller, club)
+    (game, notebook) = (access.game(state, viewer, id), access.notebook(state, viewer, id))
+    NotebookView {
+      questions_left_today: game.questions_left(notebook, now),
+      questions: List.filled_by(
+        notebook.asked.size,
+        at => question_view(game, at + 1, notebook.asked[at], now),
+      ),
+    }
+  })
+}

@@ -1,0 +1,82 @@
+import tasks
+import server/scenarios { day, power_loss, start, TestClient, wait }
+import ./scenes { found_club, named, sign_up, stage_mystery, with_server }
+
+with scenarios
+
+// Runs a scene with Ann, who directs, Bo, and the path of a mystery that has just opened.
+fn with_mystery(scene: fn(TestClient, TestClient, Str)) {
+  with_server(() => {
+    (ann, bo) = (sign_up("ann"), sign_up("bo"))
+    scene(ann, bo, stage_mystery(ann, found_club(ann, ["bo"])))
+  })
+}
+
+fn ask_fitz(player: TestClient, mystery: Str, minute: Int) -> scenarios.Reply {
+  scenes.ask(player, mystery, "Fitz", "whereabouts", "20:{minute.zero_pad(2)}")
+}
+
+test "an answer comes the next day, and is the same for a later player after a restart" {
+  with_mystery((ann, bo, mystery) => {
+    expect ask_fitz(bo, mystery, 0).text_at("text") == "Fitz, where were you from 20:00 to 20:29?"
+    wait(23h)
+    expect not bo.get("{mystery}/notebook").contains("statements")
+    wait(1h)
+    heard = bo.get("{mystery}/notebook")
+    expect heard.text_at("questions.0.statements.0.id") == "1.1"
+    expect ann.get("{mystery}/notebook").int_at("questions.size") == 0
+
+    power_loss()
+    start([])
+    expect scenes.ask(ann, mystery, "fitz", "FITZ", "20:00").status() == 202
+    wait(day)
+    expect ann.get("{mystery}/notebook").json_at("questions.0.statements")
+      == heard.json_at("questions.0.statements")
+  })
+}
+
+test "a question that makes no sense, or was asked before, costs nothing" {
+  with_mystery((_, bo, mystery) => {
+    expect scenes.ask(bo, mystery, "Fitz", "the skull", "20:00").status() == 202
+    expect scenes.ask(bo, mystery, "Fitz", "the skull", "20:00").text_at("error") == "already_asked"
+    expect scenes.ask(bo, mystery, "Puck", "everyone", "20:00").text_at("error")
+      == "unknown_character"
+    expect scenes.ask(bo, mystery, "Fitz", "the weather", "20:00").text_at("error")
+      == "unknown_topic"
+    expect scenes.ask(bo, mystery, "Fitz", "everyone", "23:00").status() == 400
+    expect bo.get("{mystery}/notebook").int_at("questions_left_today") == 2
+  })
+}
+
+test "players who ask all at once get three questions each" {
+  with_mystery((ann, bo, mystery) => {
+    statuses = simulate(only: [], () => {
+      tasks.map_index(8, i => ask_fitz(if i < 4 { ann } else { bo }, mystery, i).status())
+    })
+
+    for own in statuses.chunks(4) { expect own.sorted() == [202, 202, 202, 409] }
+  })
+}
+
+test "leaving the club and coming back gains no questions" {
+  with_mystery((ann, bo, mystery) => {
+    for minute in 0..3 { expect ask_fitz(bo, mystery, minute).status() == 202 }
+    players = "{mystery.cut_text("/mysteries").0}/players"
+    expect bo.delete("{players}/bo").status() == 204
+    expect ann.post(players, named("bo")).status() == 204
+    expect ask_fitz(bo, mystery, 3).text_at("error") == "out_of_questions"
+  })
+}
+
+test "whatever fails, an accepted question is kept, and a retry isn't counted twice" {
+  with_mystery((_, bo, mystery) => {
+    replies = simulate(() => tasks.map_index(2, i => ask_fitz(bo, mystery, i)))
+    saved = bo.get("{mystery}/notebook")
+    for i, reply in replies {
+      if reply.end is :status(202) { expect saved.contains(reply.text_at("text")) }
+      _ = ask_fitz(bo, mystery, i)
+    }
+
+    expect bo.get("{mystery}/notebook").int_at("questions.size") == 2
+  })
+}

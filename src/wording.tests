@@ -1,0 +1,17 @@
+import ./fixtures { barnaby, cressida, lantern, olga, playhouse, stage, wings }
+import ./testimony { Scene }
+
+test "a statement says who was where, carrying what" {
+  seen = Sighting { person: barnaby, spot: Spot { room: wings, prop: lantern } }
+  scene = Scene { spot: Spot { room: stage }, seen: [seen], unseen: [cressida, 3, 5] }
+  said = Statement { speaker: olga, span: Span { first: 59, last: 61 }, scene }
+  expect statement(playhouse(), said)
+    == "I was in the stage from 19:59 to 20:01, empty-handed. "
+      + "I could see Barnaby in the wings, carrying the lantern. "
+      + "There was no sign of Cressida, Fitz or Tybalt."
+}
+
+test "a question names the minutes that it covers" {
+  asked = Question { speaker: olga, topic: :person(barnaby), from: 179 }
+  expect question(playhouse(), asked) == "Dame Olga, what did you see of Barnaby at 21:59?"
+}
