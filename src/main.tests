@@ -2,7 +2,7 @@
 import server/access_test { Customer }
 import server/request_search
 import server/scenarios
-import ./scenes { ask, found_club, playhouse_request, sign_up, stage_mystery, with_server }
+import ./scenes { accuse, ask, found_club, playhouse_request, sign_up, stage_mystery, with_server }
 
 with scenarios
 
@@ -21,6 +21,9 @@ fn set_up_customer(name: Str) -> Customer {
   for person in [director, player] {
     expect ask(person, mystery, suspect, "whereabouts", "20:00").status() == 202
   }
+
+  scenarios.wait(scenarios.day)
+  expect accuse(player, mystery, suspect, ["1.1", "1.1"]).status() == 201
 
   Customer {
     people: [director, player],

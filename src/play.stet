@@ -1,11 +1,11 @@
 // The routes with which a player works on a mystery.
 import json { Json }
 import unicode
-import server/http { Accepted, Reply, Request, Response, SignedIn }
+import server/http { Accepted, Created, Reply, Request, Response, SignedIn }
 import server/verbs { Verbs }
 import ./access
 import ./clock_time { ClockTime }
-import ./game { Asked, Citation, Game }
+import ./game { Accusation, Asked, Citation, Game }
 import ./refusals
 import ./setting { Name, Person, Setting }
 import ./state { database }
@@ -15,6 +15,7 @@ import ./wording
 
 pub fn add_routes(edit router: http.Router<Text>) {
   router.write("POST /clubs/:club/mysteries/:id/questions", ask)
+  router.write("POST /clubs/:club/mysteries/:id/accusations", accuse)
   router.read("GET /clubs/:club/mysteries/:id/notebook", show_notebook)
 }
 
@@ -84,7 +85,54 @@ fn question_view(game: Game, number: Size, asked: Asked, now: Moment) -> Questio
   }
 }
 
-data NotebookView is Json { questions_left_today: Int, questions: List<QuestionView> }
+// Two statements are always enough. The limit stops a player from citing their whole notebook, and
+// leaving the detective work to the judge.
+type Argument = List<Citation> where 2 <= it.size <= 4
+
+data NewAccusation is Json { suspect: Name, statements: Argument }
+
+fn accuse(
+  caller: SignedIn<Text>,
+  request: Request,
+  club: Str,
+  id: Str,
+  new: NewAccusation,
+) -> Response {
+  database.write(request, caller, (state, tx) => {
+    viewer = access.viewer_for(state, caller, club)
+    game = access.game(state, viewer, id)
+    suspect = character(game.setting(), new.suspect)
+    var notebook = access.notebook(state, viewer, id)
+    accusation = game.accuse(edit notebook, suspect, new.statements, tx.now) catch refusal {
+      fail refusals.of_move(refusal)
+    }
+
+    access.save_notebook(edit state, viewer, id, notebook)
+    Created(accusation_view(game.setting(), accusation)).respond()
+  })
+}
+
+data AccusationView is Json { day: Int, suspect: Name, verdict: Text, text: Text }
+
+fn accusation_view(setting: Setting, accusation: Accusation) -> AccusationView {
+  Accusation { day, suspect, verdict } = accusation
+  AccusationView {
+    day,
+    suspect: setting.characters[suspect],
+    verdict: match verdict {
+      :caught(_) => "caught"
+      :wrong_suspect(_) => "wrong_suspect"
+      :alibi_stands => "alibi_stands"
+    },
+    text: wording.verdict(setting, suspect, verdict),
+  }
+}
+
+data NotebookView is Json {
+  questions_left_today: Int,
+  questions: List<QuestionView>,
+  accusations: List<AccusationView>,
+}
 
 fn show_notebook(caller: SignedIn<Text>, request: Request, club: Str, id: Str) -> NotebookView {
   now = Clock.now()
@@ -97,6 +145,7 @@ fn show_notebook(caller: SignedIn<Text>, request: Request, club: Str, id: Str) -
         notebook.asked.size,
         at => question_view(game, at + 1, notebook.asked[at], now),
       ),
+      accusations: notebook.accusations.map(each => accusation_view(game.setting(), each)),
     }
   })
 }

@@ -1,5 +1,6 @@
 import tasks
 import server/scenarios { day, power_loss, start, TestClient, wait }
+import ./detective { find_lead, question_everyone }
 import ./scenes { found_club, named, sign_up, stage_mystery, with_server }
 
 with scenarios
@@ -78,5 +79,45 @@ test "whatever fails, an accepted question is kept, and a retry isn't counted tw
     }
 
     expect bo.get("{mystery}/notebook").int_at("questions.size") == 2
+  })
+}
+
+test "a player who compares the statements catches the thief" {
+  with_server(() => {
+    ann = sign_up("ann")
+    mystery = stage_mystery(ann, found_club(ann, []), `"questions_per_day":18,`)
+    question_everyone([ann], mystery)
+    detective.Lead { suspect, witness, statements } = find_lead(ann, mystery)
+
+    // These are refused, and don't use up the day's accusation.
+    expect scenes.accuse(ann, mystery, suspect, ["37.1", "1.1"]).text_at("error")
+      == "unknown_statement"
+    expect scenes.accuse(ann, mystery, suspect, List.filled(5, statements[0])).status() == 400
+    expect scenes.accuse(ann, mystery, suspect, ["1", "x.y"]).status() == 400
+
+    expect scenes.accuse(ann, mystery, witness, statements).text_at("verdict") == "wrong_suspect"
+    expect scenes.accuse(ann, mystery, suspect, statements).text_at("error") == "already_accused"
+    wait(day)
+    hunch = scenes.accuse(ann, mystery, suspect, [statements[0], statements[0]])
+    expect hunch.text_at("verdict") == "alibi_stands"
+    wait(day)
+    expect scenes.accuse(ann, mystery, suspect, statements).text_at("verdict") == "caught"
+    expect ann.get("{mystery}/notebook").text_at("accusations.2.verdict") == "caught"
+    expect ask_fitz(ann, mystery, 0).text_at("error") == "already_solved"
+  })
+}
+
+test "of several accusations made at once, only one is heard" {
+  with_mystery((_, bo, mystery) => {
+    for minute in 0..2 { _ = ask_fitz(bo, mystery, minute) }
+    wait(day)
+    statuses = simulate(only: [], () => {
+      tasks.map(
+        ["Fitz", "Tybalt"],
+        name => scenes.accuse(bo, mystery, name, ["1.1", "2.1"]).status(),
+      )
+    })
+
+    expect statuses.sorted() == [201, 409]
   })
 }

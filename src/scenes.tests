@@ -37,3 +37,8 @@ pub fn ask(player: TestClient, mystery: Str, speaker: Str, about: Str, from: Str
   body = json.object().put("ask", speaker).put("about", about).put("from", from).finish()
   player.post("{mystery}/questions", body)
 }
+
+pub fn accuse(player: TestClient, mystery: Str, suspect: Str, statements: List<Text>) -> Reply {
+  body = json.object().put("suspect", suspect).put("statements", statements).finish()
+  player.post("{mystery}/accusations", body)
+}

@@ -1,7 +1,9 @@
-// Puts questions and statements into English, with the director's names.
+// Puts questions, statements and verdicts into English, with the director's names.
 import ./clock_time { ClockTime }
+import ./contradiction { Clash }
 import ./evening { Span, Spot }
-import ./setting { Setting }
+import ./mystery { Verdict }
+import ./setting { Person, Setting }
 import ./testimony { Question, Sighting, Statement }
 
 pub fn question(setting: Setting, asked: Question) -> Text {
@@ -27,6 +29,36 @@ pub fn statement(setting: Setting, said: Statement) -> Text {
   if scene.unseen.is_empty() { return text }
   text
     + " There was no sign of {either(scene.unseen.map(person => Text(setting.characters[person])))}."
+}
+
+pub fn verdict(setting: Setting, suspect: Person, given: Verdict) -> Text {
+  name = setting.characters[suspect]
+  match given {
+    :caught(why) => "{clash(setting, why)} The alibi is broken: {name} took the crown!"
+    :wrong_suspect(why) => "{clash(setting, why)} Someone is lying, but it isn't {name}."
+    :alibi_stands => "Nothing that you cite contradicts a cited statement by {name}."
+  }
+}
+
+pub fn clash(setting: Setting, found: Clash) -> Text {
+  Setting { characters, rooms, props, theater, .. } = setting
+  match found {
+    :too_far(traveler, from, to, minutes) => {
+      name = match traveler {
+        :person(person) => characters[person]
+        :prop(prop) => props[prop]
+      }
+
+      both = "The statements put {name} in {rooms[from]} and in {rooms[to]}"
+      if minutes == 0 { return "{both} at the same time." }
+      "{both} only {minutes.with_noun("minute", "minutes")} apart, and the walk takes {theater.walk(from, to)}."
+    }
+    :two_carriers(prop) => "Two people can't both have been carrying {props[prop]}."
+    :different_props(person) => "The statements disagree on what {characters[person]} was carrying."
+    :not_seen(Sighting { person, spot }, watcher, from) => {
+      "From {rooms[from]}, {characters[watcher]} would have seen {characters[person]} in {rooms[spot.room]}."
+    }
+  }
 }
 
 fn during(span: Span) -> Text {

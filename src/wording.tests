@@ -15,3 +15,10 @@ test "a question names the minutes that it covers" {
   asked = Question { speaker: olga, topic: :person(barnaby), from: 179 }
   expect question(playhouse(), asked) == "Dame Olga, what did you see of Barnaby at 21:59?"
 }
+
+test "a verdict explains the clash" {
+  hurried = Clash.too_far(:person(olga), stage, fixtures.foyer, 1)
+  expect verdict(playhouse(), olga, :caught(hurried))
+    == "The statements put Dame Olga in the stage and in the foyer only 1 minute apart, "
+      + "and the walk takes 3. The alibi is broken: Dame Olga took the crown!"
+}
