@@ -3,7 +3,7 @@
 import error
 import server/http { SignedIn }
 import server/private_rows { Private, Reader }
-import ./game { Game, Notebook }
+import ./game { Game, Notebook, Standing }
 import ./state { Club, State }
 
 // A member of one club. The fields are private, so that handlers can't read a row themselves.
@@ -61,4 +61,13 @@ pub fn notebook(state: State, viewer: Viewer, id: Str) -> Notebook {
 
 pub fn save_notebook(edit state: State, viewer: Viewer, id: Str, take changed: Notebook) {
   state.notebooks.put((viewer.club(), id, viewer.member), Private(viewer.club(), changed))
+}
+
+// All that a member may know of the others' notebooks.
+pub fn standings(state: State, viewer: Viewer, id: Str) -> List<Standing> {
+  if not state.games.has((viewer.club(), id)) { fail error.not_found() }
+  state.seats.all().under(viewer.club()).to_list().filter_map((((_, member), seat)) => {
+    stored = try state.notebooks.get((viewer.club(), id, member))
+    viewer.open(stored).standing(viewer.open(seat).name)
+  })
 }

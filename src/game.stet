@@ -44,6 +44,26 @@ pub fn Notebook.solved_on(self) -> Day? {
   @accusations.first_where(accusation => accusation.verdict is :caught(_))?.day
 }
 
+// How a player is doing. It names no suspect, so it spoils nothing for the others.
+pub data Standing { player: Text, solved_on_day: Day?, failed_accusations: Int, questions: Int }
+
+pub fn Notebook.standing(self, player: Str) -> Standing {
+  Standing {
+    player,
+    solved_on_day: @solved_on(),
+    failed_accusations: @accusations.count(accusation => accusation.verdict is not :caught(_)),
+    questions: @asked.size,
+  }
+}
+
+// Being right counts for more than being quick, so it pays to wait for a second witness.
+pub fn ranked(standings: [Standing]) -> List<Standing> {
+  standings.sorted_by(standing => match standing.solved_on_day {
+    some(day) => (0, standing.failed_accusations, Int(day), standing.questions, standing.player[..])
+    none => (1, 0, 0, 0, standing.player[..])
+  })
+}
+
 pub type Refusal =
   | not_open_yet
   | closed

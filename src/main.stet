@@ -15,6 +15,7 @@ import ./clubs
 import ./mysteries
 import ./play
 import ./refusals
+import ./results
 import ./state { database }
 
 // A club's rows can only be read for one of its members. That takes this claim and those on
@@ -26,6 +27,7 @@ fn add_routes(edit router: http.Router<Text>) {
   clubs.add_routes(edit router)
   mysteries.add_routes(edit router)
   play.add_routes(edit router)
+  results.add_routes(edit router)
   router.health("/healthz", () => true)
 }
 

@@ -2,6 +2,7 @@
 import server/access_test { Customer }
 import server/request_search
 import server/scenarios
+import server/two_worlds
 import ./scenes { accuse, ask, found_club, playhouse_request, sign_up, stage_mystery, with_server }
 
 with scenarios
@@ -22,7 +23,14 @@ fn set_up_customer(name: Str) -> Customer {
     expect ask(person, mystery, suspect, "whereabouts", "20:00").status() == 202
   }
 
-  scenarios.wait(scenarios.day)
+  short = director.post(
+    "{club}/mysteries",
+    playhouse_request(`"days":2,`).replace("the prop store", "{name} store"),
+  )
+  scenarios.move_clock(scenarios.day * 2)
+  expect director.get("{club}/mysteries/{short.text_at("id")}/solution").status() == 200
+  expect sign_up("{name}gone").call("DELETE", "/me", `{"password":"break a leg tonight"}`).status()
+    == 204
   expect accuse(player, mystery, suspect, ["1.1", "1.1"]).status() == 201
 
   Customer {
@@ -41,5 +49,24 @@ test "each route keeps clubs apart" {
 }
 
 test "no sequence of requests breaks a rule" (seed: request_search.Seed) {
+  set_time_limit(5m)
   request_search.run(with_server, seed, set_up_customer)
+}
+
+test "nobody else can tell what a player has asked" {
+  two_worlds.run(with_server, worlds => {
+    (ann, bo) = (sign_up("ann"), sign_up("bo"))
+    mystery = stage_mystery(ann, found_club(ann, ["bo"]))
+    _ = worlds.secretly_either(
+      owner: bo,
+      outsiders: [ann, scenarios.anonymous()],
+      () => ask(bo, mystery, "Fitz", "whereabouts", "20:00"),
+      () => ask(bo, mystery, "Tybalt", "everyone", "21:00"),
+    )
+
+    scenarios.wait(scenarios.day)
+    for outsider in [ann, scenarios.anonymous()] {
+      _ = accuse(outsider, mystery, "Fitz", ["1.1", "1.2"])
+    }
+  })
 }

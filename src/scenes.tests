@@ -7,7 +7,8 @@ import ./main
 pub fn with_server(scene: fn()) { scenarios.run(main.main, scene) }
 
 pub fn sign_up(name: Str) -> TestClient {
-  as_user(name).with_login(anonymous().post("/join", "name={name}&password={name}+password", :form))
+  as_user(name)
+    .with_login(anonymous().post("/join", "name={name}&password=break+a+leg+tonight", :form))
 }
 
 pub fn named(name: Str) -> Text { json.object().put("name", name).finish() }

@@ -1,0 +1,67 @@
+// The routes for how a mystery turned out: the standings, and the solution once it has closed.
+import error
+import json { Json }
+import server/http { Request, SignedIn }
+import server/verbs { Verbs }
+import ./access
+import ./clock_time { ClockTime }
+import ./game { Standing }
+import ./mystery { Clue, Solution }
+import ./setting { Name, Setting }
+import ./state { database }
+import ./views { statement_view, StatementView }
+import ./wording
+
+pub fn add_routes(edit router: http.Router<Text>) {
+  router.read("GET /clubs/:club/mysteries/:id/standings", show_standings)
+  router.read("GET /clubs/:club/mysteries/:id/solution", show_solution)
+}
+
+data Standings is Json { standings: List<Standing> }
+
+fn show_standings(caller: SignedIn<Text>, request: Request, club: Str, id: Str) -> Standings {
+  database.read(request, state => {
+    standings = access.standings(state, access.viewer_for(state, caller, club), id)
+    Standings { standings: game.ranked(standings) }
+  })
+}
+
+data ClueView { question: Text, statement: StatementView }
+data ExposureView { alibi: ClueView, rebuttal: ClueView, text: Text }
+
+data SolutionView is Json {
+  thief: Name,
+  taken_at: ClockTime,
+  confession: List<Text>,
+  evidence: List<ExposureView>,
+}
+
+fn show_solution(caller: SignedIn<Text>, request: Request, club: Str, id: Str) -> SolutionView {
+  now = Clock.now()
+  database.read(request, state => {
+    played = access.game(state, access.viewer_for(state, caller, club), id)
+    solution = played.solution(now)
+      else fail error.conflict("The solution is sealed until the mystery closes.", "not_closed_yet")
+    solution_view(played.setting(), solution)
+  })
+}
+
+fn solution_view(setting: Setting, solution: Solution) -> SolutionView {
+  SolutionView {
+    thief: setting.characters[solution.thief],
+    taken_at: ClockTime(solution.theft.first),
+    confession: solution.confession.map(said => wording.statement(setting, said)),
+    evidence: solution.exposures.map(exposure => ExposureView {
+      alibi: clue_view(setting, exposure.alibi),
+      rebuttal: clue_view(setting, exposure.rebuttal),
+      text: wording.clash(setting, exposure.clash),
+    }),
+  }
+}
+
+fn clue_view(setting: Setting, clue: Clue) -> ClueView {
+  ClueView {
+    question: wording.question(setting, clue.question),
+    statement: statement_view(setting, clue.statement),
+  }
+}
