@@ -15,6 +15,7 @@ import ./schedule { DailyQuestions, DayCount, Schedule }
 import ./setting { Draft, Name, Setting }
 import ./state { database, Title }
 import ./theater { Room }
+import ./wording
 
 pub fn add_routes(edit router: http.Router<Text>) {
   // A setting may list a walk and a sight line for every pair of its rooms.
@@ -140,7 +141,8 @@ fn briefing(id: Str, game: Game, now: Moment) -> Briefing {
   setting = game.setting()
   room = setting.rooms[setting.crown_room]
   (from, to) = (ClockTime(game.window().first), ClockTime(game.window().last))
-  text = "Between {from} and {to}, someone took the crown from its closed box in {room}."
+  place = wording.location(setting, setting.crown_room)
+  text = "Between {from} and {to}, someone took the crown from its closed box {place}."
   Briefing {
     summary: format.Flat { value: summary(id, game, now) },
     crime: Crime { room, from, to, text },

@@ -5,6 +5,7 @@ import ./evening { Span, Spot }
 import ./mystery { Verdict }
 import ./setting { Person, Setting }
 import ./testimony { Question, Sighting, Statement }
+import ./theater { Room }
 
 pub fn question(setting: Setting, asked: Question) -> Text {
   what = match asked.topic {
@@ -19,10 +20,10 @@ pub fn question(setting: Setting, asked: Question) -> Text {
 
 pub fn statement(setting: Setting, said: Statement) -> Text {
   scene = said.scene
-  room = setting.rooms[scene.spot.room]
-  var text = "I was in {room} {during(said.span)}, {hands(setting, scene.spot)}."
+  own_place = location(setting, scene.spot.room)
+  var text = "I was {own_place} {during(said.span)}, {hands(setting, scene.spot)}."
   for Sighting { person, spot } in scene.seen {
-    place = if spot.room == scene.spot.room { "there" } else { "in {setting.rooms[spot.room]}" }
+    place = if spot.room == scene.spot.room { "there" } else { location(setting, spot.room) }
     text += " I could see {setting.characters[person]} {place}, {hands(setting, spot)}."
   }
 
@@ -49,16 +50,26 @@ pub fn clash(setting: Setting, found: Clash) -> Text {
         :prop(prop) => props[prop]
       }
 
-      both = "The statements put {name} in {rooms[from]} and in {rooms[to]}"
+      both = "The statements put {name} {location(setting, from)} and {location(setting, to)}"
       if minutes == 0 { return "{both} at the same time." }
       "{both} only {minutes.with_noun("minute", "minutes")} apart, and the walk takes {theater.walk(from, to)}."
     }
     :two_carriers(prop) => "Two people can't both have been carrying {props[prop]}."
     :different_props(person) => "The statements disagree on what {characters[person]} was carrying."
     :not_seen(Sighting { person, spot }, watcher, from) => {
-      "From {rooms[from]}, {characters[watcher]} would have seen {characters[person]} in {rooms[spot.room]}."
+      place = if spot.room == from { "there" } else { location(setting, spot.room) }
+      "{characters[watcher]}, {location(setting, from)}, would have seen {characters[person]} {place}."
     }
   }
+}
+
+const platforms = ["stage", "balcony", "catwalk", "roof", "stairs"]
+
+// People are "in the wings", but "on the stage".
+pub fn location(setting: Setting, room: Room) -> Text {
+  name = setting.rooms[room]
+  is_platform = name.lower_ascii().words().last() is some(word) and platforms.has(word)
+  if is_platform { "on {name}" } else { "in {name}" }
 }
 
 fn during(span: Span) -> Text {

@@ -6,7 +6,7 @@ test "a statement says who was where, carrying what" {
   scene = Scene { spot: Spot { room: stage }, seen: [seen], unseen: [cressida, 3, 5] }
   said = Statement { speaker: olga, span: Span { first: 59, last: 61 }, scene }
   expect statement(playhouse(), said)
-    == "I was in the stage from 19:59 to 20:01, empty-handed. "
+    == "I was on the stage from 19:59 to 20:01, empty-handed. "
       + "I could see Barnaby in the wings, carrying the lantern. "
       + "There was no sign of Cressida, Fitz or Tybalt."
 }
@@ -19,6 +19,9 @@ test "a question names the minutes that it covers" {
 test "a verdict explains the clash" {
   hurried = Clash.too_far(:person(olga), stage, fixtures.foyer, 1)
   expect verdict(playhouse(), olga, :caught(hurried))
-    == "The statements put Dame Olga in the stage and in the foyer only 1 minute apart, "
+    == "The statements put Dame Olga on the stage and in the foyer only 1 minute apart, "
       + "and the walk takes 3. The alibi is broken: Dame Olga took the crown!"
+
+  missed = Clash.not_seen(Sighting { person: olga, spot: Spot { room: wings } }, barnaby, wings)
+  expect clash(playhouse(), missed) == "Barnaby, in the wings, would have seen Dame Olga there."
 }
