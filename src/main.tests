@@ -64,9 +64,8 @@ test "nobody else can tell what a player has asked" {
       () => ask(bo, mystery, "Tybalt", "everyone", "21:00"),
     )
 
+    expect ask(ann, mystery, "Barnaby", "whereabouts", "20:00").status() == 202
     scenarios.wait(scenarios.day)
-    for outsider in [ann, scenarios.anonymous()] {
-      _ = accuse(outsider, mystery, "Fitz", ["1.1", "1.2"])
-    }
+    expect accuse(ann, mystery, "Fitz", ["1.1", "1.1"]).status() == 201
   })
 }

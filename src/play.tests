@@ -121,3 +121,24 @@ test "of several accusations made at once, only one is heard" {
     expect statuses.sorted() == [201, 409]
   })
 }
+
+test "the fullest notebook can be read" {
+  set_time_limit(120s)
+  with_server(() => {
+    ann = sign_up("ann")
+    club = found_club(ann, [])
+    extras = List.filled_by(15, number => number.zero_pad(2) + "👑".repeat(78))
+    body = scenes.playhouse_request(`"days":14,"questions_per_day":20,`)
+      .replace("Tybalt", extras.join(`","`))
+    mystery = "{club}/mysteries/{ann.post("{club}/mysteries", body).text_at("id")}"
+    for speaker in extras[..13] {
+      for minute in 10..30 {
+        expect scenes.ask(ann, mystery, speaker, "everyone", "20:{minute}").status() == 202
+      }
+
+      scenarios.move_clock(day)
+    }
+
+    expect ann.get("{mystery}/notebook").int_at("questions.size") == 260
+  })
+}

@@ -42,7 +42,7 @@ pub fn verdict(setting: Setting, suspect: Person, given: Verdict) -> Text {
 }
 
 pub fn clash(setting: Setting, found: Clash) -> Text {
-  Setting { characters, rooms, props, theater, .. } = setting
+  Setting { characters, props, theater, .. } = setting
   match found {
     :too_far(traveler, from, to, minutes) => {
       name = match traveler {
