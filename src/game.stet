@@ -111,6 +111,7 @@ pub fn Game.ask(self, edit notebook: Notebook, question: Question, now: Moment) 
 // Returns none until the day of the question is over.
 pub fn Game.answer(self, asked: Asked, now: Moment) -> List<Statement>? {
   claim (result is none) == (now < @schedule.end_of(asked.day))
+  claim if result is some(statements) { statements == @mystery.answer(asked.question) }
 
   if now < @schedule.end_of(asked.day) { none } else { @mystery.answer(asked.question) }
 }
