@@ -16,3 +16,21 @@
 5. Nobody gets ahead unfairly: no extra questions, no early answers, and no look at the solution
    or at another player's notebook.
 6. Only a club's members see its mysteries, and only its director runs it.
+
+## Other rules
+- A day lasts 24 hours from the mystery's opening, so `opens_at` sets the hour when answers come.
+- Unused questions aren't saved up, even for a player who joins late.
+- The last day is for accusations only, since an answer would come too late.
+- A question that's refused, or that the player has asked before, costs nothing. Nor does an
+  accusation that's refused, as for citing a statement that they haven't heard.
+- A player who has won can't ask or accuse again, and the others play on.
+- Solvers are ranked by fewest failed accusations, then earliest day, then fewest questions. The
+  rest follow by name. Only current members who have asked something are listed.
+- The director may play, and learns the solution no sooner than anyone else.
+- A player who leaves a club and comes back has the same notebook.
+- A director can't leave their club. Deleting their account deletes it, with all of its mysteries.
+- A director adds players without their consent, by account name. A name that looks like an email
+  address isn't verified.
+- No two characters, rooms or props share a name, whatever its case. None may be called
+  "whereabouts" or "everyone".
+- A member directs up to 10 clubs, each with up to 100 members and 100 mysteries.

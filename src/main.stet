@@ -1,4 +1,18 @@
 // Who Took the Crown: a server of backstage mysteries for drama clubs.
+//
+// The game uses no ports. In the order to read them, its modules are theater, setting, evening,
+// testimony, contradiction, simulation, plot, mystery, schedule and game. The routes are in
+// accounts, clubs, mysteries, play and results.
+//
+// What must never happen, and what stops it:
+// - An innocent character lies. See the claims on `testify` and `Mystery.answer`.
+// - A story changes. See `nobody_changes_their_story`, and `State.rules`, which keeps a saved
+//   mystery as it is.
+// - A mystery can't be solved. `Mystery.new` checks each one.
+// - Someone wins without a contradiction. See the claims on `find_clash` and `Mystery.judge`.
+// - Someone gets extra questions or an early look. A Game keeps its mystery private, and its
+//   methods claim when they give anything out.
+// - An outsider sees a club, or a player runs one. See the claim below, and `State.rules`.
 
 import cores
 import settings
