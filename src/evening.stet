@@ -10,6 +10,8 @@ pub type Minute = Int where 0 <= it < evening_minutes
 // It includes both ends.
 pub data Span { first: Minute, last: Minute } where first <= last
 
+pub spec fn Span.has(self, minute: Minute) -> Bool { @first <= minute <= @last }
+
 // Where someone is, and what they're carrying.
 pub data Spot { room: Room, prop: Prop? = none }
 

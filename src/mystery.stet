@@ -28,6 +28,12 @@ pub fn Mystery.answer(self, question: Question) -> List<Statement> uses nothing 
       and (question.speaker == @plot.thief or statement.is_true(@setting.theater, @plot.truth))
   }
 
+  // An innocent character holds nothing back, so an empty answer means what players are told.
+  claim if question.speaker != @plot.thief {
+    question.is_answered_by(result, @setting, @plot.truth)
+      and result.is_empty() == question.is_spent_in_corridors(@plot.truth)
+  }
+
   if question.speaker == @plot.thief { return testify(@setting, @plot.cover, question) }
   testify(@setting, @plot.truth, question)
 }

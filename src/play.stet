@@ -71,6 +71,10 @@ data QuestionView is Json {
 }
 
 fn question_view(game: Game, number: Size, asked: Asked, now: Moment) -> QuestionView {
+  // Nobody is said to have been in the corridors unless their answer is due, and is empty.
+  claim (result.note is not none) == (game.answer(asked, now) is some([]))
+  claim result.statements?.size == game.answer(asked, now)?.size
+
   statements = game.answer(asked, now).map(answer => List.filled_by(answer.size, at => {
     statement_view(game.setting(), answer[at], Citation { question: number, statement: at + 1 })
   }))

@@ -36,6 +36,38 @@ test "an answer comes the next day, and is the same for a later player after a r
   })
 }
 
+// Its walks are so long that one of them can fill all five minutes of a question.
+const long_corridors = `{"title":"Corridors","questions_per_day":20,"setting":{`
+  + `"characters":["Fitz","Olga","Puck"],"rooms":["attic","cellar","vault"],"crown_room":"vault",`
+  + `"walks":[{"from":"attic","to":"cellar","minutes":15},`
+  + `{"from":"attic","to":"vault","minutes":15},{"from":"cellar","to":"vault","minutes":15}]}}`
+
+test "a character says that they were in the corridors only if they were in no room" {
+  with_server(() => {
+    ann = sign_up("ann")
+    club = found_club(ann, [])
+    mystery = "{club}/mysteries/{ann.post("{club}/mysteries", long_corridors).text_at("id")}"
+    for minute in [0, 30] { expect ask_fitz(ann, mystery, minute).status() == 202 }
+    for from in 60..120 by 5 {
+      expect not scenes.ask(ann, mystery, "Fitz", "everyone", "{ClockTime(from)}").contains("note")
+    }
+
+    wait(day)
+    answers = json.decode<NotebookView>(ann.get("{mystery}/notebook").body).questions
+    in_rooms = answers[..2].flat_map(answer => answer.statements else panic("it's due"))
+    for at, answer in answers[2..] {
+      from = 60 + at * 5
+      if in_rooms.any(said => said.from.minute < from + 5 and from <= said.to.minute) {
+        expect answer.note is none
+      } else {
+        expect answer.note == "I was in the corridors, and saw nobody."
+      }
+    }
+
+    expect 0 < answers.count(answer => answer.note is not none) < 12
+  })
+}
+
 test "a question that makes no sense, or was asked before, costs nothing" {
   with_mystery((_, bo, mystery) => {
     expect scenes.ask(bo, mystery, "Fitz", "the skull", "20:00").status() == 202

@@ -15,6 +15,10 @@ pub table minutes_covered(topic: Topic) -> Int {
 
 pub data Question { speaker: Person, topic: Topic, from: Minute }
 
+spec fn Question.asks_about(self, minute: Minute) -> Bool {
+  @from <= minute < @from + minutes_covered(@topic)
+}
+
 pub fn Question.span(self) -> Span {
   Span { first: @from, last: min(@from + minutes_covered(@topic), evening_minutes) - 1 }
 }
@@ -51,15 +55,71 @@ pub spec fn Statement.is_true(self, theater: Theater, evening: Evening) -> Bool 
   }
 }
 
+// Whether a true scene has all that the question asks for, and nothing else.
+spec fn Scene.answers(
+  self,
+  question: Question,
+  setting: Setting,
+  evening: Evening,
+  minute: Minute,
+) -> Bool {
+  every person: Person {
+    is_other = person < setting.characters.size and person != question.speaker
+    is_named = is_other and (question.topic is :everyone or question.topic == :person(person))
+    if evening.spot(person, minute) is some(spot) and setting.theater.sees(@spot.room, spot.room) {
+      has_prop = is_other and question.topic is :prop(prop) and spot.prop == prop
+      @seen.has(Sighting { person, spot }) == (is_named or has_prop)
+    } else {
+      @unseen.has(person) == is_named
+    }
+  }
+}
+
+// Whether the statements leave out nothing that was asked for, and stay within the question. The
+// only minutes that they skip are those that the speaker spent in the corridors.
+pub spec fn Question.is_answered_by(
+  self,
+  statements: [Statement],
+  setting: Setting,
+  evening: Evening,
+) -> Bool {
+  (every minute: Minute {
+    (any said in statements { said.span.has(minute) })
+      == (@asks_about(minute) and evening.spot(@speaker, minute) is not none)
+  })
+    and (every said in statements {
+      every minute: Minute {
+        if said.span.has(minute) { said.scene.answers(self, setting, evening, minute) }
+      }
+    })
+}
+
+// Whether "I was in the corridors, and saw nobody" is a true answer.
+pub spec fn Question.is_spent_in_corridors(self, evening: Evening) -> Bool {
+  every minute: Minute {
+    if @asks_about(minute) { evening.spot(@speaker, minute) is none }
+  }
+}
+
 // Answers with a statement for each stretch in which nothing changed.
 pub fn testify(setting: Setting, evening: Evening, question: Question) -> List<Statement> {
   claim every statement in result {
     statement.speaker == question.speaker and statement.is_true(setting.theater, evening)
   }
 
+  claim question.is_answered_by(result, setting, evening)
+  claim result.is_empty() == question.is_spent_in_corridors(evening)
+
   var statements = List<Statement>()
   Span { first, last } = question.span()
   for minute in first..last + 1 {
+    invariant every said in statements { first <= said.span.first and said.span.last < minute }
+    invariant every earlier: Minute {
+      if first <= earlier < minute and evening.spot(question.speaker, earlier) is not none {
+        any said in statements { said.span.has(earlier) }
+      }
+    }
+
     scene = recall(setting, evening, question, minute) else continue
     if statements.last() is some(latest)
         and latest.span.last == minute - 1
@@ -76,8 +136,10 @@ pub fn testify(setting: Setting, evening: Evening, question: Question) -> List<S
 
 // Returns none if the speaker was in the corridors.
 fn recall(setting: Setting, evening: Evening, question: Question, minute: Minute) -> Scene? {
+  claim (result is none) == (evening.spot(question.speaker, minute) is none)
   claim if result is some(scene) {
     scene.is_true(setting.theater, evening, question.speaker, minute)
+      and scene.answers(question, setting, evening, minute)
   }
 
   var scene = Scene { spot: try evening.spot(question.speaker, minute) }
