@@ -1,4 +1,6 @@
 // The building: how long it takes to walk between rooms, and what can be seen from each.
+part proofs/theater
+
 import server/store
 
 pub const max_rooms = 24
@@ -14,20 +16,63 @@ pub data Passage { from: Room, to: Room, minutes: WalkMinutes }
 pub data SightLine { from: Room, to: Room }
 pub data TooFarApart { from: Room, to: Room }
 
+type Walks = [[u8; max_rooms]; max_rooms]
+
 pub type Theater {
   pub readonly rooms: List<Room>,
-  walks: [[u8; max_rooms]; max_rooms],
+  walks: Walks,
   sights: [[Bool; max_rooms]; max_rooms],
 }
+  // A walk takes as long in both directions, and at least a minute.
+  claim every from in 0..max_rooms {
+    every to in 0..max_rooms {
+      @walks[from][to] == @walks[to][from]
+        and @walks[from][to] <= max_walk + 1
+        and (from == to or @walks[from][to] > 0)
+    }
+  }
 
 pub Theater is store.Row
+
+// Whether some chain of passages leads from one room to the other in at most this many minutes.
+pub spec fn can_walk(passages: [Passage], from: Room, to: Room, minutes: Int) -> Bool {
+  decreases max(minutes + 1, 0)
+
+  if minutes < 0 { return false }
+  from == to or any first in passages {
+    (first.from == from and can_walk(passages, first.to, to, minutes - first.minutes))
+      or (first.to == from and can_walk(passages, first.from, to, minutes - first.minutes))
+  }
+}
 
 // A passage goes both ways, and a sight line only one.
 pub fn Theater.new(room_count: Size, passages: [Passage], sight_lines: [SightLine]) -> Theater {
   require room_count <= max_rooms
+  require passages.all(passage => passage.from < room_count and passage.to < room_count)
+
+  // A building is refused only if two of its rooms are too far apart.
+  claim succeeds == every from: Room, to: Room {
+    if from < room_count and to < room_count { can_walk(passages, from, to, max_walk) }
+  }
+
+  // A walking time can be achieved, and can't be beaten.
+  claim if succeeds {
+    every from: Room, to: Room {
+      if from < room_count and to < room_count {
+        can_walk(passages, from, to, result.walk(from, to))
+          and not can_walk(passages, from, to, result.walk(from, to) - 1)
+      }
+    }
+  }
+
+  claim if succeeds {
+    every from: Room, to: Room {
+      result.sees(from, to) == (from == to or sight_lines.has(SightLine { from, to }))
+    }
+  }
 
   rooms = List.filled_by(room_count, room => Room(room))
-  walks = shortest_walks(rooms, passages)
+  walks = shortest_walks(room_count, passages)
   for from in rooms {
     for to in rooms {
       if walks[from][to] > max_walk { fail TooFarApart { from, to } }
@@ -40,23 +85,87 @@ pub fn Theater.new(room_count: Size, passages: [Passage], sight_lines: [SightLin
 }
 
 // The Floyd-Warshall algorithm. Anything over `max_walk` stands for "too far".
-fn shortest_walks(rooms: [Room], passages: [Passage]) -> [[u8; max_rooms]; max_rooms] {
+fn shortest_walks(room_count: Size, passages: [Passage]) -> Walks {
+  proved require room_count <= max_rooms and stay_inside(passages, room_count)
+
+  claim is_regular(result, room_count) and is_achievable(result, passages)
+  claim every from: Room, to: Room, minutes: Int {
+    if from < room_count and to < room_count and minutes <= max_walk {
+      can_walk(passages, from, to, minutes) == (result[from][to] <= minutes)
+    }
+  } by {
+    if can_walk(passages, from, to, minutes) {
+      is_unbeaten(result, room_count, passages, from, to, minutes)
+    }
+
+    if result[from][to] <= minutes { can_dawdle(passages, from, to, result[from][to], minutes) }
+  }
+
+  var walks = direct_walks(room_count, passages)
+  for via in 0..room_count {
+    invariant is_regular(walks, room_count) and is_achievable(walks, passages)
+    invariant uses_passages(walks, passages) and uses_shortcuts(walks, room_count, via)
+
+    spec before = walks
+    take_shortcuts(edit walks, room_count, Room(via))
+    proof stays_achievable(before, walks, room_count, passages, Room(via))
+    proof keeps_shortcuts(before, walks, room_count, Room(via))
+  }
+
+  walks
+}
+
+fn direct_walks(room_count: Size, passages: [Passage]) -> Walks {
+  proved require room_count <= max_rooms and stay_inside(passages, room_count)
+
+  claim is_regular(result, room_count) and is_achievable(result, passages)
+  claim uses_passages(result, passages)
+
   var walks = [[u8(max_walk + 1); max_rooms]; max_rooms]
-  for room in rooms { walks[room][room] = 0 }
-  for Passage { from, to, minutes } in passages {
+  for room in 0..room_count {
+    invariant every from: Room, to: Room {
+      walks[from][to] == if from == to and from < room { 0 } else { max_walk + 1 }
+    }
+
+    walks[room][room] = 0
+  }
+
+  for at, Passage { from, to, minutes } in passages {
+    invariant is_regular(walks, room_count) and is_achievable(walks, passages)
+    invariant uses_passages(walks, passages[..at])
+
+    proof can_walk_passage(passages, passages[at])
     walks[from][to] = min(walks[from][to], u8(minutes))
     walks[to][from] = walks[from][to]
   }
 
-  for via in rooms {
-    for from in rooms {
-      for to in rooms {
-        walks[from][to] = min(walks[from][to], walks[from][via] + walks[via][to])
+  walks
+}
+
+fn take_shortcuts(edit walks: Walks, room_count: Size, via: Room) {
+  proved require via < room_count <= max_rooms
+
+  claim is_shortened(old walks, walks, room_count, via)
+
+  for from in 0..room_count {
+    invariant every a: Room, b: Room {
+      walks[a][b]
+        == if a < from and b < room_count {
+          by_way_of(old walks, a, b, via)
+        } else {
+          (old walks)[a][b]
+        }
+    }
+
+    for to in 0..room_count {
+      invariant every a: Room, b: Room {
+        is_done = (a < from and b < room_count) or (a == from and b < to)
+        walks[a][b] == if is_done { by_way_of(old walks, a, b, via) } else { (old walks)[a][b] }
       }
+
+      walks[from][to] = min(walks[from][to], walks[from][via] + walks[via][to])
     }
   }
-
-  walks
 }
 
 // The minutes that the quickest way between two rooms takes.
