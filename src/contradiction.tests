@@ -70,10 +70,11 @@ fn any_statement(edit rng: random.Rng) -> Statement {
 
 test "some pair clashes exactly when the statements can't all be true" (seed: Int) {
   var rng = random.new(seed)
+  plain = model.Building(fixtures.playhouse_draft())
   for _ in 0..100 {
     statements = List.filled_by(rng.between(2, 4), _ => any_statement(edit rng))
     has_clash =
       statements.any(one => statements.any(other => find_clash(building, one, other) is not none))
-    expect has_clash != model.can_all_be_true(building, 3, statements)
+    expect has_clash != plain.can_all_be_true(3, statements)
   }
 }

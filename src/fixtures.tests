@@ -1,6 +1,7 @@
 // Settings that several modules' tests share.
 import json
 import random
+import ./model { Building }
 import ./setting { Draft, Name, Setting, SightLineDraft, WalkDraft }
 
 pub const playhouse_json: [u8] = embed "../samples/playhouse.json"
@@ -20,9 +21,12 @@ pub const foyer = 6
 pub const lantern = 0
 
 // Any setting that a director could supply, leaning toward the smallest and the largest.
-pub fn any_setting(edit rng: random.Rng) -> Setting {
+// The model chooses them, so that a setting that's wrongly refused fails the test.
+pub fn any_valid_draft(edit rng: random.Rng) -> Draft {
   loop {
-    return Setting(any_draft(edit rng)) catch _ { continue }
+    draft = any_draft(edit rng)
+    building = Building(draft)
+    if building.is_compact() and building.hides_the_crown() { return draft }
   }
 }
 
@@ -31,18 +35,45 @@ fn any_names(edit rng: random.Rng, kind: Str, least: Int, most: Int) -> List<Nam
   List.filled_by(count, number => Name("{kind} {number}"))
 }
 
-fn any_draft(edit rng: random.Rng) -> Draft {
-  rooms = any_names(edit rng, "room", 3, 24)
-  (shortest, openness) = ([1, 1, 6, 15][rng.below(4)], [0.0, 0.2, 0.8][rng.below(3)])
-  longest = rng.between(shortest, 15)
-  var walks = List<WalkDraft>(), sight_lines = List<SightLineDraft>()
-  for at, from in rooms {
-    for to in rooms[..at] {
-      walks.push(WalkDraft { from, to, minutes: rng.between(shortest, longest) })
+fn any_spelling(edit rng: random.Rng, name: Name) -> Name {
+  if rng.chance(0.1) { Name(name.upper_ascii()) } else { name }
+}
+
+// A chain, a tree or a web of walks. It may have a gap, a repeat, or a walk from a room to itself.
+fn any_walks(edit rng: random.Rng, rooms: [Name]) -> List<WalkDraft> {
+  (is_chain, density) = (rng.chance(0.3), [0.0, 0.0, 0.2, 1.0][rng.below(4)])
+  var pairs = List<(Int, Int)>()
+  for room in 1..rooms.size {
+    if rng.chance(0.99) {
+      pairs.push((if is_chain { room - 1 } else { rng.below(room) }, room))
     }
 
-    for to in rooms {
-      if rng.chance(openness) { sight_lines.push(SightLineDraft { from, to, one_way: true }) }
+    for other in 0..=room {
+      if rng.chance(density) { pairs.push((room, other)) }
+    }
+  }
+
+  rng.shuffle(edit pairs)
+  shortest = [1, 1, 6, 15][rng.below(4)]
+  longest = if rng.chance(0.3) { shortest } else { rng.between(shortest, 15) }
+  pairs.map(((from, to)) => WalkDraft {
+    from: any_spelling(edit rng, rooms[from]),
+    to: any_spelling(edit rng, rooms[to]),
+    minutes: rng.between(shortest, longest),
+  })
+}
+
+// Its names are all valid, but its building may be unplayable.
+pub fn any_draft(edit rng: random.Rng) -> Draft {
+  var rooms = any_names(edit rng, "room", 3, 24), sight_lines = List<SightLineDraft>()
+  walks = any_walks(edit rng, rooms)
+  rng.shuffle(edit rooms)
+  (openness, one_way_share) = ([0.0, 0.2, 0.8][rng.below(3)], [0.5, 1.0][rng.below(2)])
+  for room in rooms {
+    for other in rooms {
+      if not rng.chance(openness) { continue }
+      (from, to) = (any_spelling(edit rng, room), any_spelling(edit rng, other))
+      sight_lines.push(SightLineDraft { from, to, one_way: rng.chance(one_way_share) })
     }
   }
 

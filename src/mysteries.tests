@@ -1,4 +1,6 @@
 import server/scenarios { day, wait }
+import ./fixtures { any_valid_draft }
+import ./model { Building }
 import ./scenes { found_club, playhouse_request, sign_up, stage_mystery, with_server }
 
 with scenarios
@@ -17,6 +19,23 @@ test "players are told the crime and the map, and only the director stages or de
     expect bo.delete(mystery).status() == 403
     expect ann.delete(mystery).status() == 204 and bo.get(mystery).status() == 404
   })
+}
+
+test "the map in a briefing is the one that the director described" (seed: Int) {
+  var rng = random.new(seed)
+  draft = any_valid_draft(edit rng)
+  schedule = Schedule { opens_at: Moment.epoch(), days: 7, questions_per_day: 3 }
+  told = briefing("id", Game("Test", schedule, Mystery(edit rng, Setting(draft))), Moment.epoch())
+  expect told.rooms.map(room => Name(room.name)) == draft.rooms
+    and told.crime.room == draft.crown_room
+  building = Building(draft)
+  for from, room in told.rooms {
+    for to, name in draft.rooms {
+      if to == from { continue }
+      expect room.minutes_to.get(name) == building.minutes[from][to]
+      expect room.sees.has(name) == building.views[from][to]
+    }
+  }
 }
 
 test "next week's mystery can be staged ahead of time" {

@@ -1,11 +1,11 @@
-import ./fixtures { any_setting, playhouse }
-import ./model
+import ./fixtures { any_valid_draft, playhouse_draft }
+import ./model { Building }
 import ./testimony { Topic }
 
-fn any_mystery(seed: Int) -> Mystery {
+fn any_mystery(seed: Int) -> (Mystery, Building) {
   var rng = random.new(seed)
-  setting = if rng.chance(0.3) { playhouse() } else { any_setting(edit rng) }
-  Mystery(edit rng, setting)
+  draft = if rng.chance(0.3) { playhouse_draft() } else { any_valid_draft(edit rng) }
+  (Mystery(edit rng, Setting(draft)), Building(draft))
 }
 
 // All that a speaker can tell. Any other question's answer is a part of this.
@@ -18,13 +18,13 @@ fn Mystery.whole_story(self, speaker: Person) -> List<Statement> {
   story
 }
 
-fn Mystery.fits_together(self, statements: [Statement]) -> Bool {
-  model.can_all_be_true(@setting.theater, @setting.characters.size, statements)
+fn Mystery.fits_together(self, building: Building, statements: [Statement]) -> Bool {
+  building.can_all_be_true(@setting.characters.size, statements)
 }
 
 test "three questions leave the thief as the only one who can be the liar" (seed: i32) {
   for offset in 0..20 {
-    mystery = any_mystery(Int(seed) * 20 + offset)
+    (mystery, building) = any_mystery(Int(seed) * 20 + offset)
     Solution { thief, exposures, .. } = mystery.solution()
     questions = [
       exposures[0].alibi.question,
@@ -33,20 +33,21 @@ test "three questions leave the thief as the only one who can be the liar" (seed
     ]
     heard = questions.flat_map(question => mystery.answer(question))
     for liar in mystery.setting.cast() {
-      expect mystery.fits_together(heard.filter(said => said.speaker != liar)) == (liar == thief)
+      expect mystery.fits_together(building, heard.filter(said => said.speaker != liar))
+        == (liar == thief)
     }
   }
 }
 
 test "the innocents all agree, and the thief's story holds up by itself" (seed: Int) {
-  mystery = any_mystery(seed)
+  (mystery, building) = any_mystery(seed)
   innocents = mystery.setting.cast().filter(person => person != mystery.plot.thief)
-  expect mystery.fits_together(innocents.flat_map(person => mystery.whole_story(person)))
-  expect mystery.fits_together(mystery.whole_story(mystery.plot.thief))
+  expect mystery.fits_together(building, innocents.flat_map(person => mystery.whole_story(person)))
+  expect mystery.fits_together(building, mystery.whole_story(mystery.plot.thief))
 }
 
 test "an accusation needs the thief, their alibi and a statement against it" (seed: Int) {
-  mystery = any_mystery(seed)
+  (mystery, _) = any_mystery(seed)
   Solution { thief, exposures, .. } = mystery.solution()
   (alibi, rebuttal) = (exposures[0].alibi.statement, exposures[0].rebuttal.statement)
   bystander = exposures[1].rebuttal.statement.speaker

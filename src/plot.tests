@@ -1,11 +1,12 @@
-import ./fixtures { any_setting, playhouse }
-import ./model
+import ./fixtures { any_valid_draft, playhouse }
+import ./model { Building }
 
 test "the theft could really happen, in the window, and nobody sees it" (seed: Int) {
   var rng = random.new(seed)
-  setting = any_setting(edit rng)
+  draft = any_valid_draft(edit rng)
+  setting = Setting(draft)
   Plot { thief, theft, window, truth, .. } = invent(edit rng, setting)
-  expect model.could_happen(setting.theater, truth)
+  expect Building(draft).could_happen(truth)
   expect window.first <= theft.first and theft.last <= window.last
   for minute in theft.first..=theft.last {
     expect truth.tracks[thief][minute]?.room == setting.crown_room
@@ -16,13 +17,14 @@ test "the theft could really happen, in the window, and nobody sees it" (seed: I
 
 test "the cover story changes only the thief's own evening, and denies the theft" (seed: Int) {
   var rng = random.new(seed)
-  setting = any_setting(edit rng)
+  draft = any_valid_draft(edit rng)
+  setting = Setting(draft)
   Plot { thief, theft, truth, cover, .. } = invent(edit rng, setting)
   for person in setting.cast() {
     expect (truth.tracks[person] == cover.tracks[person]) == (person != thief)
   }
 
-  expect model.could_happen(setting.theater, Evening { tracks: [cover.tracks[thief]] })
+  expect Building(draft).could_happen(Evening { tracks: [cover.tracks[thief]] })
   for minute in theft.first..=theft.last {
     expect cover.tracks[thief][minute] is some(spot) and spot.room != setting.crown_room
   }

@@ -1,4 +1,6 @@
-import ./fixtures { gallery, playhouse, playhouse_draft, stage, wings }
+import random
+import ./fixtures { any_draft, gallery, playhouse, playhouse_draft, stage, wings }
+import ./model { Building }
 
 test "names are found whatever their case" {
   expect playhouse().find_person(" FITZ") == 3 and playhouse().find_prop("The Skull") == 1
@@ -36,4 +38,22 @@ test "two rooms must have no view of the crown" {
   expect Setting(draft).crown_room == 4
   draft.sight_lines.push(SightLineDraft { from: "the foyer", to: draft.crown_room })
   expect Setting(draft) fails Flaw.crown_in_plain_sight
+}
+
+test "any building is accepted or refused as the model says, and has the model's map" (seed: Int) {
+  var rng = random.new(seed)
+  draft = any_draft(edit rng)
+  building = Building(draft)
+  if not building.is_compact() {
+    expect Setting(draft) fails Flaw.too_far_apart(_, _)
+  } else if not building.hides_the_crown() {
+    expect Setting(draft) fails Flaw.crown_in_plain_sight
+  } else {
+    Setting { theater, crown_room, .. } = Setting(draft)
+    expect building == Building {
+      minutes: theater.rooms.map(from => theater.rooms.map(to => theater.walk(from, to))),
+      views: theater.rooms.map(from => theater.rooms.map(to => theater.sees(from, to))),
+      crown_room,
+    }
+  }
 }

@@ -1,5 +1,5 @@
-import ./fixtures { any_setting, playhouse }
-import ./model
+import ./fixtures { any_valid_draft, playhouse }
+import ./model { Building }
 
 fn ordinary_evening(edit rng: Rng, setting: Setting) -> Evening {
   stays = setting.cast().flat_map(person => {
@@ -11,9 +11,10 @@ fn ordinary_evening(edit rng: Rng, setting: Setting) -> Evening {
 
 test "an evening obeys the laws, keeps its appointments and runs from start to end" (seed: Int) {
   var rng = random.new(seed)
-  setting = any_setting(edit rng)
+  draft = any_valid_draft(edit rng)
+  setting = Setting(draft)
   evening = ordinary_evening(edit rng, setting)
-  expect model.could_happen(setting.theater, evening)
+  expect Building(draft).could_happen(evening)
   for track in evening.tracks {
     expect track[90..96].all(spot => spot?.room == 0)
     expect track.chunks(15).all(quarter => quarter.any(spot => spot is not none))
