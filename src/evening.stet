@@ -1,6 +1,6 @@
 // Where everyone is in each minute of an evening, and what makes an evening possible.
-import ./setting { Person, Prop }
-import ./theater { Room, Theater }
+import ./setting { max_characters, Person, Prop }
+import ./theater { max_walk, Room, Theater }
 
 pub const evening_minutes = 180
 
@@ -29,11 +29,53 @@ pub fn Evening.spot(self, person: Person, minute: Minute) -> Spot? {
 // has one carrier at a time.
 pub spec fn Evening.is_possible(self, theater: Theater) -> Bool {
   every one: Person, other: Person, minute: Minute, other_minute: Minute {
-    if @spot(one, minute) is some(here) and @spot(other, other_minute) is some(there) {
-      is_same_prop = here.prop is not none and here.prop == there.prop
-      has_time = theater.walk(here.room, there.room) <= (minute - other_minute).abs()
-      (if one == other or is_same_prop { has_time })
-        and (if is_same_prop and minute == other_minute { one == other })
+    @fits(theater, one, minute, other, other_minute)
+  }
+}
+
+spec fn Evening.fits(
+  self,
+  theater: Theater,
+  one: Person,
+  minute: Minute,
+  other: Person,
+  other_minute: Minute,
+) -> Bool {
+  (some(here), some(there)) = (@spot(one, minute), @spot(other, other_minute)) else return true
+  is_same_prop = here.prop is not none and here.prop == there.prop
+  has_time = theater.walk(here.room, there.room) <= (minute - other_minute).abs()
+  (if one == other or is_same_prop { has_time })
+    and (if is_same_prop and minute == other_minute { one == other })
+}
+
+pub fn Evening.obeys_laws(self, theater: Theater) -> Bool {
+  claim result == @is_possible(theater)
+
+  for person in 0..min(@tracks.size, max_characters) {
+    for minute in 0..evening_minutes {
+      if not @can_carry_on(theater, Person(person), Minute(minute)) { return false }
     }
   }
+
+  true
+}
+
+// Whether this person, and their prop, have time to get to wherever they are next.
+fn Evening.can_carry_on(self, theater: Theater, person: Person, minute: Minute) -> Bool {
+  claim result == every other: Person, later: Minute {
+    if later >= minute { @fits(theater, person, minute, other, later) }
+  }
+
+  here = @spot(person, minute) else return true
+  for other in 0..min(@tracks.size, max_characters) {
+    if other != person and here.prop is none { continue }
+    for later in minute..min(minute + max_walk + 1, evening_minutes) {
+      there = @spot(Person(other), Minute(later)) else continue
+      if other != person and there.prop != here.prop { continue }
+      if other != person and later == minute { return false }
+      if theater.walk(here.room, there.room) > later - minute { return false }
+    }
+  }
+
+  true
 }

@@ -11,12 +11,16 @@ pub type Mystery { pub readonly setting: Setting, plot: Plot }
 pub Mystery is store.Row
 
 pub fn Mystery.new(edit rng: Rng, take setting: Setting) -> Mystery {
-  claim result.is_solvable()
+  claim result.is_possible() and result.is_solvable()
 
   mystery = Mystery { plot: plot.invent(edit rng, setting), setting }
+  if not mystery.plot.truth.obeys_laws(mystery.setting.theater) { panic("every plot could happen") }
   if not mystery.is_solvable() { panic("every plot has two witnesses") }
   mystery
 }
+
+// Whether what really happened obeys the laws by which arguments are judged.
+spec fn Mystery.is_possible(self) -> Bool { @plot.truth.is_possible(@setting.theater) }
 
 // The crown was taken at some time in this span.
 pub fn Mystery.window(self) -> Span { @plot.window }
