@@ -2,9 +2,11 @@
 // shown what really happened.
 //
 // Comparing pairs is enough. People may be in the corridors whenever no statement places them, so
-// statements that fit in pairs also fit together.
-import ./evening { Evening, Minute, Span }
-import ./setting { Person, Prop }
+// statements that fit in pairs also fit together. `pairs_are_enough` proves it.
+part proofs/contradiction
+
+import ./evening { Evening, evening_minutes, Minute, Span, Spot, Track }
+import ./setting { max_characters, Person, Prop }
 import ./testimony { Sighting, Statement }
 import ./theater { Room, Theater }
 
@@ -17,6 +19,12 @@ pub type Clash =
   | different_props(Person)
   | not_seen(sighting: Sighting, watcher: Person, from: Room)
 
+pub spec fn can_all_be_true(theater: Theater, statements: [Statement]) -> Bool {
+  any evening: Evening {
+    evening.is_possible(theater) and every said in statements { said.is_true(theater, evening) }
+  }
+}
+
 // Returns why the two can't both be true, or none if they can.
 pub fn find_clash(theater: Theater, one: Statement, other: Statement) -> Clash? {
   claim if result is not none {
@@ -25,16 +33,30 @@ pub fn find_clash(theater: Theater, one: Statement, other: Statement) -> Clash? 
         not (one.is_true(theater, evening) and other.is_true(theater, evening))
       }
     }
+  } by {
+    prove not agree(theater, one, other)
+    disagreement_is_real(theater, one, other)
   }
+
+  claim (result is none) == agree(theater, one, other)
 
   (minute, other_minute) = closest_minutes(one.span, other.span)
   gap = (Int(minute) - other_minute).abs()
-  for here in placements(one) {
-    for there in placements(other) {
-      if placement_clash(theater, here, there, gap) is some(clash) { return clash }
+  if misplaced(theater, one, other, gap) is some(clash) {
+    prove not leaves_time(theater, one, other) by {
+      prove every here: Sighting {
+        if mentions(one, here) { places(one, here, minute) }
+      }
+
+      prove every there: Sighting {
+        if mentions(other, there) { places(other, there, other_minute) }
+      }
     }
+
+    return clash
   }
 
+  prove leaves_time(theater, one, other)
   if gap > 0 { return none }
   overlooked(theater, one, other) else overlooked(theater, other, one)
 }
@@ -46,10 +68,34 @@ fn closest_minutes(one: Span, other: Span) -> (Minute, Minute) {
 }
 
 fn placements(statement: Statement) -> List<Sighting> {
+  claim every sighting: Sighting { result.has(sighting) == mentions(statement, sighting) }
+
   [Sighting { person: statement.speaker, spot: statement.scene.spot }] + statement.scene.seen
 }
 
-fn placement_clash(theater: Theater, here: Sighting, there: Sighting, gap: Int) -> Clash? {
+// Finds a person or a prop that can't be where both statements put them, `gap` minutes apart.
+fn misplaced(theater: Theater, one: Statement, other: Statement, gap: Size) -> Clash? {
+  claim (result is none) == every here: Sighting, there: Sighting {
+    if mentions(one, here) and mentions(other, there) { sightings_agree(theater, here, there, gap) }
+  }
+
+  (placed, also_placed) = (placements(one), placements(other))
+  for here in placed {
+    for there in also_placed {
+      if placement_clash(theater, here, there, gap) is some(clash) { return clash }
+    }
+  }
+
+  prove every here in placed {
+    every there in also_placed { sightings_agree(theater, here, there, gap) }
+  }
+
+  none
+}
+
+fn placement_clash(theater: Theater, here: Sighting, there: Sighting, gap: Size) -> Clash? {
+  claim (result is none) == sightings_agree(theater, here, there, gap)
+
   (from, to) = (here.spot.room, there.spot.room)
   is_too_far = theater.walk(from, to) > gap
   if here.person == there.person {
@@ -65,6 +111,8 @@ fn placement_clash(theater: Theater, here: Sighting, there: Sighting, gap: Int) 
 
 // Finds someone whom `placing` puts in view of a watcher who didn't see them.
 fn overlooked(theater: Theater, placing: Statement, watching: Statement) -> Clash? {
+  claim (result is none) == keeps_out_of_view(theater, placing, watching)
+
   from = watching.scene.spot.room
   for sighting in placements(placing) {
     if watching.scene.unseen.has(sighting.person) and theater.sees(from, sighting.spot.room) {

@@ -33,7 +33,7 @@ pub spec fn Evening.is_possible(self, theater: Theater) -> Bool {
   }
 }
 
-spec fn Evening.fits(
+pub spec fn Evening.fits(
   self,
   theater: Theater,
   one: Person,

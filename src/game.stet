@@ -150,6 +150,10 @@ pub Citation is FromText {
 }
 
 fn Game.cited(self, notebook: Notebook, citations: [Citation], now: Moment) -> List<Statement> {
+  claim if succeeds {
+    every said in result { @mystery.could_say(said) }
+  }
+
   citations.map(citation => @look_up(notebook, citation, now) else fail Refusal.unknown_statement)
 }
 
@@ -173,6 +177,11 @@ pub fn Game.accuse(
       and notebook.accusations == old notebook.accusations + [result]
       and @schedule.phase(now) == :open(result.day)
       and notebook.accusations.count(each => each.day == result.day) == 1
+  }
+
+  claim if succeeds and @mystery.is_possible() {
+    (result.verdict is :caught(_))
+      == @mystery.deserves_win(suspect, @cited(old notebook, citations, now))
   }
 
   // Nobody wins after the solution is out.

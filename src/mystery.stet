@@ -1,7 +1,9 @@
 // A mystery's secret, and the only ways to learn about it: asking, accusing and the final solution.
+part proofs/mystery
+
 import random { Rng }
 import server/store
-import ./contradiction { Clash, find_clash }
+import ./contradiction { agree, can_all_be_true, Clash, find_clash }
 import ./evening { Evening, Span }
 import ./plot { Plot }
 import ./setting { Person, Setting }
@@ -20,10 +22,18 @@ pub fn Mystery.new(edit rng: Rng, take setting: Setting) -> Mystery {
 }
 
 // Whether what really happened obeys the laws by which arguments are judged.
-spec fn Mystery.is_possible(self) -> Bool { @plot.truth.is_possible(@setting.theater) }
+pub spec fn Mystery.is_possible(self) -> Bool { @plot.truth.is_possible(@setting.theater) }
 
 // The crown was taken at some time in this span.
 pub fn Mystery.window(self) -> Span { @plot.window }
+
+// Whether this could be in an answer. The thief describes the cover story, and the rest the truth.
+pub spec fn Mystery.could_say(self, said: Statement) -> Bool {
+  said.is_true(
+    @setting.theater,
+    if said.speaker == @plot.thief { @plot.cover } else { @plot.truth },
+  )
+}
 
 // It isn't told who's asking or when, so nobody can change their story.
 pub fn Mystery.answer(self, question: Question) -> List<Statement> uses nothing {
@@ -38,6 +48,8 @@ pub fn Mystery.answer(self, question: Question) -> List<Statement> uses nothing 
       and result.is_empty() == question.is_spent_in_corridors(@plot.truth)
   }
 
+  claim every statement in result { @could_say(statement) }
+
   if question.speaker == @plot.thief { return testify(@setting, @plot.cover, question) }
   testify(@setting, @plot.truth, question)
 }
@@ -46,6 +58,11 @@ pub type Verdict =
   | caught(Clash)
   | wrong_suspect(Clash)  // The suspect is contradicted, but it's the other speaker who lied.
   | alibi_stands
+
+// The rule for a win, in terms of what could have happened, and not of how the judge finds out.
+pub spec fn Mystery.deserves_win(self, suspect: Person, cited: [Statement]) -> Bool {
+  suspect == @plot.thief and not can_all_be_true(@setting.theater, cited)
+}
 
 pub fn Mystery.judge(self, suspect: Person, cited: [Statement]) -> Verdict {
   spec theater = @setting.theater
@@ -64,6 +81,21 @@ pub fn Mystery.judge(self, suspect: Person, cited: [Statement]) -> Verdict {
       if evening.is_possible(theater) {
         any said in cited { not said.is_true(theater, evening) }
       }
+    }
+  }
+
+  // The judge misses no contradiction among statements that players can obtain.
+  spec is_genuine = @is_possible() and every said in cited { @could_say(said) }
+  claim if is_genuine { (result is :caught(_)) == @deserves_win(suspect, cited) } by {
+    if result is :alibi_stands and suspect == @plot.thief {
+      unbroken_alibi_could_be_true(self, cited)
+    }
+  }
+
+  // Players are only told that someone is lying if they've cited a lie of the thief's.
+  claim if is_genuine and result is not :alibi_stands {
+    any said in cited {
+      said.speaker == @plot.thief and not said.is_true(theater, @plot.truth)
     }
   }
 
