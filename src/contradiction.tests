@@ -1,7 +1,8 @@
 import random
 import ./evening { Spot }
 import ./fixtures { barnaby, cressida, foyer, gallery, lantern, olga, playhouse, stage, wings }
-import ./model
+import ./model { Building }
+import ./setting { Draft, Setting }
 import ./testimony { Scene }
 
 const building = playhouse().theater
@@ -46,19 +47,21 @@ test "a prop has one carrier, and has to be walked between rooms" {
     == :too_far(:prop(lantern), stage, foyer, 1)
 }
 
-fn any_spot(edit rng: random.Rng) -> Spot {
-  room = Room([stage, wings, gallery, foyer][rng.below(4)])
-  Spot { room, prop: if rng.chance(0.3) { Prop(rng.below(2)) } else { none } }
+// A few people, rooms, props and minutes, so that statements about them often meet.
+data Corner { people: List<Person>, rooms: List<Room>, props: List<Prop>, start: Int }
+
+fn Corner.any_spot(self, edit rng: random.Rng) -> Spot {
+  room = @rooms[rng.below(@rooms.size)]
+  Spot { room, prop: if rng.chance(0.3) { rng.choice(@props) } else { none } }
 }
 
-// It has few people, rooms and minutes, so that statements often meet.
-fn any_statement(edit rng: random.Rng) -> Statement {
-  (speaker, first) = (rng.below(3), rng.below(16))
-  var scene = Scene { spot: any_spot(edit rng) }
-  for person in [olga, barnaby, cressida] {
+fn Corner.any_statement(self, edit rng: random.Rng, plain: Building) -> Statement {
+  (speaker, first) = (@people[rng.below(@people.size)], @start + rng.below(16))
+  var scene = Scene { spot: @any_spot(edit rng) }
+  for person in @people {
     if person == speaker or rng.chance(0.5) { continue }
-    spot = any_spot(edit rng)
-    if building.sees(scene.spot.room, spot.room) {
+    spot = @any_spot(edit rng)
+    if plain.views[scene.spot.room][spot.room] {
       scene.seen.push(Sighting { person, spot })
     } else {
       scene.unseen.push(person)
@@ -68,13 +71,34 @@ fn any_statement(edit rng: random.Rng) -> Statement {
   Statement { speaker, span: Span { first, last: first + rng.below(3) }, scene }
 }
 
+fn expect_clashes_match_model(edit rng: random.Rng, draft: Draft, corner: Corner) {
+  (theater, plain) = (Setting(draft).theater, Building(draft))
+  for _ in 0..100 {
+    statements = List.filled_by(rng.between(2, 4), _ => corner.any_statement(edit rng, plain))
+    has_clash =
+      statements.any(one => statements.any(other => find_clash(theater, one, other) is not none))
+    expect has_clash != plain.can_all_be_true(draft.characters.size, statements)
+  }
+}
+
 test "some pair clashes exactly when the statements can't all be true" (seed: Int) {
   var rng = random.new(seed)
-  plain = model.Building(fixtures.playhouse_draft())
-  for _ in 0..100 {
-    statements = List.filled_by(rng.between(2, 4), _ => any_statement(edit rng))
-    has_clash =
-      statements.any(one => statements.any(other => find_clash(building, one, other) is not none))
-    expect has_clash != plain.can_all_be_true(3, statements)
-  }
+  expect_clashes_match_model(edit rng, fixtures.playhouse_draft(), Corner {
+    people: [olga, barnaby, cressida],
+    rooms: [stage, wings, gallery, foyer],
+    props: [0, 1],
+    start: 0,
+  })
+}
+
+test "the same holds in any building, for any of the cast, and at any time" (seed: Int) {
+  var rng = random.new(seed)
+  draft = fixtures.any_valid_draft(edit rng)
+  setting = Setting(draft)
+  expect_clashes_match_model(edit rng, draft, Corner {
+    people: rng.sample(setting.cast(), rng.between(2, 8)),
+    rooms: rng.sample(setting.theater.rooms, rng.between(2, 8)),
+    props: rng.sample(List.filled_by(draft.props.size, prop => Prop(prop)), rng.between(1, 4)),
+    start: [0, rng.below(162), 162][rng.below(3)],  // The last reaches the evening's end.
+  })
 }

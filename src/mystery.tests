@@ -1,5 +1,6 @@
 import ./fixtures { any_valid_draft, playhouse_draft }
 import ./model { Building }
+import ./setting { Prop }
 import ./testimony { Topic }
 
 fn any_mystery(seed: Int) -> (Mystery, Building) {
@@ -57,4 +58,45 @@ test "an accusation needs the thief, their alibi and a statement against it" (se
   expect mystery.judge(thief, [alibi, alibi]) is :alibi_stands
   expect mystery.judge(thief, [rebuttal]) is :alibi_stands
   expect mystery.judge(thief, []) is :alibi_stands
+}
+
+fn any_topic(edit rng: Rng, setting: Setting) -> Topic {
+  match rng.below(4) {
+    0 => :whereabouts
+    1 => :person(rng.below(setting.characters.size))
+    2 if not setting.props.is_empty() => :prop(Prop(rng.below(setting.props.size)))
+    else => :everyone
+  }
+}
+
+// A statement from about the time of the theft, which is when the thief lies.
+fn Mystery.any_statement(self, edit rng: Rng) -> Statement {
+  loop {
+    speaker = if rng.chance(0.3) { @plot.thief } else { rng.below(@setting.characters.size) }
+    from = @plot.theft.first + rng.between(-15, 10)
+    answer = @answer(Question { speaker, topic: any_topic(edit rng, @setting), from })
+    return rng.choice(answer) else continue
+  }
+}
+
+test "any argument from real answers gets the verdict that the model gives it" (seed: Int) {
+  (mystery, building) = any_mystery(seed)
+  thief = mystery.plot.thief
+  var rng = random.new(seed)
+  for _ in 0..50 {
+    cited = List.filled_by(rng.between(2, 4), _ => mystery.any_statement(edit rng))
+    if mystery.fits_together(building, cited) {
+      expect mystery.judge(thief, cited) is :alibi_stands
+    } else {
+      expect mystery.judge(thief, cited) is :caught(_)
+    }
+
+    for Statement { speaker, .. } in cited.filter(said => said.speaker != thief) {
+      if mystery.fits_together(building, cited.filter(said => [speaker, thief].has(said.speaker))) {
+        expect mystery.judge(speaker, cited) is :alibi_stands
+      } else {
+        expect mystery.judge(speaker, cited) is :wrong_suspect(_)
+      }
+    }
+  }
 }
