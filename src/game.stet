@@ -40,6 +40,10 @@ pub Notebook is store.Row
 
 pub fn Notebook.new() -> Notebook { Notebook {} }
 
+spec fn Notebook.has_won(self) -> Bool {
+  any accusation in @accusations { accusation.verdict is :caught(_) }
+}
+
 pub fn Notebook.solved_on(self) -> Day? {
   @accusations.first_where(accusation => accusation.verdict is :caught(_))?.day
 }
@@ -90,7 +94,17 @@ pub fn Game.questions_left(self, notebook: Notebook, now: Moment) -> Int {
   @schedule.questions_per_day - notebook.asked.count(asked => asked.day == day)
 }
 
+spec fn Game.may_ask(self, notebook: Notebook, question: Question, now: Moment) -> Bool {
+  @schedule.phase(now) is :open(day)
+    and day < @schedule.days
+    and not notebook.has_won()
+    and notebook.asked.count(asked => asked.day == day) < @schedule.questions_per_day
+    and every asked in notebook.asked { asked.question != question }
+}
+
 pub fn Game.ask(self, edit notebook: Notebook, question: Question, now: Moment) {
+  claim succeeds == @may_ask(old notebook, question, now)
+  claim notebook.accusations == old notebook.accusations
   claim if fails { notebook == old notebook }
   claim if succeeds {
     @schedule.phase(now) is :open(day)
@@ -149,9 +163,24 @@ pub Citation is FromText {
   }
 }
 
+// Whether the citation names a statement in an answer that has reached this notebook.
+spec fn Game.has_told(self, notebook: Notebook, citation: Citation, now: Moment) -> Bool {
+  notebook.asked.get(citation.question - 1) is some(asked)
+    and now >= @schedule.end_of(asked.day)
+    and 1 <= citation.statement <= @mystery.answer(asked.question).size
+}
+
 fn Game.cited(self, notebook: Notebook, citations: [Citation], now: Moment) -> List<Statement> {
   claim if succeeds {
     every said in result { @mystery.could_say(said) }
+  }
+
+  claim succeeds == every citation in citations { @has_told(notebook, citation, now) }
+  claim if succeeds {
+    result.size == citations.size and every at, citation in citations {
+      asked = notebook.asked[citation.question - 1]
+      result[at] == @mystery.answer(asked.question)[citation.statement - 1]
+    }
   }
 
   citations.map(citation => @look_up(notebook, citation, now) else fail Refusal.unknown_statement)
@@ -163,6 +192,13 @@ fn Game.look_up(self, notebook: Notebook, citation: Citation, now: Moment) -> St
   statements.get(citation.statement - 1)
 }
 
+spec fn Game.may_accuse(self, notebook: Notebook, citations: [Citation], now: Moment) -> Bool {
+  @schedule.phase(now) is :open(day)
+    and not notebook.has_won()
+    and (every earlier in notebook.accusations { earlier.day != day })
+    and every citation in citations { @has_told(notebook, citation, now) }
+}
+
 // A player gets one accusation a day, so that trying every suspect is no way to win.
 pub fn Game.accuse(
   self,
@@ -171,9 +207,12 @@ pub fn Game.accuse(
   citations: [Citation],
   now: Moment,
 ) -> Accusation {
+  claim succeeds == @may_accuse(old notebook, citations, now)
+  claim notebook.asked == old notebook.asked
   claim if fails { notebook == old notebook }
   claim if succeeds {
     result.verdict == @mystery.judge(suspect, @cited(old notebook, citations, now))
+      and result.suspect == suspect
       and notebook.accusations == old notebook.accusations + [result]
       and @schedule.phase(now) == :open(result.day)
       and notebook.accusations.count(each => each.day == result.day) == 1

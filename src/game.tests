@@ -55,3 +55,19 @@ test "a player cites only what they've heard, once a day, until they win" {
   expect notebook.solved_on() == 3
   expect game.accuse(edit notebook, thief, citations, opening + 49h) fails :already_solved
 }
+
+test "the questions left are those that can still be asked" {
+  game = three_day_game()
+  now = opening + each(-1ms, 0ms, 24h, 48h - 1ms, 48h, 72h)
+  var notebook = Notebook()
+  if each(true, false) { game.ask(edit notebook, question_at(99), opening) }
+  verdict: Verdict = each(:alibi_stands, :caught(:different_props(olga)))
+  notebook.accusations.push(Accusation { day: 1, suspect: olga, verdict })
+  var left = game.questions_left(notebook, now)
+  for from in 0..9 {
+    game.ask(edit notebook, question_at(from), now) catch _ { break }
+    left -= 1
+  }
+
+  expect left == 0
+}

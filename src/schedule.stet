@@ -17,6 +17,7 @@ pub fn Schedule.end_of(self, day: Day) -> Moment { @opens_at + day_length * day 
 pub fn Schedule.closes_at(self) -> Moment { @end_of(@days) }
 
 pub fn Schedule.phase(self, now: Moment) -> Phase {
+  claim (result is :upcoming) == (now < @opens_at)
   claim (result is :open(_)) == (@opens_at <= now < @closes_at())
   claim if result is :open(day) { day <= @days and now < @end_of(day) }
   claim if result is :open(day) and day > 1 { @end_of(day - 1) <= now }
