@@ -40,6 +40,15 @@ pub Notebook is store.Row
 
 pub fn Notebook.new() -> Notebook { Notebook {} }
 
+// Whether it has all of the earlier one's questions and accusations, unchanged and in their places.
+pub fn Notebook.continues(self, earlier: Notebook) -> Bool {
+  claim result
+    == (earlier.asked.is_prefix_of(@asked) and earlier.accusations.is_prefix_of(@accusations))
+
+  @asked.first_items(earlier.asked.size) == earlier.asked
+    and @accusations.first_items(earlier.accusations.size) == earlier.accusations
+}
+
 spec fn Notebook.has_won(self) -> Bool {
   any accusation in @accusations { accusation.verdict is :caught(_) }
 }

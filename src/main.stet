@@ -33,8 +33,8 @@ import ./results
 import ./state { database }
 
 // A club's rows can only be read for one of its members. That takes this claim and those on
-// `access.viewer_for`.
-claim never uses private_rows.read_as except [access.viewer_for]
+// `access.viewer_for`. The rules also compare a notebook with what it was, and show it to nobody.
+claim never uses private_rows.read_as except [access.viewer_for, state.State.rules]
 
 fn add_routes(edit router: http.Router<Text>) {
   accounts.add_routes(edit router)

@@ -115,6 +115,27 @@ pub State is saved_state.Stored {
 
     tx.guard_rule("only its player changes a notebook, until its mystery goes", own_notebooks)
 
+    // A player who lost part of their notebook would get back questions, or lose failed
+    // accusations.
+    notebooks_grow = notebooks.all_changes(before.notebooks, (_, old_row, new_row) => {
+      (some(was), some(now)) = (old_row, new_row) else return true
+      was.read(private_rows.read_as(was.owner)) is some(earlier)
+        and now.read(private_rows.read_as(now.owner)) is some(later)
+        and later.continues(earlier)
+    })
+
+    kept_notebooks_grow = tx.keeps_rule("a notebook only grows", notebooks_grow)
+    proved require kept_notebooks_grow
+
+    notebooks_last = notebooks.all_changes(before.notebooks, ((club, id, member), _, new_row) => {
+      new_row is not none or not games.has((club, id)) or tx.members.get(member) is none
+    })
+
+    tx.guard_rule(
+      "a notebook lasts as long as its mystery and its player's account",
+      notebooks_last,
+    )
+
     tx.guard_rule(
       "a member directs a limited number of clubs",
       clubs.count_by(it => it.director, user) <= max_clubs_directed,

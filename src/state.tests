@@ -1,9 +1,13 @@
 // These tests break each rule in `State.rules` on purpose. The routes never do, so nothing else
 // would notice if a rule were weakened.
 import random
+import server/members
+import ./evening { Minute }
 import ./fixtures { playhouse }
 import ./mystery { Mystery }
 import ./schedule { Schedule }
+import ./setting { Person }
+import ./testimony { Question }
 
 // Returns whether the rules let `user` make this edit, where Ann directs a club that Bo plays in.
 fn is_allowed(user: Str, make_edit: fn(edit State)) -> Bool {
@@ -26,11 +30,14 @@ fn put_seat(edit state: State, member: Str) {
   state.seats.put(("club", member), Private("club", Seat { name: member }))
 }
 
-fn put_game(edit state: State, id: Str, seed: Int = 1) {
+fn sample_game(seed: Int) -> Game {
   var rng = random.new(seed)
   schedule = Schedule { opens_at: Moment.epoch(), days: 7, questions_per_day: 3 }
-  game = Game("Test", schedule, Mystery(edit rng, playhouse()))
-  state.games.put(("club", id), Private("club", game))
+  Game("Test", schedule, Mystery(edit rng, playhouse()))
+}
+
+fn put_game(edit state: State, id: Str, seed: Int = 1) {
+  state.games.put(("club", id), Private("club", sample_game(seed)))
 }
 
 fn put_notebook(edit state: State, member: Str) {
@@ -83,4 +90,53 @@ test "notebooks go with their player, their mystery or their club" {
   expect state.notebooks.all().keys() == [("club", "game", "ann")]
   if each(true, false) { state.remove_game("club", "game") } else { state.remove_club("club") }
   expect state.notebooks.size() == 0 and state.games.size() == 0
+}
+
+// Bo's notebook after asking about each of `minutes`, and accusing one of `suspects` on each day.
+fn put_played(edit state: State, minutes: [Minute], suspects: [Person]) {
+  game = sample_game(seed: 1)
+  var notebook = Notebook()
+  for from in minutes {
+    game.ask(edit notebook, Question { speaker: 0, topic: :everyone, from }, Moment.epoch())
+  }
+
+  for day, suspect in suspects {
+    _ = game.accuse(edit notebook, suspect, [], Moment.epoch() + 24h * day)
+  }
+
+  state.notebooks.put(("club", "game", "bo"), Private("club", notebook))
+}
+
+fn may_become(minutes: [Minute], suspects: [Person]) -> Bool {
+  var before = State {}
+  put_game(edit before, "game")
+  put_played(edit before, [10, 20], [1, 2])
+  var after = copy before, tx = saved_state.fake_tx("bo", Moment.epoch())
+  put_played(edit after, minutes, suspects)
+  saved_state.run_rules(before, after, edit tx)
+  tx.broken_rule is none
+}
+
+test "a notebook only grows" {
+  expect may_become([10, 20, 30], [1, 2]) and may_become([10, 20], [1, 2, 3])
+  expect not may_become([], [])
+  expect not may_become([10], [1, 2, 3]) and not may_become([10, 20, 30], [1])
+  expect not may_become([20, 10], [1, 2]) and not may_become([10, 21, 30], [1, 2])
+  expect not may_become([10, 20], [1, 3])
+}
+
+test "a notebook lasts as long as its mystery and its player's account" {
+  var before = State {}, signing_up = saved_state.fake_tx("", Moment.epoch())
+  bo = members.add_account(edit signing_up, "bo", members.no_password(), database).to_member().id
+  put_club(edit before, "club", bo)
+  put_game(edit before, "game")
+  put_notebook(edit before, bo)
+
+  var after = copy before, tx = saved_state.fake_tx(bo, Moment.epoch())
+  after.notebooks.remove(("club", "game", bo))
+  (has_account, has_mystery) = (each(true, false), each(true, false))
+  if has_account { tx.members = signing_up.members }
+  if not has_mystery { after.remove_game("club", "game") }
+  saved_state.run_rules(before, after, edit tx)
+  expect (tx.broken_rule is not none) == (has_account and has_mystery)
 }
