@@ -3,6 +3,7 @@
 import error
 import server/http { SignedIn }
 import server/private_rows { Private, Reader }
+import server/saved_state { Tx }
 import ./game { Game, Notebook, Standing }
 import ./state { Club, State }
 
@@ -14,12 +15,20 @@ pub fn viewer_for(state: State, caller: SignedIn<Text>, club: Str) -> Viewer {
   claim succeeds == state.seats.has((club, caller.id))
   claim if succeeds { result.reader.owner == club and result.member == caller.id }
 
-  if not state.seats.has((club, caller.id)) { fail error.not_found() }
-  Viewer {
-    reader: private_rows.read_as(club),
-    member: caller.id,
-    is_director: state.directs(caller.id, club),
-  }
+  admit(state, caller.id, club)
+}
+
+// The same for whoever a change is made for, which is who `State.rules` and its proofs are about.
+pub fn writer_for(state: State, tx: Tx, club: Str) -> Viewer {
+  claim succeeds == state.seats.has((club, tx.user_id))
+  claim if succeeds { result.reader.owner == club and result.member == tx.user_id }
+
+  admit(state, tx.user_id, club)
+}
+
+fn admit(state: State, member: Str, club: Str) -> Viewer {
+  if not state.seats.has((club, member)) { fail error.not_found() }
+  Viewer { reader: private_rows.read_as(club), member, is_director: state.directs(member, club) }
 }
 
 pub fn Viewer.club(self) -> Str { @reader.owner }

@@ -33,9 +33,10 @@ fn create(caller: SignedIn<Text>, request: Request, new: NewClub) -> Response {
   database.write(request, caller, (state, tx) => {
     club = tx.new_id()
     director = error.found(tx.members.get(tx.user_id))
-    state.clubs.insert(club, Private(club, Club { name: new.name, director: director.id }))
-    state.seats.insert((club, director.id), Private(club, Seat { name: director.name }))
-    Created(club_view(state, access.viewer_for(state, caller, club))).respond()
+    state.clubs.insert(club, Private(club, Club { name: new.name, director: tx.user_id }))
+    state.seats.insert((club, tx.user_id), Private(club, Seat { name: director.name }))
+    if not state.directs(tx.user_id, club) { panic("a club is indexed by its director") }
+    Created(club_view(state, access.writer_for(state, tx, club))).respond()
   })
 }
 
@@ -58,8 +59,8 @@ fn show(caller: SignedIn<Text>, request: Request, club: Str) -> ClubView {
 }
 
 fn delete(caller: SignedIn<Text>, request: Request, club: Str) -> Response {
-  database.write(request, caller, (state, _) => {
-    access.viewer_for(state, caller, club).permit_directing()
+  database.write(request, caller, (state, tx) => {
+    access.writer_for(state, tx, club).permit_directing()
     state.remove_club(club)
     http.empty(204)
   })
@@ -69,7 +70,7 @@ data NewPlayer is Json { name: Text }
 
 fn add_player(caller: SignedIn<Text>, request: Request, club: Str, new: NewPlayer) -> Response {
   database.write(request, caller, (state, tx) => {
-    access.viewer_for(state, caller, club).permit_directing()
+    access.writer_for(state, tx, club).permit_directing()
     member = tx.members.any_by_name(new.name)
       else fail error.new(422, "Nobody has signed up with that name.", "no_such_account")
     state.seats.put((club, member.id), Private(club, Seat { name: member.name }))
@@ -79,7 +80,7 @@ fn add_player(caller: SignedIn<Text>, request: Request, club: Str, new: NewPlaye
 
 fn remove_player(caller: SignedIn<Text>, request: Request, club: Str, name: Str) -> Response {
   database.write(request, caller, (state, tx) => {
-    viewer = access.viewer_for(state, caller, club)
+    viewer = access.writer_for(state, tx, club)
     member = error.found(tx.members.any_by_name(name)).id
     if not state.seats.has((club, member)) { fail error.not_found() }
     viewer.permit_removing(member)

@@ -32,9 +32,13 @@ import ./refusals
 import ./results
 import ./state { database }
 
-// A club's rows can only be read for one of its members. That takes this claim and those on
-// `access.viewer_for`. The rules also compare a notebook with what it was, and show it to nobody.
-claim never uses private_rows.read_as except [access.viewer_for, state.State.rules]
+// A club's rows can only be read for one of its members. That takes this claim and those on the
+// first two functions. The rules also compare a notebook with what it was, and show it to nobody.
+claim never uses private_rows.read_as except [
+  access.viewer_for,
+  access.writer_for,
+  state.State.rules,
+]
 
 fn add_routes(edit router: http.Router<Text>) {
   accounts.add_routes(edit router)

@@ -51,7 +51,7 @@ fn NewMystery.schedule(self, now: Moment) -> Schedule {
 
 fn create(caller: SignedIn<Text>, request: Request, club: Str, new: NewMystery) -> Response {
   database.write(request, caller, (state, tx) => {
-    access.viewer_for(state, caller, club).permit_directing()
+    access.writer_for(state, tx, club).permit_directing()
     schedule = new.schedule(tx.now)
     setting = Setting(new.setting) catch flaw {
       fail refusals.unusable("bad_setting", flaw.explanation())
@@ -86,8 +86,8 @@ fn show(caller: SignedIn<Text>, request: Request, club: Str, id: Str) -> Briefin
 }
 
 fn delete(caller: SignedIn<Text>, request: Request, club: Str, id: Str) -> Response {
-  database.write(request, caller, (state, _) => {
-    access.viewer_for(state, caller, club).permit_directing()
+  database.write(request, caller, (state, tx) => {
+    access.writer_for(state, tx, club).permit_directing()
     if not state.games.has((club, id)) { fail error.not_found() }
     state.remove_game(club, id)
     http.empty(204)

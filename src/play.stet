@@ -49,7 +49,7 @@ fn character(setting: Setting, name: Str) -> Person {
 
 fn ask(caller: SignedIn<Text>, request: Request, club: Str, id: Str, new: NewQuestion) -> Response {
   database.write(request, caller, (state, tx) => {
-    viewer = access.viewer_for(state, caller, club)
+    viewer = access.writer_for(state, tx, club)
     game = access.game(state, viewer, id)
     question = new.resolve(game.setting())
     var notebook = access.notebook(state, viewer, id)
@@ -103,7 +103,7 @@ fn accuse(
   new: NewAccusation,
 ) -> Response {
   database.write(request, caller, (state, tx) => {
-    viewer = access.viewer_for(state, caller, club)
+    viewer = access.writer_for(state, tx, club)
     game = access.game(state, viewer, id)
     suspect = character(game.setting(), new.suspect)
     var notebook = access.notebook(state, viewer, id)

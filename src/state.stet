@@ -53,6 +53,10 @@ pub State is store.Tables
 pub const database = saved_state.Database<State>.new()
 
 fn State.clubs_directed_by(self, member: Str) -> List<Text> {
+  claim every id: Text {
+    result.has(id) == @clubs.rows_with(it => it.director, member).has(id)
+  }
+
   @clubs.all_with_key(it => it.director, member).keys()
 }
 
@@ -77,7 +81,23 @@ pub fn State.remove_game(edit self, club: Str, id: Str) {
 pub fn State.remove_member(edit self, edit tx: Tx, _member_id: Str) {
   // A new table won't compile until it's listed here.
   State { clubs: _, seats: _, games: _, notebooks: _ } = self
-  for club in @clubs_directed_by(tx.user_id) { @remove_club(club) }
+  directed = @clubs_directed_by(tx.user_id)
+  for club in directed {
+    invariant every id: Text {
+      directed.has(id) or identical(@clubs.row(id), (old self).clubs.row(id))
+    }
+
+    invariant every key: (Text, Text) {
+      directed.has(key.0) or identical(@seats.row(key), (old self).seats.row(key))
+    }
+
+    invariant every key: (Text, Text) {
+      directed.has(key.0) or identical(@games.row(key), (old self).games.row(key))
+    }
+
+    @remove_club(club)
+  }
+
   for key in @seats.all_with_key(it => it.member, tx.user_id).keys() { @seats.remove(key) }
   for key in @notebooks.all_with_key(it => it.member, tx.user_id).keys() { @notebooks.remove(key) }
 }
@@ -95,25 +115,33 @@ pub State is saved_state.Stored {
       directed.has(club) and (old_row is none or new_row is none)
     })
 
-    tx.guard_rule("a club is only founded or deleted, and by its director", own_clubs)
+    kept_own_clubs =
+      tx.keeps_rule("a club is only founded or deleted, and by its director", own_clubs)
+    proved require kept_own_clubs
 
     own_seats = seats.all_changes(before.seats, ((club, member), _, new_row) => {
       directed.has(club) or (member == user and new_row is none)
     })
 
-    tx.guard_rule("only the director changes a club's players, unless one leaves", own_seats)
+    kept_own_seats =
+      tx.keeps_rule("only the director changes a club's players, unless one leaves", own_seats)
+    proved require kept_own_seats
 
     fixed_games = games.all_changes(before.games, ((club, _), old_row, new_row) => {
       directed.has(club) and (old_row is none or new_row is none)
     })
 
-    tx.guard_rule("a mystery is only staged or deleted, and by the director", fixed_games)
+    kept_fixed_games =
+      tx.keeps_rule("a mystery is only staged or deleted, and by the director", fixed_games)
+    proved require kept_fixed_games
 
     own_notebooks = notebooks.all_changes(before.notebooks, ((club, id, member), _, new_row) => {
       if games.has((club, id)) { member == user } else { new_row is none }
     })
 
-    tx.guard_rule("only its player changes a notebook, until its mystery goes", own_notebooks)
+    kept_own_notebooks =
+      tx.keeps_rule("only its player changes a notebook, until its mystery goes", own_notebooks)
+    proved require kept_own_notebooks
 
     // A player who lost part of their notebook would get back questions, or lose failed
     // accusations.
