@@ -1,4 +1,6 @@
 // A mystery in play: what each player may ask, hear and accuse, and when.
+part proofs/game
+
 import server/store
 import ./evening { Span }
 import ./mystery { Mystery, Solution, Verdict }
@@ -199,6 +201,11 @@ fn Game.look_up(self, notebook: Notebook, citation: Citation, now: Moment) -> St
   asked = try notebook.asked.get(citation.question - 1)
   statements = try @answer(asked, now)
   statements.get(citation.statement - 1)
+}
+
+// Whether both games would have given this notebook the same answers so far.
+pub spec fn Game.sounds_like(self, other: Game, notebook: Notebook, now: Moment) -> Bool {
+  every asked in notebook.asked { @answer(asked, now) == other.answer(asked, now) }
 }
 
 spec fn Game.may_accuse(self, notebook: Notebook, citations: [Citation], now: Moment) -> Bool {

@@ -26,10 +26,13 @@ import server/saved_state
 import ./access
 import ./accounts
 import ./clubs
+import ./game
 import ./mysteries
+import ./mystery
 import ./play
 import ./refusals
 import ./results
+import ./secrecy
 import ./state { database }
 
 // A club's rows can only be read for one of its members. That takes this claim and those on the
@@ -39,6 +42,11 @@ claim never uses private_rows.read_as except [
   access.writer_for,
   state.State.rules,
 ]
+
+// The route that stages a mystery holds it before it's sealed in a Game, and mustn't look inside.
+claim never uses mystery.Mystery.solution except [game.Game.solution]
+claim never uses mystery.Mystery.answer except [game.Game.answer, mystery.Mystery.exposure_by]
+claim never uses mystery.Mystery.judge except [game.Game.accuse, mystery.Mystery.exposure_by]
 
 fn add_routes(edit router: http.Router<Text>) {
   accounts.add_routes(edit router)

@@ -6,14 +6,14 @@ import random
 import server/http { Created, Reply, Request, Response, SignedIn }
 import server/private_rows { Private }
 import server/verbs { Verbs }
-import ./access
+import ./access { Viewer }
 import ./clock_time { ClockTime }
 import ./game { Game }
 import ./mystery { Mystery }
 import ./refusals
 import ./schedule { DailyQuestions, DayCount, Schedule }
 import ./setting { Draft, Name, Setting }
-import ./state { database, Title }
+import ./state { database, State, Title }
 import ./theater { Room }
 import ./wording
 
@@ -81,8 +81,12 @@ fn list(caller: SignedIn<Text>, request: Request, club: Str) -> Mysteries {
 fn show(caller: SignedIn<Text>, request: Request, club: Str, id: Str) -> Briefing {
   now = Clock.now()
   database.read(request, state => {
-    briefing(id, access.game(state, access.viewer_for(state, caller, club), id), now)
+    read_briefing(state, access.viewer_for(state, caller, club), id, now)
   })
+}
+
+pub fn read_briefing(state: State, viewer: Viewer, id: Str, now: Moment) -> Briefing {
+  briefing(id, access.game(state, viewer, id), now)
 }
 
 fn delete(caller: SignedIn<Text>, request: Request, club: Str, id: Str) -> Response {
@@ -129,7 +133,7 @@ fn summary(id: Str, game: Game, now: Moment) -> Summary {
 data Crime { room: Text, from: ClockTime, to: ClockTime, text: Text }
 data RoomView { name: Text, sees: List<Name>, minutes_to: Map<Text, Int> }
 
-data Briefing is Json {
+pub data Briefing is Json {
   summary: format.Flat<Summary>,
   crime: Crime,
   characters: List<Name>,

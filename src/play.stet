@@ -3,12 +3,12 @@ import json { Json }
 import unicode
 import server/http { Accepted, Created, Reply, Request, Response, SignedIn }
 import server/verbs { Verbs }
-import ./access
+import ./access { Viewer }
 import ./clock_time { ClockTime }
 import ./game { Accusation, Asked, Citation, Game }
 import ./refusals
 import ./setting { Name, Person, Setting }
-import ./state { database }
+import ./state { database, State }
 import ./testimony { Question, Topic }
 import ./views { statement_view, StatementView }
 import ./wording
@@ -19,7 +19,7 @@ pub fn add_routes(edit router: http.Router<Text>) {
   router.read("GET /clubs/:club/mysteries/:id/notebook", show_notebook)
 }
 
-data NewQuestion is Json { ask: Name, about: Name, from: ClockTime }
+pub data NewQuestion is Json { ask: Name, about: Name, from: ClockTime }
 
 fn NewQuestion.resolve(self, setting: Setting) -> Question {
   speaker = character(setting, @ask)
@@ -50,18 +50,28 @@ fn character(setting: Setting, name: Str) -> Person {
 fn ask(caller: SignedIn<Text>, request: Request, club: Str, id: Str, new: NewQuestion) -> Response {
   database.write(request, caller, (state, tx) => {
     viewer = access.writer_for(state, tx, club)
-    game = access.game(state, viewer, id)
-    question = new.resolve(game.setting())
-    var notebook = access.notebook(state, viewer, id)
-    game.ask(edit notebook, question, tx.now) catch refusal { fail refusals.of_move(refusal) }
-    access.save_notebook(edit state, viewer, id, notebook)
-    number = notebook.asked.size
-    Accepted(question_view(game, number, notebook.asked[number - 1], tx.now)).respond()
+    Accepted(leave_question(edit state, viewer, id, new, tx.now)).respond()
   })
 }
 
+pub fn leave_question(
+  edit state: State,
+  viewer: Viewer,
+  id: Str,
+  new: NewQuestion,
+  now: Moment,
+) -> QuestionView {
+  game = access.game(state, viewer, id)
+  question = new.resolve(game.setting())
+  var notebook = access.notebook(state, viewer, id)
+  game.ask(edit notebook, question, now) catch refusal { fail refusals.of_move(refusal) }
+  access.save_notebook(edit state, viewer, id, notebook)
+  number = notebook.asked.size
+  question_view(game, number, notebook.asked[number - 1], now)
+}
+
 // `statements` is left out until the answer is due.
-data QuestionView is Json {
+pub data QuestionView is Json {
   number: Int,
   day: Int,
   text: Text,
@@ -93,7 +103,7 @@ fn question_view(game: Game, number: Size, asked: Asked, now: Moment) -> Questio
 // leaving the detective work to the judge.
 type Argument = List<Citation> where 2 <= it.size <= 4
 
-data NewAccusation is Json { suspect: Name, statements: Argument }
+pub data NewAccusation is Json { suspect: Name, statements: Argument }
 
 fn accuse(
   caller: SignedIn<Text>,
@@ -104,19 +114,29 @@ fn accuse(
 ) -> Response {
   database.write(request, caller, (state, tx) => {
     viewer = access.writer_for(state, tx, club)
-    game = access.game(state, viewer, id)
-    suspect = character(game.setting(), new.suspect)
-    var notebook = access.notebook(state, viewer, id)
-    accusation = game.accuse(edit notebook, suspect, new.statements, tx.now) catch refusal {
-      fail refusals.of_move(refusal)
-    }
-
-    access.save_notebook(edit state, viewer, id, notebook)
-    Created(accusation_view(game.setting(), accusation)).respond()
+    Created(make_accusation(edit state, viewer, id, new, tx.now)).respond()
   })
 }
 
-data AccusationView is Json { day: Int, suspect: Name, verdict: Text, text: Text }
+pub fn make_accusation(
+  edit state: State,
+  viewer: Viewer,
+  id: Str,
+  new: NewAccusation,
+  now: Moment,
+) -> AccusationView {
+  game = access.game(state, viewer, id)
+  suspect = character(game.setting(), new.suspect)
+  var notebook = access.notebook(state, viewer, id)
+  accusation = game.accuse(edit notebook, suspect, new.statements, now) catch refusal {
+    fail refusals.of_move(refusal)
+  }
+
+  access.save_notebook(edit state, viewer, id, notebook)
+  accusation_view(game.setting(), accusation)
+}
+
+pub data AccusationView is Json { day: Int, suspect: Name, verdict: Text, text: Text }
 
 fn accusation_view(setting: Setting, accusation: Accusation) -> AccusationView {
   Accusation { day, suspect, verdict } = accusation
@@ -132,7 +152,7 @@ fn accusation_view(setting: Setting, accusation: Accusation) -> AccusationView {
   }
 }
 
-data NotebookView is Json {
+pub data NotebookView is Json {
   questions_left_today: Int,
   questions: List<QuestionView>,
   accusations: List<AccusationView>,
@@ -141,15 +161,18 @@ data NotebookView is Json {
 fn show_notebook(caller: SignedIn<Text>, request: Request, club: Str, id: Str) -> NotebookView {
   now = Clock.now()
   database.read(request, state => {
-    viewer = access.viewer_for(state, caller, club)
-    (game, notebook) = (access.game(state, viewer, id), access.notebook(state, viewer, id))
-    NotebookView {
-      questions_left_today: game.questions_left(notebook, now),
-      questions: List.filled_by(
-        notebook.asked.size,
-        at => question_view(game, at + 1, notebook.asked[at], now),
-      ),
-      accusations: notebook.accusations.map(each => accusation_view(game.setting(), each)),
-    }
+    read_notebook(state, access.viewer_for(state, caller, club), id, now)
   })
+}
+
+pub fn read_notebook(state: State, viewer: Viewer, id: Str, now: Moment) -> NotebookView {
+  (game, notebook) = (access.game(state, viewer, id), access.notebook(state, viewer, id))
+  NotebookView {
+    questions_left_today: game.questions_left(notebook, now),
+    questions: List.filled_by(
+      notebook.asked.size,
+      at => question_view(game, at + 1, notebook.asked[at], now),
+    ),
+    accusations: notebook.accusations.map(each => accusation_view(game.setting(), each)),
+  }
 }

@@ -3,12 +3,12 @@ import error
 import json { Json }
 import server/http { Request, SignedIn }
 import server/verbs { Verbs }
-import ./access
+import ./access { Viewer }
 import ./clock_time { ClockTime }
 import ./game { Standing }
 import ./mystery { Clue, Solution }
 import ./setting { Name, Setting }
-import ./state { database }
+import ./state { database, State }
 import ./views { statement_view, StatementView }
 import ./wording
 
@@ -17,19 +17,20 @@ pub fn add_routes(edit router: http.Router<Text>) {
   router.read("GET /clubs/:club/mysteries/:id/solution", show_solution)
 }
 
-data Standings is Json { standings: List<Standing> }
+pub data Standings is Json { standings: List<Standing> }
 
 fn show_standings(caller: SignedIn<Text>, request: Request, club: Str, id: Str) -> Standings {
-  database.read(request, state => {
-    standings = access.standings(state, access.viewer_for(state, caller, club), id)
-    Standings { standings: game.ranked(standings) }
-  })
+  database.read(request, state => read_standings(state, access.viewer_for(state, caller, club), id))
+}
+
+pub fn read_standings(state: State, viewer: Viewer, id: Str) -> Standings {
+  Standings { standings: game.ranked(access.standings(state, viewer, id)) }
 }
 
 data ClueView { question: Text, statement: StatementView }
 data ExposureView { alibi: ClueView, rebuttal: ClueView, text: Text }
 
-data SolutionView is Json {
+pub data SolutionView is Json {
   thief: Name,
   taken_at: ClockTime,
   confession: List<Text>,
@@ -39,11 +40,15 @@ data SolutionView is Json {
 fn show_solution(caller: SignedIn<Text>, request: Request, club: Str, id: Str) -> SolutionView {
   now = Clock.now()
   database.read(request, state => {
-    played = access.game(state, access.viewer_for(state, caller, club), id)
-    solution = played.solution(now)
-      else fail error.conflict("The solution is sealed until the mystery closes.", "not_closed_yet")
-    solution_view(played.setting(), solution)
+    read_solution(state, access.viewer_for(state, caller, club), id, now)
   })
+}
+
+pub fn read_solution(state: State, viewer: Viewer, id: Str, now: Moment) -> SolutionView {
+  played = access.game(state, viewer, id)
+  solution = played.solution(now)
+    else fail error.conflict("The solution is sealed until the mystery closes.", "not_closed_yet")
+  solution_view(played.setting(), solution)
 }
 
 fn solution_view(setting: Setting, solution: Solution) -> SolutionView {
