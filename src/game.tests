@@ -71,3 +71,19 @@ test "the questions left are those that can still be asked" {
 
   expect left == 0
 }
+
+test "any mystery can be won with two witnesses, even on the tightest schedule" (seed: Int) {
+  var rng = random.new(seed)
+  mystery = Mystery(edit rng, Setting(fixtures.any_valid_draft(edit rng)))
+  Solution { thief, exposures, .. } = mystery.solution()
+  game = Game("Test", Schedule { opens_at: opening, days: 2, questions_per_day: 3 }, mystery)
+  var notebook = Notebook(), citations = List<Citation>()
+  for number, clue in [exposures[0].alibi, exposures[0].rebuttal, exposures[1].rebuttal] {
+    game.ask(edit notebook, clue.question, opening + 24h - 1ms)
+    heard = game.answer(notebook.asked[number], opening + 24h) else panic("it's due")
+    at = heard.find(clue.statement) else panic("it's obtainable")
+    citations.push(Citation { question: number + 1, statement: at + 1 })
+  }
+
+  expect game.accuse(edit notebook, thief, citations, opening + 48h - 1ms).verdict is :caught(_)
+}

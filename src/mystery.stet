@@ -116,14 +116,21 @@ pub data Clue { question: Question, statement: Statement }
 // A way to catch the thief.
 pub data Exposure { alibi: Clue, rebuttal: Clue, clash: Clash }
 
+spec fn Exposure.witness(self) -> Person { @rebuttal.statement.speaker }
+
+// Whether two questions get statements that win. The first is the same for every witness.
+spec fn Mystery.is_exposed_by(self, exposure: Exposure) -> Bool {
+  Exposure { alibi, rebuttal, .. } = exposure
+  alibi.question
+      == (Question { speaker: @plot.thief, topic: :whereabouts, from: @plot.window.first })
+    and @answer(alibi.question).has(alibi.statement)
+    and @answer(rebuttal.question).has(rebuttal.statement)
+    and @judge(@plot.thief, [alibi.statement, rebuttal.statement]) is :caught(_)
+}
+
 // Compares the thief's whereabouts during the window with what a witness saw of them.
 fn Mystery.exposure_by(self, witness: Person) -> Exposure? {
-  claim if result is some(Exposure { alibi, rebuttal, .. }) {
-    @answer(alibi.question).has(alibi.statement)
-      and @answer(rebuttal.question).has(rebuttal.statement)
-      and rebuttal.statement.speaker == witness
-      and @judge(@plot.thief, [alibi.statement, rebuttal.statement]) is :caught(_)
-  }
+  claim if result is some(exposure) { @is_exposed_by(exposure) and exposure.witness() == witness }
 
   Plot { thief, window, .. } = @plot
   for_thief = Question { speaker: thief, topic: :whereabouts, from: window.first }
@@ -146,12 +153,41 @@ fn Mystery.exposure_by(self, witness: Person) -> Exposure? {
 }
 
 fn Mystery.exposures(self) -> List<Exposure> {
-  innocents = @setting.cast().filter(person => person != @plot.thief)
-  innocents.filter_map(witness => @exposure_by(witness))
+  claim every exposure in result {
+    @is_exposed_by(exposure) and exposure.witness() != @plot.thief
+  }
+
+  claim every at, exposure in result {
+    every earlier in result[..at] { earlier.witness() != exposure.witness() }
+  }
+
+  var found = List<Exposure>()
+  for witness in 0..@setting.characters.size {
+    invariant every exposure in found { exposure.witness() < witness }
+
+    if witness != @plot.thief { found.push(@exposure_by(Person(witness)) else continue) }
+  }
+
+  found
 }
 
 // One witness only shows that one of two people is lying. A second shows which.
-fn Mystery.is_solvable(self) -> Bool { @exposures().size >= 2 }
+fn Mystery.is_solvable(self) -> Bool {
+  claim if result {
+    any one: Exposure, other: Exposure {
+      (first, second) = (one.witness(), other.witness())
+      @is_exposed_by(one)
+        and @is_exposed_by(other)
+        and first != second
+        and first != @plot.thief
+        and second != @plot.thief
+    }
+  }
+
+  found = @exposures()
+  prove if found.size >= 2 { found[0].witness() != found[1].witness() }
+  found.size >= 2
+}
 
 pub data Solution {
   thief: Person,
