@@ -34,7 +34,6 @@ pub fn find_clash(theater: Theater, one: Statement, other: Statement) -> Clash? 
       }
     }
   } by {
-    prove not agree(theater, one, other)
     disagreement_is_real(theater, one, other)
   }
 
@@ -42,21 +41,8 @@ pub fn find_clash(theater: Theater, one: Statement, other: Statement) -> Clash? 
 
   (minute, other_minute) = closest_minutes(one.span, other.span)
   gap = (Int(minute) - other_minute).abs()
-  if misplaced(theater, one, other, gap) is some(clash) {
-    prove not leaves_time(theater, one, other) by {
-      prove every here: Sighting {
-        if mentions(one, here) { places(one, here, minute) }
-      }
+  if misplaced(theater, one, other, gap) is some(clash) { return clash }
 
-      prove every there: Sighting {
-        if mentions(other, there) { places(other, there, other_minute) }
-      }
-    }
-
-    return clash
-  }
-
-  prove leaves_time(theater, one, other)
   if gap > 0 { return none }
   overlooked(theater, one, other) else overlooked(theater, other, one)
 }

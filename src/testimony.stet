@@ -113,13 +113,6 @@ pub fn testify(setting: Setting, evening: Evening, question: Question) -> List<S
   var statements = List<Statement>()
   Span { first, last } = question.span()
   for minute in first..last + 1 {
-    invariant every said in statements { first <= said.span.first and said.span.last < minute }
-    invariant every earlier: Minute {
-      if first <= earlier < minute and evening.spot(question.speaker, earlier) is not none {
-        any said in statements { said.span.has(earlier) }
-      }
-    }
-
     scene = recall(setting, evening, question, minute) else continue
     if statements.last() is some(latest)
         and latest.span.last == minute - 1

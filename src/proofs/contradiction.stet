@@ -33,6 +33,7 @@ spec fn keeps_out_of_view(theater: Theater, placing: Statement, watching: Statem
   }
 }
 
+// What `find_clash` decides, but said of every two minutes, and not just of the closest.
 pub spec fn agree(theater: Theater, one: Statement, other: Statement) -> Bool {
   opaque
 
@@ -64,17 +65,6 @@ pub proof fn true_statements_agree(
     if places(one, here, minute) and places(other, there, other_minute) {
       sightings_agree(theater, here, there, (minute - other_minute).abs())
     }
-  } by {
-    prove evening.spot(here.person, minute) == here.spot
-    prove evening.spot(there.person, other_minute) == there.spot
-  }
-
-  if one.span.first <= other.span.last and other.span.first <= one.span.last {
-    shared: Minute = max(one.span.first, other.span.first)
-    prove one.scene.is_true(theater, evening, one.speaker, shared)
-    prove other.scene.is_true(theater, evening, other.speaker, shared)
-    prove keeps_out_of_view(theater, one, other)
-    prove keeps_out_of_view(theater, other, one)
   }
 }
 
@@ -164,17 +154,6 @@ proof fn staged_is_staging(theater: Theater, statements: [Statement]) {
     if any said in statements { places(said, sighting, minute) } {
       stated_spot(statements, sighting.person, minute) == sighting.spot
     }
-  } by {
-    if stated_spot(statements, sighting.person, minute) is some(spot) {
-      placed_sightings_agree(
-        theater,
-        statements,
-        sighting,
-        minute,
-        Sighting { person: sighting.person, spot },
-        minute,
-      )
-    }
   }
 }
 
@@ -205,8 +184,6 @@ proof fn staging_is_possible(theater: Theater, statements: [Statement], evening:
         and evening.spot(other, other_minute) is some(other_spot) {
       here = Sighting { person: one, spot }
       there = Sighting { person: other, spot: other_spot }
-      prove evening.spot(here.person, minute) == here.spot
-      prove evening.spot(there.person, other_minute) == there.spot
       placed_sightings_agree(theater, statements, here, minute, there, other_minute)
     }
   }
@@ -225,12 +202,6 @@ proof fn staging_bears_out(
   claim said.scene.is_true(theater, evening, said.speaker, minute)
 
   prove places(said, Sighting { person: said.speaker, spot: said.scene.spot }, minute)
-  prove evening.spot(said.speaker, minute) == said.scene.spot
-  prove every sighting in said.scene.seen {
-    evening.spot(sighting.person, minute) == sighting.spot
-  } by {
-    prove places(said, sighting, minute)
-  }
 
   prove every person in said.scene.unseen {
     if evening.spot(person, minute) is some(spot) {
@@ -239,10 +210,8 @@ proof fn staging_bears_out(
   } by {
     if evening.spot(person, minute) is some(found) {
       sighting = Sighting { person, spot: found }
-      prove any other in statements { places(other, sighting, minute) }
       if statements.first_where(other => places(other, sighting, minute)) is some(placing) {
         prove agree(theater, placing, said)
-        prove keeps_out_of_view(theater, placing, said)
       }
     }
   }

@@ -23,15 +23,5 @@ proof fn unbroken_alibi_could_be_true(mystery: Mystery, cited: [Statement]) {
     }
   }
 
-  prove every said in cited { contradiction.follows_sight_lines(theater, said) } by {
-    evening = if said.speaker == mystery.plot.thief {
-      mystery.plot.cover
-    } else {
-      mystery.plot.truth
-    }
-
-    prove said.scene.is_true(theater, evening, said.speaker, said.span.first)
-  }
-
   contradiction.pairs_are_enough(theater, cited)
 }

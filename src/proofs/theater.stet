@@ -43,13 +43,6 @@ spec fn is_shortened(before: Walks, after: Walks, room_count: Int, via: Room) ->
   }
 }
 
-proof fn can_walk_passage(passages: [Passage], passage: Passage) {
-  require passages.has(passage)
-
-  claim can_walk(passages, passage.from, passage.to, passage.minutes)
-  claim can_walk(passages, passage.to, passage.from, passage.minutes)
-}
-
 proof fn walks_join(passages: [Passage], from: Room, via: Room, to: Room, there: Int, onward: Int) {
   require can_walk(passages, from, via, there) and can_walk(passages, via, to, onward)
   decreases max(there + 1, 0)
@@ -116,13 +109,6 @@ proof fn stays_achievable(
   } by {
     walks_join(passages, from, via, to, before[from][via], before[via][to])
   }
-}
-
-proof fn keeps_shortcuts(before: Walks, after: Walks, room_count: Int, via: Room) {
-  require via < room_count and is_shortened(before, after, room_count, via)
-  require is_regular(before, room_count) and uses_shortcuts(before, room_count, via)
-
-  claim is_regular(after, room_count) and uses_shortcuts(after, room_count, via + 1)
 }
 
 proof fn is_unbeaten(
