@@ -68,7 +68,12 @@ test "nobody else can tell who the thief is, even once a player has caught them"
     )
 
     path = "{club}/mysteries/{staged.text_at("id")}"
-    expect ask(bo, path, "Dame Olga", "whereabouts", "21:59").status() == 202
+    for status in [202, 409] {
+      expect ask(bo, path, "Dame Olga", "whereabouts", "21:59").status() == status
+    }
+
+    expect ask(bo, path, "Puck", "everyone", "20:00").text_at("error") == "unknown_character"
+    expect ask(bo, path, "Fitz", "the crown", "20:00").text_at("error") == "unknown_topic"
 
     // Bo fishes for a hint about each of the cast, which takes him to the last day.
     for name in playhouse().characters {
