@@ -8,14 +8,17 @@
   weeks have rehearsals. They ask for each one, and may do so ahead of time.
 
 ## Rules that must always hold
-1. An innocent character never tells me anything false.
+1. An innocent character never tells me anything false, or leaves out something that I asked for.
 2. Nobody changes their story: whoever asks, and whenever, a question gets the same answer.
 3. Every mystery can be solved, with the questions that I'm allowed.
 4. I win only if the statements that I cite can't all be true, and break the thief's alibi. If
    they do, I win.
 5. Nobody gets ahead unfairly: no extra questions, no early answers, and no look at the solution
-   or at another player's notebook.
+   or at another player's notebook. Until the close, only my own answers and verdicts say anything
+   of who the thief is.
 6. Only a club's members see its mysteries, and only its director runs it.
+7. My notebook only grows, and lasts as long as its mystery and my account. A move that the rules
+   allow is never refused.
 
 ## Other rules
 - A day lasts 24 hours from the mystery's opening, so `opens_at` sets the hour when answers come.

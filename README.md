@@ -97,26 +97,50 @@ the cast but at least 3, or 3 to 20).
 
 Proved:
 
-- Every statement by an innocent character is true of the simulated evening.
-- In one mystery, a question gets the same answer whoever asks it, and whenever.
-- A winning accusation names the thief and cites a statement of theirs, which can't be true along
-  with another cited one in any evening that obeys the laws. The walking times and sight lines that
-  this relies on are worked out from the setting by code that's only tested.
-- A question or an accusation is only added to a notebook while the mystery is open, and within that
-  day's allowance. A game gives no answer before its day ends, and no solution before it closes.
-- A club's rows can only be opened for one of its members. This trusts sign-in.
+- **Innocents tell the whole truth.** Each of their statements is true of the simulated evening. An
+  answer leaves out no minute in a room and no sighting that was asked for, and is empty only if they
+  were in the corridors throughout. Only an empty answer gets the note that says so.
+- **Stories don't change.** In one mystery, a question gets the same answer whoever asks it, and
+  whenever. No route edits a saved mystery.
+- **An accusation wins exactly when** it names the thief, and its statements can't all be true in any
+  evening that obeys the laws. `caught` and `wrong_suspect` both mean that a lie of the thief's was
+  cited. This supposes that the real evening obeys the laws, which is checked at run time.
+- **The map is right.** Each walking time is that of the quickest chain of passages, a room sees just
+  itself and along its sight lines, and a building is refused as too large only if it is. Turning the
+  director's names into those passages and sight lines is only tested.
+- **A move is accepted exactly when the rules allow it:** while the mystery is open, until the player
+  has won, and within the day's allowance. A question must be new and come before the last day, and
+  an accusation must cite only what the player has heard. A move adds itself to the notebook and
+  changes nothing else. A game gives no answer before its day ends, and no solution before it closes.
+  That the routes pass the right move and time, and save the notebook, is only tested.
+- **A saved notebook only grows,** and only by its own player's requests, whatever the route.
+- **Only the director runs a club:** no route lets anyone else delete it, stage or delete its
+  mysteries, or change its players, except to leave.
+- **A club's rows can only be opened for one of its members,** or by the rules that check each write.
+  Like the two above, this trusts sign-in and the store.
+- **Replies don't give away the thief.** Swap a mystery for any other with the same title, schedule,
+  setting and half hour of the crime. The briefing, the standings, the reply to a question and the
+  sealed solution's refusal stay the same. If the player's answers so far are the same, so are their
+  notebook, and any accusation that's refused or gets `alibi_stands`. Refusals are compared too. This
+  stops at the functions that the handlers call, which src/secrecy.stet names. It leaves the saved
+  notebooks as they are, and says nothing of timing, or of how the half hour is chosen.
 
 Checked at run time:
 
-- Before a mystery is saved, two different witnesses are shown to have statements that win against
-  one answer of the thief's.
-- On every write: a mystery never changes, only the director runs a club, and only its player writes
-  in a notebook.
+- Before a mystery is saved: its real evening obeys the laws, and two different innocent witnesses
+  have statements that win against one answer of the thief's. Both checks are proved to mean that.
+  A mystery isn't checked again when it's read, so one that's older than the first check hasn't had it.
+- When a club is founded: its founder is its director.
+- On every write: a notebook is only removed with its mystery or its player's account, and the limits
+  on clubs, players and mysteries hold.
 
 Only tested:
 
-- The judge misses no contradiction, compared with a plain model.
-- Every valid setting gives a mystery, its evening obeys the laws, and the thief's story holds up
-  until someone else is asked.
-- The wording and the JSON, the standings, and that the routes pass the right notebook and time.
+- Every valid setting gives a mystery that passes those checks. Three questions single out its thief,
+  whose story holds up until someone else is asked.
+- In generated buildings, the briefing's map and the verdicts match those of a plain model, which
+  works from the director's own lists.
+- Two whole servers with different thieves send the director and another player the same replies,
+  even once someone has caught the thief. That includes the standings and the list of mysteries.
+- The wording and the JSON, the ranking, and the lengths of a day and of each kind of question.
 - Notebooks stay private, and requests behave under races, crashes and a failing disk.

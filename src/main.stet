@@ -5,14 +5,17 @@
 // accounts, clubs, mysteries, play and results.
 //
 // What must never happen, and what stops it:
-// - An innocent character lies. See the claims on `testify` and `Mystery.answer`.
+// - An innocent character lies, or holds something back. See the claims on `testify` and
+//   `Mystery.answer`.
 // - A story changes. See `nobody_changes_their_story`, and `State.rules`, which keeps a saved
 //   mystery as it is.
-// - A mystery can't be solved. `Mystery.new` checks each one.
-// - Someone wins without a contradiction. See the claims on `find_clash` and `Mystery.judge`.
+// - A mystery couldn't have happened, or can't be solved. `Mystery.new` checks each one.
+// - Someone wins without a contradiction, or loses with one. See the claims on `Theater.new`,
+//   `find_clash` and `Mystery.judge`.
 // - Someone gets extra questions or an early look. A Game keeps its mystery private, and its
-//   methods claim when they give anything out.
-// - An outsider sees a club, or a player runs one. See the claim below, and `State.rules`.
+//   methods claim when they give anything out. `State.rules` only lets a notebook grow.
+// - A reply or a refusal gives away the thief. See secrecy.stet.
+// - An outsider sees a club, or a player runs one. See the first claim below, and `State.rules`.
 
 import cores
 import settings
