@@ -67,3 +67,21 @@ test "a mystery that couldn't be played is refused, with the reason" {
     }
   })
 }
+
+test "a setting that fills the request is staged, however costly its names are to compare" {
+  with_server(() => {
+    ann = sign_up("ann")
+    rooms = List.filled_by(23, number => Name(number.zero_pad(2) + "ᾯ".repeat(78))) + [Name("z")]
+    draft = Draft {
+      characters: ["Fitz", "Olga", "Puck"],
+      crown_room: "z",
+      walks: rooms.map(from => setting.WalkDraft { from, to: "z", minutes: 1 }),
+      sight_lines: List.filled(45_000, setting.SightLineDraft { from: "z", to: "z" }),
+      rooms,
+    }
+
+    body =
+      json.encode(NewMystery { title: "Echoes", setting: draft }).replace(`,"one_way":false`, "")
+    expect ann.post("{found_club(ann, [])}/mysteries", body).status() == 201
+  })
+}
