@@ -16,6 +16,7 @@
 //   methods claim when they give anything out. `State.rules` only lets a notebook grow.
 // - A reply or a refusal gives away the thief. See secrecy.stet.
 // - An outsider sees a club, or a player runs one. See the first claim below, and `State.rules`.
+// - One director's setting holds up everyone else's moves. See the last two claims below.
 
 import cores
 import settings
@@ -36,6 +37,7 @@ import ./play
 import ./refusals
 import ./results
 import ./secrecy
+import ./setting
 import ./state { database }
 
 // A club's rows can only be read for one of its members. That takes this claim and those on the
@@ -50,6 +52,10 @@ claim never uses private_rows.read_as except [
 claim never uses mystery.Mystery.solution except [game.Game.solution]
 claim never uses mystery.Mystery.answer except [game.Game.answer, mystery.Mystery.exposure_by]
 claim never uses mystery.Mystery.judge except [game.Game.accuse, mystery.Mystery.exposure_by]
+
+// Every other writer waits for a change, so the work that grows with a setting is done beforehand.
+claim before setting.Setting.new(_) inside http.Request.compute { true }
+claim before mystery.Mystery.new(_, _) inside http.Request.compute { true }
 
 fn add_routes(edit router: http.Router<Text>) {
   accounts.add_routes(edit router)

@@ -1,4 +1,5 @@
 import random
+import tasks
 import ./fixtures { any_draft, gallery, playhouse, playhouse_draft, stage, wings }
 import ./model { Building }
 
@@ -56,4 +57,17 @@ test "any building is accepted or refused as the model says, and has the model's
       crown_room,
     }
   }
+}
+
+test "the work of checking a setting is in proportion to its size" (seed: Int) {
+  var rng = random.new(seed), draft = playhouse_draft()
+  filler = ["a", "👑", "ᾯ", "쀍"][rng.below(4)]
+  draft.rooms = List.filled_by(23, number => Name("{number}{filler.repeat(78)}")) + [Name("z")]
+  rng.shuffle(edit draft.rooms)
+  draft.crown_room = "z"
+  draft.walks = draft.rooms.map(from => WalkDraft { from, to: "z", minutes: 1 })
+  draft.walks.grow_by(rng.below(2_000), WalkDraft { from: "z", to: "Z", minutes: 1 })
+  draft.sight_lines = List.filled(rng.below(2_000), SightLineDraft { from: "Z", to: "z" })
+  expect tasks.isolated(limits: tasks.Limits { cpu: :total(50ms) }, () => Setting(draft)).rooms
+    == draft.rooms
 }
