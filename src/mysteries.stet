@@ -49,17 +49,25 @@ fn NewMystery.schedule(self, now: Moment) -> Schedule {
   Schedule { opens_at, days: @days, questions_per_day }
 }
 
+fn NewMystery.invent(self, seed: Int) -> Mystery {
+  setting = Setting(@setting) catch flaw {
+    fail refusals.unusable("bad_setting", flaw.explanation())
+  }
+
+  var rng = random.new(seed)
+  Mystery(edit rng, setting)
+}
+
 fn create(caller: SignedIn<Text>, request: Request, club: Str, new: NewMystery) -> Response {
+  // Anyone else is refused before the work is done.
+  database.read(request, state => access.viewer_for(state, caller, club).permit_directing())
+
+  // The evening is saved, and not its seed, so a later release can't change anyone's story.
+  seed = Random.below(Int.max_value())
+  mystery = request.compute(() => new.invent(seed))
   database.write(request, caller, (state, tx) => {
     access.writer_for(state, tx, club).permit_directing()
-    schedule = new.schedule(tx.now)
-    setting = Setting(new.setting) catch flaw {
-      fail refusals.unusable("bad_setting", flaw.explanation())
-    }
-
-    // The evening is saved, and not its seed, so a later release can't change anyone's story.
-    var rng = random.new(Random.below(Int.max_value()))
-    game = Game(new.title, schedule, Mystery(edit rng, setting))
+    game = Game(new.title, new.schedule(tx.now), mystery)
     id = tx.new_id()
     response = Created(briefing(id, game, tx.now)).respond()
     state.games.insert((club, id), Private(club, game))

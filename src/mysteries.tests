@@ -1,3 +1,4 @@
+import tasks
 import server/scenarios { day, wait }
 import ./fixtures { any_valid_draft }
 import ./model { Building }
@@ -83,5 +84,24 @@ test "a setting that fills the request is staged, however costly its names are t
     body =
       json.encode(NewMystery { title: "Echoes", setting: draft }).replace(`,"one_way":false`, "")
     expect ann.post("{found_club(ann, [])}/mysteries", body).status() == 201
+  })
+}
+
+test "a club may be deleted while a mystery is being staged in it" {
+  with_server(() => {
+    ann = sign_up("ann")
+    club = found_club(ann, [])
+    statuses = simulate(only: [], () => tasks.map_index(2, i => {
+      reply = if i == 0 {
+        ann.post("{club}/mysteries", playhouse_request())
+      } else {
+        ann.delete(club)
+      }
+
+      reply.status()
+    }))
+
+    expect statuses is [201 | 404, 204]
+    expect ann.get("{club}/mysteries").status() == 404
   })
 }

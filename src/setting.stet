@@ -68,20 +68,21 @@ pub fn Setting.new(draft: Draft) -> Setting {
     if not used.add(key) { fail Flaw.repeated_name(name) }
   }
 
-  theater = draft.theater()
-  crown_room = draft.room(draft.crown_room)
+  index = RoomIndex(rooms)
+  theater = draft.theater(index)
+  crown_room = index.room(draft.crown_room)
   if theater.rooms_blind_to(crown_room).size < 2 { fail Flaw.crown_in_plain_sight }
   Setting { characters, rooms, props, crown_room, theater }
 }
 
-fn Draft.theater(self) -> Theater {
+fn Draft.theater(self, index: RoomIndex) -> Theater {
   passages = @walks.map(walk => {
-    Passage { from: @room(walk.from), to: @room(walk.to), minutes: walk.minutes }
+    Passage { from: index.room(walk.from), to: index.room(walk.to), minutes: walk.minutes }
   })
 
   var sight_lines = List<SightLine>()
   for line in @sight_lines {
-    (from, to) = (@room(line.from), @room(line.to))
+    (from, to) = (index.room(line.from), index.room(line.to))
     sight_lines.push(SightLine { from, to })
     if not line.one_way { sight_lines.push(SightLine { from: to, to: from }) }
   }
@@ -91,8 +92,17 @@ fn Draft.theater(self) -> Theater {
   }
 }
 
-fn Draft.room(self, name: Str) -> Room {
-  Room(find_name(@rooms, name) else fail Flaw.unknown_room(name))
+// A name's key is slow to make, and a draft may refer to its rooms many thousands of times.
+type RoomIndex { by_key: Map<Text, Room> }
+
+fn RoomIndex.new(rooms: Rooms) -> RoomIndex {
+  var by_key = Map<Text, Room>()
+  for room, name in rooms { by_key[unicode.name_key(name)] = Room(room) }
+  RoomIndex { by_key }
+}
+
+fn RoomIndex.room(self, name: Str) -> Room {
+  @by_key.get(unicode.name_key(name)) else fail Flaw.unknown_room(name)
 }
 
 fn find_name(names: [Name], wanted: Str) -> Int? {
