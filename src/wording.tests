@@ -25,3 +25,17 @@ test "a verdict explains the clash" {
   missed = Clash.not_seen(Sighting { person: olga, spot: Spot { room: wings } }, barnaby, wings)
   expect clash(playhouse(), missed) == "Barnaby, in the wings, would have seen Dame Olga there."
 }
+
+test "someone in the speaker's room isn't put in a room that was named in between" {
+  seen = [
+    Sighting { person: barnaby, spot: Spot { room: wings } },
+    Sighting { person: cressida, spot: Spot { room: stage } },
+  ]
+
+  scene = Scene { spot: Spot { room: stage }, seen: copy seen[..] }
+  said = Statement { speaker: olga, span: Span { first: 0, last: 0 }, scene }
+  expect statement(playhouse(), said)
+    == "I was on the stage at 19:00, empty-handed. "
+      + "I could see Barnaby in the wings, empty-handed. "
+      + "Cressida was with me, empty-handed."
+}
