@@ -1,4 +1,7 @@
-import ./fixtures { barnaby, cressida, lantern, olga, playhouse, stage, wings }
+import random
+import ./fixtures { barnaby, cressida, lantern, olga, playhouse, playhouse_draft, stage, wings }
+import ./mystery { Mystery }
+import ./setting { Draft, Prop }
 import ./testimony { Scene }
 
 test "a statement says who was where, carrying what" {
@@ -38,4 +41,42 @@ test "someone in the speaker's room isn't put in a room that was named in betwee
     == "I was on the stage at 19:00, empty-handed. "
       + "I could see Barnaby in the wings, empty-handed. "
       + "Cressida was with me, empty-handed."
+}
+
+// Where a reader takes each person to be. A sentence that names no room is about the last room that
+// was named, unless it says "with me".
+fn read_back(setting: Setting, speaker: Person, text: Str) -> Scene {
+  var placed = List<Sighting>(), unseen = List<Person>(), last_named: Room = 0
+  for sentence in text.split_text(". ") {
+    people = setting.cast().filter(person => sentence.contains(setting.characters[person]))
+    if sentence.starts_with("There was no sign of") {
+      unseen = people
+      continue
+    }
+
+    if setting.rooms.find_where(name => sentence.contains(name)) is some(named) {
+      last_named = Room(named)
+    }
+
+    room = if sentence.contains("with me") { placed[0].spot.room } else { last_named }
+    prop = setting.props.find_where(name => sentence.contains(name)).map(found => Prop(found))
+    placed.push(Sighting { person: people.first() else speaker, spot: Spot { room, prop } })
+  }
+
+  Scene { spot: placed[0].spot, seen: placed[1..], unseen }
+}
+
+test "any statement's words say just what it does" (seed: Int) {
+  var rng = random.new(seed)
+  setting = Setting(Draft {
+    ..playhouse_draft(),
+    characters: ["Olga", "Barnaby", "Cressida", "Fitz", "Quill", "Tybalt"],
+  })
+
+  mystery = Mystery(edit rng, setting)
+  for from in 0..180 by 5 {
+    for said in mystery.answer(Question { speaker: rng.below(6), topic: :everyone, from }) {
+      expect read_back(setting, said.speaker, statement(setting, said)) == said.scene
+    }
+  }
 }
