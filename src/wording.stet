@@ -23,8 +23,12 @@ pub fn statement(setting: Setting, said: Statement) -> Text {
   own_place = location(setting, scene.spot.room)
   var text = "I was {own_place} {during(said.span)}, {hands(setting, scene.spot)}."
   for Sighting { person, spot } in scene.seen {
-    place = if spot.room == scene.spot.room { "there" } else { location(setting, spot.room) }
-    text += " I could see {setting.characters[person]} {place}, {hands(setting, spot)}."
+    name = setting.characters[person]
+    text += if spot.room == scene.spot.room {
+      " {name} was with me, {hands(setting, spot)}."
+    } else {
+      " I could see {name} {location(setting, spot.room)}, {hands(setting, spot)}."
+    }
   }
 
   if scene.unseen.is_empty() { return text }
