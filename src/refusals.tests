@@ -1,5 +1,5 @@
 import server/scenarios { anonymous }
-import ./scenes { with_server }
+import ./scenes { found_club, sign_up, stage_mystery, with_server }
 
 with scenarios
 
@@ -7,5 +7,43 @@ test "someone whose password is too short is told so" {
   with_server(() => {
     refused = anonymous().post("/join", `{"name":"ann","password":"crown"}`)
     expect refused.text_at("message").contains("password")
+  })
+}
+
+fn wrong_bodies() -> List<Text> {
+  var bodies: List<Text> = ["[", `{"crown":1}`]
+  for name in ["", "ann", "a/b", "new", "n".repeat(300)] {
+    for password in ["", "short", "password", "p".repeat(5_000), "p".repeat(70_000)] {
+      bodies.push(json.object().put("name", name).put("password", password).finish())
+    }
+  }
+
+  bodies
+}
+
+test "whoever refuses a request, the reply has a code and a whole sentence" {
+  with_server(() => {
+    ann = sign_up("ann")
+    club = found_club(ann, [])
+    mystery = stage_mystery(ann, club)
+    paths: List<Text> = [
+      "/join",
+      "/login",
+      "/clubs",
+      "/nowhere",
+      "/healthz",
+      "{club}/players",
+      "{club}/mysteries",
+      "{mystery}/questions",
+      "{mystery}/accusations",
+    ]
+    for path in paths {
+      for body in wrong_bodies() {
+        refused = ann.post(path, body)
+        message = refused.text_at("message")
+        expect not refused.text_at("error").is_empty()
+        expect message.words().count() >= 2 and not message.contains(`{`)
+      }
+    }
   })
 }
