@@ -28,6 +28,8 @@ pub fn of_move(refusal: Refusal) -> Error {
 data ErrorBody is Json { error: Text, message: Text }
 
 pub fn respond(request: Request, failure: Error) -> Response {
-  some((_, [(_, message)])) = failure.sentence() else return http.coded_errors(request, failure)
+  // The library's errors have sentences too, whose values aren't whole messages.
+  some((`{message}`, [(_, message)])) =
+    failure.sentence() else return http.coded_errors(request, failure)
   http.json(failure.status, json.encode(ErrorBody { error: failure.client_code(), message }))
 }
