@@ -71,3 +71,7 @@ test "the work of checking a setting is in proportion to its size" (seed: Int) {
   expect tasks.isolated(limits: tasks.Limits { cpu: :total(50ms) }, () => Setting(draft)).rooms
     == draft.rooms
 }
+
+test "the crown can't also be a prop" {
+  expect Setting(Draft { ..playhouse_draft(), props: ["the skull", "the crown"] }) fails _
+}
