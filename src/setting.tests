@@ -75,3 +75,30 @@ test "the work of checking a setting is in proportion to its size" (seed: Int) {
 test "the crown can't also be a prop" {
   expect Setting(Draft { ..playhouse_draft(), props: ["the skull", "the crown"] }) fails _
 }
+
+test "a prop is refused only if it reads as the crown itself, however it's typed" (seed: Int) {
+  var rng = random.new(seed), typed = " ".repeat(rng.below(2))
+  (name, is_the_crown) = each(
+    ("crown", true),
+    ("the crown", true),
+    ("the paper crown", false),
+    ("the crown jewels", false),
+  )
+  for letter in name.chars {
+    spellings: [Text; 2] = if letter == ' ' {
+      [" ", "  "]
+    } else {
+      ["{letter}", "{letter}".upper_ascii()]
+    }
+
+    typed += spellings[rng.below(2)]
+  }
+
+  var draft = playhouse_draft()
+  draft.props.insert(rng.below(5), Name(typed))
+  if is_the_crown {
+    expect Setting(draft) fails _
+  } else {
+    expect Setting(draft).props.has(Name(typed))
+  }
+}
