@@ -35,5 +35,5 @@
 - A director adds players without their consent, by account name. A name that looks like an email
   address isn't verified.
 - No two characters, rooms or props share a name, whatever its case. None may be called
-  "whereabouts" or "everyone".
+  "whereabouts" or "everyone", and no prop "the crown" or "crown".
 - A member directs up to 10 clubs, each with up to 100 members and 100 mysteries.

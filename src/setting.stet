@@ -45,6 +45,7 @@ pub Setting is store.Row
 pub type Flaw =
   | repeated_name(Text)
   | reserved_name(Text)
+  | crown_as_prop
   | unknown_room(Text)
   | too_far_apart(Text, Text)
   | crown_in_plain_sight
@@ -53,6 +54,7 @@ pub fn Flaw.explanation(self) -> Text {
   match self {
     :repeated_name(name) => "The name {name} is used twice."
     :reserved_name(name) => "The name {name} is kept for a kind of question."
+    :crown_as_prop => "The crown stays in its box until it's stolen, so leave it out of the props."
     :unknown_room(name) => "{name} isn't one of the rooms."
     :too_far_apart(from, to) => "There's no way to walk from {from} to {to} in {max_walk} minutes."
     :crown_in_plain_sight => "At least two rooms must have no view of the crown's room."
@@ -68,11 +70,18 @@ pub fn Setting.new(draft: Draft) -> Setting {
     if not used.add(key) { fail Flaw.repeated_name(name) }
   }
 
+  if props.any(name => is_the_crown(name)) { fail Flaw.crown_as_prop }
+
   index = RoomIndex(rooms)
   theater = draft.theater(index)
   crown_room = index.room(draft.crown_room)
   if theater.rooms_blind_to(crown_room).size < 2 { fail Flaw.crown_in_plain_sight }
   Setting { characters, rooms, props, crown_room, theater }
+}
+
+// Innocent characters would say that they were carrying a prop of this name.
+fn is_the_crown(name: Str) -> Bool {
+  unicode.name_key(name).words().list() is ["crown"] | ["the", "crown"]
 }
 
 fn Draft.theater(self, index: RoomIndex) -> Theater {

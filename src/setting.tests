@@ -73,7 +73,10 @@ test "the work of checking a setting is in proportion to its size" (seed: Int) {
 }
 
 test "the crown can't also be a prop" {
-  expect Setting(Draft { ..playhouse_draft(), props: ["the skull", "the crown"] }) fails _
+  expect Setting(Draft {
+    ..playhouse_draft(),
+    props: ["the skull", "the crown"],
+  }) fails Flaw.crown_as_prop
 }
 
 test "a prop is refused only if it reads as the crown itself, however it's typed" (seed: Int) {
@@ -97,7 +100,7 @@ test "a prop is refused only if it reads as the crown itself, however it's typed
   var draft = playhouse_draft()
   draft.props.insert(rng.below(5), Name(typed))
   if is_the_crown {
-    expect Setting(draft) fails _
+    expect Setting(draft) fails Flaw.crown_as_prop
   } else {
     expect Setting(draft).props.has(Name(typed))
   }
