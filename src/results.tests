@@ -38,3 +38,17 @@ test "the same setting makes a different mystery each time" {
     expect Set.of(staged.map(mystery => ann.get("{mystery}/solution").body)).size == 5
   })
 }
+
+test "players are listed by name, whatever its case" {
+  with_server(() => {
+    (ann, zed) = (sign_up("ann"), sign_up("Zed"))
+    club = found_club(ann, ["Zed"])
+    mystery = stage_mystery(ann, club)
+    for player in [zed, ann] {
+      expect scenes.ask(player, mystery, "Fitz", "everyone", "20:00").status() == 202
+    }
+
+    expect ann.get("{mystery}/standings").text_at("standings.0.player") == "ann"
+    expect ann.get(club).json_at("players") == `["ann","Zed"]`
+  })
+}
