@@ -1,6 +1,7 @@
 // Who may do what. Handlers look inside rows only through these functions, and don't test the
 // caller themselves.
 import error
+import unicode
 import server/http { SignedIn }
 import server/private_rows { Private, Reader }
 import server/saved_state { Tx }
@@ -56,7 +57,8 @@ pub fn club(state: State, viewer: Viewer) -> Club {
 }
 
 pub fn player_names(state: State, viewer: Viewer) -> List<Text> {
-  state.seats.all().under(viewer.club()).values().map(stored => viewer.open(stored).name).sorted()
+  names = state.seats.all().under(viewer.club()).values().map(stored => viewer.open(stored).name)
+  names.sorted_by(name => unicode.name_key(name))
 }
 
 pub fn game(state: State, viewer: Viewer, id: Str) -> Game {

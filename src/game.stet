@@ -1,6 +1,7 @@
 // A mystery in play: what each player may ask, hear and accuse, and when.
 part proofs/game
 
+import unicode
 import server/store
 import ./evening { Span }
 import ./mystery { Mystery, Solution, Verdict }
@@ -73,9 +74,12 @@ pub fn Notebook.standing(self, player: Str) -> Standing {
 
 // Being right counts for more than being quick, so it pays to wait for a second witness.
 pub fn ranked(standings: [Standing]) -> List<Standing> {
-  standings.sorted_by(standing => match standing.solved_on_day {
-    some(day) => (0, standing.failed_accusations, Int(day), standing.questions, standing.player[..])
-    none => (1, 0, 0, 0, standing.player[..])
+  standings.sorted_by(standing => {
+    name = unicode.name_key(standing.player)
+    match standing.solved_on_day {
+      some(day) => (0, standing.failed_accusations, Int(day), standing.questions, name)
+      none => (1, 0, 0, 0, name)
+    }
   })
 }
 
