@@ -54,3 +54,14 @@ test "an account's name may look like an email address" {
     expect bo.get(found_club(ann, ["bo@example.com"])).status() == 200
   })
 }
+
+test "an account isn't deleted without its password, however new the session" {
+  (delay, body) = (each(0s, 1h), each(`{"password":"not my password"}`, "\{}"))
+  with_server(() => {
+    ann = sign_up("ann")
+    club = found_club(ann, [])
+    wait(delay)
+    expect ann.call("DELETE", "/me", body).text_at("error") == "bad_password"
+    expect ann.get(club).status() == 200
+  })
+}
