@@ -41,7 +41,7 @@ test "a deleted account loses its seats, and takes the clubs that it directs" {
   with_server(() => {
     (ann, bo) = (sign_up("ann"), sign_up("bo"))
     (anns, bos) = (found_club(ann, ["bo"]), found_club(bo, ["ann"]))
-    expect ann.delete("/me").status() == 204
+    expect ann.call("DELETE", "/me", `{"password":"break a leg tonight"}`).status() == 204
     wait(1m)
     expect bo.get(anns).status() == 404
     expect bo.get(bos).json_at("players") == `["bo"]`
