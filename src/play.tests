@@ -2,6 +2,7 @@ import tasks
 import server/scenarios { day, power_loss, start, TestClient, wait }
 import ./detective { find_lead, question_everyone }
 import ./scenes { found_club, named, sign_up, stage_mystery, with_server }
+import ./fixtures
 
 with scenarios
 
@@ -172,5 +173,38 @@ test "the fullest notebook can be read" {
     }
 
     expect ann.get("{mystery}/notebook").int_at("questions.size") == 260
+  })
+}
+
+test "the question that's saved is the one that the player typed" {
+  with_server(() => {
+    ann = sign_up("ann")
+    mystery = stage_mystery(ann, found_club(ann, []), `"questions_per_day":20,`)
+    draft = fixtures.playhouse_draft()
+    var meant = List<Text>()
+    for speaker in draft.characters {
+      var topics: List<(Text, Text)> = [
+        ("whereabouts", "where were you from 20:10 to 20:39"),
+        ("everyone", "who could you see from 20:10 to 20:14"),
+      ]
+
+      for other in draft.characters.filter(name => name != speaker) {
+        topics.push((other, "what did you see of {other} from 20:10 to 20:24"))
+      }
+
+      for prop in draft.props {
+        topics.push((prop, "did you see anyone carrying {prop} from 20:10 to 20:24"))
+      }
+
+      for (about, words) in topics {
+        expect scenes.ask(ann, mystery, speaker, about, "20:10").status() == 202
+        meant.push("{speaker}, {words}?")
+      }
+
+      scenarios.move_clock(day)
+    }
+
+    saved = json.decode<NotebookView>(ann.get("{mystery}/notebook").body).questions
+    expect saved.map(question => question.text) == meant
   })
 }

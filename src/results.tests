@@ -52,3 +52,30 @@ test "players are listed by name, whatever its case" {
     expect ann.get(club).json_at("players") == `["ann","Zed"]`
   })
 }
+
+test "the solution fits the briefing, and its evidence is a witness against the thief" {
+  with_server(() => {
+    ann = sign_up("ann")
+    club = found_club(ann, [])
+    staged = List.filled_by(20, _ => stage_mystery(ann, club))
+    wait(day * 7)
+    for mystery in staged {
+      briefing = ann.get(mystery)
+      (from, to) = (briefing.text_at("crime.from"), briefing.text_at("crime.to"))
+      expect briefing.text_at("crime.text").starts_with("Between {from} and {to},")
+
+      solution = json.decode<SolutionView>(ann.get("{mystery}/solution").body)
+      taken_at = "{solution.taken_at}"
+      expect from <= taken_at <= to
+      expect solution.confession.any(
+        line => line.starts_with("I was in the prop store from {taken_at}")
+      )
+      expect Set.of(solution.evidence.map(shown => shown.rebuttal.statement.speaker)).size >= 2
+      for ExposureView { alibi, rebuttal, .. } in solution.evidence {
+        expect alibi.question == "{solution.thief}, where were you from {from} to {to}?"
+        expect alibi.statement.speaker == solution.thief
+        expect rebuttal.statement.speaker != solution.thief
+      }
+    }
+  })
+}
