@@ -35,7 +35,7 @@ fn create(caller: SignedIn<Text>, request: Request, new: NewClub) -> Response {
     director = error.found(tx.members.get(tx.user_id))
     state.clubs.insert(club, Private(club, Club { name: new.name, director: tx.user_id }))
     state.seats.insert((club, tx.user_id), Private(club, Seat { name: director.name }))
-    if not state.directs(tx.user_id, club) { panic("a club is indexed by its director") }
+    prove state.director_of(club) == tx.user_id
     Created(club_view(state, access.writer_for(state, tx, club))).respond()
   })
 }

@@ -52,7 +52,14 @@ pub State is store.Tables
 
 pub const database = saved_state.Database<State>.new()
 
+// Who the club's own row names, which is what the index has to agree with.
+pub spec fn State.director_of(self, club: Str) -> Text? {
+  stored = try @clubs.row(club)
+  (try stored.read(private_rows.read_as(stored.owner))).director
+}
+
 fn State.clubs_directed_by(self, member: Str) -> List<Text> {
+  claim every id: Text { result.has(id) == (@director_of(id) == member) }
   claim every id: Text {
     result.has(id) == @clubs.rows_with(it => it.director, member).has(id)
   }
