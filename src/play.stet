@@ -1,4 +1,6 @@
 // The routes with which a player works on a mystery.
+part proofs/play
+
 import json { Json }
 import unicode
 import server/http { Accepted, Created, Reply, Request, Response, SignedIn }
