@@ -143,7 +143,7 @@ test "a player who compares the statements catches the thief" {
 test "of several accusations made at once, only one is heard" {
   with_mystery((_, bo, mystery) => {
     for minute in 0..2 { _ = ask_fitz(bo, mystery, minute) }
-    wait(day)
+    scenarios.move_clock(day)
     statuses = simulate(only: [], () => {
       tasks.map(
         ["Fitz", "Tybalt"],
@@ -206,5 +206,31 @@ test "the question that's saved is the one that the player typed" {
 
     saved = json.decode<NotebookView>(ann.get("{mystery}/notebook").body).questions
     expect saved.map(question => question.text) == meant
+  })
+}
+
+test "a question, two accusations and a removal at once leave just the moves that were accepted" {
+  set_time_limit(120s)
+  with_mystery((ann, bo, mystery) => {
+    players = "{mystery.cut_text("/mysteries").0}/players"
+    expect ask_fitz(bo, mystery, 0).status() == 202
+    scenarios.move_clock(day)
+    statuses = simulate(only: [], () => tasks.map_index(4, i => {
+      reply = match i {
+        0 => scenes.accuse(bo, mystery, "Fitz", ["1.1", "1.1"])
+        1 => scenes.accuse(bo, mystery, "Tybalt", ["1.1", "1.1"])
+        2 => ask_fitz(bo, mystery, 1)
+        else => ann.delete("{players}/bo")
+      }
+
+      reply.status()
+    }))
+
+    expect statuses[..2].sorted() is [201, 409] | [201, 404] | [404, 404]
+    expect statuses[2..] is [202 | 404, 204]
+    expect ann.post(players, named("bo")).status() == 204
+    saved = bo.get("{mystery}/notebook")
+    expect saved.int_at("accusations.size") == statuses.count(status => status == 201)
+    expect saved.int_at("questions.size") == 1 + statuses.count(status => status == 202)
   })
 }
