@@ -6,6 +6,17 @@
   the thief.
 - **Should each week's mystery start by itself?** We say no, since only the director knows which
   weeks have rehearsals. They ask for each one, and may do so ahead of time.
+- **Should "I saw nobody carrying it" and "I was in the corridors" count as evidence?** Today neither
+  is a statement, so neither can be cited. A witness who's asked about a prop and didn't see it just
+  says where they were, and that doesn't break the alibi of a thief who claims to have held it there.
+- **Must a mystery be solvable without luck?** Today the right three questions always win, but finding
+  them takes about 9 with a cast of 6, and 22 with 20. A director may allow as few as three in all.
+- **Should a player have to accept an invitation?** Today any director can add any account by its
+  name, even one that has just left. A name that looks like an email address isn't verified.
+- **Should anyone be able to sign up?** Today they can. So a director can get more questions through
+  a second account, and each stranger can fill hundreds of megabytes of the server's memory.
+- **Should a mystery stay closed if the server's clock is set back?** Today it goes by the clock, so it
+  would reopen for players who have read the solution.
 
 ## Rules that must always hold
 1. An innocent character never tells me anything false, or leaves out something that I asked for.
@@ -28,12 +39,10 @@
   accusation that's refused, as for citing a statement that they haven't heard.
 - A player who has won can't ask or accuse again, and the others play on.
 - Solvers are ranked by fewest failed accusations, then earliest day, then fewest questions. The
-  rest follow by name. Only current members who have asked something are listed.
+  rest follow by name, whatever its case. Only current members who have asked something are listed.
 - The director may play, and learns the solution no sooner than anyone else.
 - A player who leaves a club and comes back has the same notebook.
 - A director can't leave their club. Deleting their account deletes it, with all of its mysteries.
-- A director adds players without their consent, by account name. A name that looks like an email
-  address isn't verified.
 - No two characters, rooms or props share a name, whatever its case. None may be called
   "whereabouts" or "everyone", and no prop "the crown" or "crown".
 - A member directs up to 10 clubs, each with up to 100 members and 100 mysteries.

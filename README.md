@@ -47,8 +47,9 @@ Answers reach your notebook when the day ends, as statements with ids such as `3
 
 > I was on the stage at 19:56, empty-handed. I could see Tybalt in the wings, carrying the skull.
 
-Only the thief lies, and only about where they were and what they carried. Statements clash when
-they break one of these laws:
+Only the thief lies: about where they were and what they carried, and so about whom they could see.
+Only what a statement says counts, and not what it leaves out. Statements clash when they break one
+of these laws:
 
 - Nobody, and no prop, gets between two rooms in less than the briefing's `minutes_to`. People walk
   by dark corridors, where they see nobody and aren't seen, and needn't cross the rooms on the way.
@@ -89,9 +90,9 @@ Bodies are JSON. A refusal has an `error` code and a `message`.
 
 To stage a mystery, send a `title` and a `setting` like the sample's. The same setting gives a new
 mystery each time. It needs 3 to 20 characters, 3 to 24 rooms that are all within 15 minutes of each
-other, and two rooms with no view of the crown's. It may have up to 40 props. You can also set
-`opens_at` (now, or a time in the coming year), `days` (7, or 2 to 14) and `questions_per_day` (half
-the cast but at least 3, or 3 to 20).
+other, and two rooms with no view of the crown's. It may have up to 40 props, and the crown isn't one
+of them. You can also set `opens_at` (now, or a time in the coming year), `days` (7, or 2 to 14) and
+`questions_per_day` (half the cast but at least 3, or 3 to 20).
 
 ## What's proved, and what isn't
 
@@ -112,12 +113,13 @@ Proved:
   has won, and within the day's allowance. A question must be new and come before the last day, and
   an accusation must cite only what the player has heard. A move adds itself to the notebook and
   changes nothing else. A game gives no answer before its day ends, and no solution before it closes.
-  That the routes pass the right move and time, and save the notebook, is only tested.
+  An accepted move is saved, under the day on which it was made. Turning the player's words into a
+  question, and passing the right time and citations, are only tested.
 - **A saved notebook only grows,** and only by its own player's requests, whatever the route.
-- **Only the director runs a club:** no route lets anyone else delete it, stage or delete its
-  mysteries, or change its players, except to leave.
-- **A club's rows can only be opened for one of its members,** or by the rules that check each write.
-  Like the two above, this trusts sign-in and the store.
+- **Only the director runs a club:** no route lets anyone but its founder delete it, stage or delete
+  its mysteries, or change its players, except to leave.
+- **A club's rows can only be opened for one of its members,** or by the rules that check each write
+  and the index of directors. Like the two above, this trusts sign-in and the store.
 - **Replies don't give away the thief.** Swap a mystery for any other with the same title, schedule,
   setting and half hour of the crime. The briefing, the standings, the reply to a question and the
   sealed solution's refusal stay the same. If the player's answers so far are the same, so are their
@@ -130,7 +132,6 @@ Checked at run time:
 - Before a mystery is saved: its real evening obeys the laws, and two different innocent witnesses
   have statements that win against one answer of the thief's. Both checks are proved to mean that.
   A mystery isn't checked again when it's read, so one that's older than the first check hasn't had it.
-- When a club is founded: its founder is its director.
 - On every write: a notebook is only removed with its mystery or its player's account, and the limits
   on clubs, players and mysteries hold.
 
@@ -138,9 +139,12 @@ Only tested:
 
 - Every valid setting gives a mystery that passes those checks. Three questions single out its thief,
   whose story holds up until someone else is asked.
+- The thief really is in the crown's room, unseen, within the briefing's half hour, and denies it.
+  The solution says who and when.
 - In generated buildings, the briefing's map and the verdicts match those of a plain model, which
   works from the director's own lists.
 - Two whole servers with different thieves send the director and another player the same replies,
   even once someone has caught the thief. That includes the standings and the list of mysteries.
+- Checking a setting takes time in proportion to its size.
 - The wording and the JSON, the ranking, and the lengths of a day and of each kind of question.
 - Notebooks stay private, and requests behave under races, crashes and a failing disk.
