@@ -1,8 +1,11 @@
-// Settings that several modules' tests share.
+// Settings and evenings that several modules' tests share.
 import json
 import random
+import ./clock_time { ClockTime }
+import ./evening { Evening, evening_minutes, Minute, Span, Spot }
 import ./model { Building }
-import ./setting { Draft, Name, Setting, SightLineDraft, WalkDraft }
+import ./setting { Draft, Name, Person, Prop, Setting, SightLineDraft, WalkDraft }
+import ./theater { Room }
 
 pub const playhouse_json: [u8] = embed "../samples/playhouse.json"
 
@@ -14,11 +17,35 @@ pub fn playhouse() -> Setting { Setting(playhouse_draft()) }
 pub const olga = 0
 pub const barnaby = 1
 pub const cressida = 2
+pub const tybalt = 5
 pub const stage = 0
 pub const wings = 1
+pub const green_room = 2
+pub const wardrobe = 3
 pub const gallery = 5
 pub const foyer = 6
 pub const lantern = 0
+pub const skull = 1
+pub const rapier = 2
+
+pub fn minute_at(time: Str) -> Minute { ClockTime.read(time)?.minute else panic("it's a time") }
+
+pub data Visit { person: Person, span: Span, spot: Spot }
+
+pub fn Visit.new(person: Person, room: Room, from: Str, to: Str, prop: Prop? = none) -> Visit {
+  span = Span { first: minute_at(from), last: minute_at(to) }
+  Visit { person, span, spot: Spot { room, prop } }
+}
+
+// An evening at the playhouse, whose cast are in the corridors except during these visits.
+pub fn evening_of(visits: [Visit]) -> Evening {
+  var evening = Evening { tracks: List.filled(6, [none; evening_minutes]) }
+  for Visit { person, span, spot } in visits {
+    for minute in span.first..=span.last { evening.tracks[person][minute] = spot }
+  }
+
+  evening
+}
 
 // Any setting that a director could supply, leaning toward the smallest and the largest.
 // The model chooses them, so that a setting that's wrongly refused fails the test.

@@ -1,7 +1,12 @@
-import ./fixtures { any_valid_draft, playhouse_draft }
+import ./fixtures { any_valid_draft, evening_of, minute_at, playhouse, playhouse_draft, Visit }
+import ./fixtures { barnaby, cressida, lantern, rapier, skull }
+import ./fixtures { foyer, green_room, stage, wardrobe, wings }
 import ./model { Building }
 import ./setting { Prop }
 import ./testimony { Topic }
+import ./theater { Room }
+import ./views { statement_view }
+import ./wording
 
 fn any_mystery(seed: Int) -> (Mystery, Building) {
   var rng = random.new(seed)
@@ -99,4 +104,82 @@ test "any argument from real answers gets the verdict that the model gives it" (
       }
     }
   }
+}
+
+// A mystery whose thief claims to have made the visit that's given as `alibi`.
+fn mystery_with(alibi: Visit, truth: [Visit]) -> Mystery {
+  plot = Plot {
+    thief: alibi.person,
+    theft: alibi.span,
+    window: alibi.span,
+    truth: evening_of(truth),
+    cover: evening_of([alibi]),
+  }
+
+  Mystery { setting: playhouse(), plot }
+}
+
+fn Mystery.only_statement(self, speaker: Person, topic: Topic, from: Str) -> Statement {
+  [said] = @answer(Question { speaker, topic, from: minute_at(from) })
+    else panic("the answer is one statement")
+  said
+}
+
+const on_stage_with_rapier = Visit(cressida, stage, "19:59", "20:08", rapier)
+
+test "a witness who saw nobody with the thief's prop breaks the alibi" {
+  mystery = mystery_with(on_stage_with_rapier, [Visit(barnaby, wings, "20:02", "20:05", skull)])
+  alibi = mystery.only_statement(cressida, :whereabouts, "19:50")
+  denial = mystery.only_statement(barnaby, :prop(rapier), "20:00")
+  verdict = mystery.judge(cressida, [alibi, denial])
+  expect verdict is :caught(_)
+  expect wording.verdict(mystery.setting, cressida, verdict)
+    == "Barnaby, in the wings, would have seen the rapier on the stage. "
+      + "The alibi is broken: Cressida took the crown!"
+  expect mystery.judge(barnaby, [alibi, denial]) is :wrong_suspect(_)
+
+  view = statement_view(mystery.setting, denial)
+  expect view.did_not_see == ["the rapier"]
+  expect view.text
+    == "I was in the wings from 20:02 to 20:05, carrying the skull. "
+      + "I saw nobody carrying the rapier."
+
+  whereabouts = mystery.only_statement(barnaby, :whereabouts, "20:00")
+  expect mystery.judge(cressida, [alibi, whereabouts]) is :alibi_stands
+}
+
+// Accuses the thief with their whereabouts, and with what the witness says of a prop.
+fn verdict_on_denial(alibi: Visit, witness: Visit, prop: Prop) -> Verdict {
+  mystery = mystery_with(alibi, [witness])
+  questions = [
+    Question { speaker: alibi.person, topic: :whereabouts, from: alibi.span.first },
+    Question { speaker: witness.person, topic: :prop(prop), from: witness.span.first },
+  ]
+
+  mystery.judge(alibi.person, questions.flat_map(question => mystery.answer(question)))
+}
+
+test "a denial only counts for its own prop and minutes, and the rooms in view" {
+  alibi = on_stage_with_rapier
+  expect verdict_on_denial(alibi, Visit(barnaby, foyer, "20:03", "20:03"), rapier) is :alibi_stands
+  expect verdict_on_denial(alibi, Visit(barnaby, wings, "20:09", "20:12"), rapier) is :alibi_stands
+  expect verdict_on_denial(alibi, Visit(barnaby, wings, "20:03", "20:03"), lantern) is :alibi_stands
+  expect verdict_on_denial(alibi, Visit(barnaby, wings, "20:08", "20:12"), rapier) is :caught(_)
+}
+
+test "a denial doesn't reach back along a one-way sight line" {
+  (room, witness_room) = each((wardrobe, green_room), (green_room, wardrobe))
+  alibi = Visit(cressida, Room(room), "21:04", "21:04", lantern)
+  verdict = verdict_on_denial(alibi, Visit(barnaby, Room(witness_room), "21:04", "21:04"), lantern)
+  expect if room == wardrobe { verdict is :caught(_) } else { verdict is :alibi_stands }
+}
+
+test "the thief's own denial counts against them" {
+  alibi = Visit(cressida, wings, "20:10", "20:12")
+  mystery = mystery_with(alibi, [Visit(barnaby, stage, "20:11", "20:11", skull)])
+  denial = mystery.only_statement(cressida, :prop(skull), "20:10")
+  carrier = mystery.only_statement(barnaby, :whereabouts, "20:10")
+  expect mystery.judge(cressida, [denial, carrier]) is :caught(_)
+  expect wording.statement(mystery.setting, denial)
+    == "I was in the wings from 20:10 to 20:12, empty-handed. I saw nobody carrying the skull."
 }
