@@ -25,6 +25,13 @@ pub fn Evening.spot(self, person: Person, minute: Minute) -> Spot? {
   if person < @tracks.size { @tracks[person][minute] } else { none }
 }
 
+// Whether anyone is carrying the prop in this room, or in one that it sees.
+pub spec fn Evening.shows_prop(self, theater: Theater, from: Room, prop: Prop, minute: Minute) -> Bool {
+  any person: Person {
+    @spot(person, minute) is some(spot) and spot.prop == prop and theater.sees(from, spot.room)
+  }
+}
+
 // The laws that an argument may rely on: nobody, and no prop, moves faster than walking, and a prop
 // has one carrier at a time.
 pub spec fn Evening.is_possible(self, theater: Theater) -> Bool {

@@ -1,4 +1,6 @@
 // Questions, and the statements with which a character describes an evening.
+part proofs/testimony
+
 import ./evening { Evening, evening_minutes, Minute, Span, Spot }
 import ./setting { Person, Prop, Setting }
 import ./theater { Room, Theater }
