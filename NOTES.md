@@ -6,9 +6,7 @@
   the thief.
 - **Should each week's mystery start by itself?** We say no, since only the director knows which
   weeks have rehearsals. They ask for each one, and may do so ahead of time.
-- **Should "I saw nobody carrying it" and "I was in the corridors" count as evidence?** Today neither
-  is a statement, so neither can be cited. A witness who's asked about a prop and didn't see it just
-  says where they were, and that doesn't break the alibi of a thief who claims to have held it there.
+- **Should "I was in the corridors" count as evidence?** Today it's a note, which can't be cited.
 - **Must a mystery be solvable without luck?** Today the right three questions always win, but finding
   them takes about 9 with a cast of 6, and 22 with 20. A director may allow as few as three in all.
 - **Should a player have to accept an invitation?** Today any director can add any account by its

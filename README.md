@@ -40,12 +40,16 @@ You ask a character about a stretch of time, and the more you ask for, the short
 |-|-|-|
 | `whereabouts` | 30 minutes | nothing more |
 | A character | 15 minutes | where they saw that person, or that they didn't |
-| A prop | 15 minutes | whom they saw carrying it |
+| A prop | 15 minutes | whom they saw carrying it, or that nobody in view had it |
 | `everyone` | 5 minutes | whom they saw, and whom they didn't |
 
 Answers reach your notebook when the day ends, as statements with ids such as `3.2`:
 
 > I was on the stage at 19:56, empty-handed. I could see Tybalt in the wings, carrying the skull.
+
+A statement's `did_not_see` names the people that it denies seeing, or the prop:
+
+> I was in the wings from 20:02 to 20:05, carrying the skull. I saw nobody carrying the rapier.
 
 Only the thief lies: about where they were and what they carried, and so about whom they could see.
 Only what a statement says counts, and not what it leaves out. Statements clash when they break one
@@ -53,7 +57,7 @@ of these laws:
 
 - Nobody, and no prop, gets between two rooms in less than the briefing's `minutes_to`. People walk
   by dark corridors, where they see nobody and aren't seen, and needn't cross the rooms on the way.
-- A character sees everyone in their own room, and in the rooms that it `sees`.
+- A character sees everyone in their own room and in the rooms that it `sees`, and what they carry.
 - A person carries one prop at most, and a prop has one carrier at a time.
 
 A clash shows that one of two speakers is lying, and a second witness shows which. Once a day you

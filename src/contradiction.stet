@@ -18,6 +18,7 @@ pub type Clash =
   | two_carriers(Prop)
   | different_props(Person)
   | not_seen(sighting: Sighting, watcher: Person, from: Room)
+  | prop_not_seen(prop: Prop, room: Room, watcher: Person, from: Room)
 
 pub spec fn can_all_be_true(theater: Theater, statements: [Statement]) -> Bool {
   any evening: Evening {
@@ -95,14 +96,19 @@ fn placement_clash(theater: Theater, here: Sighting, there: Sighting, gap: Size)
   none
 }
 
-// Finds someone whom `placing` puts in view of a watcher who didn't see them.
+// Finds a person or a prop that `placing` puts in view of a watcher who didn't see them.
 fn overlooked(theater: Theater, placing: Statement, watching: Statement) -> Clash? {
   claim (result is none) == keeps_out_of_view(theater, placing, watching)
 
   from = watching.scene.spot.room
   for sighting in placements(placing) {
-    if watching.scene.unseen.has(sighting.person) and theater.sees(from, sighting.spot.room) {
+    if not theater.sees(from, sighting.spot.room) { continue }
+    if watching.scene.unseen.has(sighting.person) {
       return :not_seen(sighting, watching.speaker, from)
+    }
+
+    if watching.scene.unseen_prop is some(prop) and sighting.spot.prop == prop {
+      return :prop_not_seen(prop, sighting.spot.room, watching.speaker, from)
     }
   }
 

@@ -68,6 +68,7 @@ fn Corner.any_statement(self, edit rng: random.Rng, plain: Building) -> Statemen
     }
   }
 
+  if rng.chance(0.3) { scene.unseen_prop = rng.choice(@props) }
   Statement { speaker, span: Span { first, last: first + rng.below(3) }, scene }
 }
 

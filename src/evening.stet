@@ -26,10 +26,27 @@ pub fn Evening.spot(self, person: Person, minute: Minute) -> Spot? {
 }
 
 // Whether anyone is carrying the prop in this room, or in one that it sees.
-pub spec fn Evening.shows_prop(self, theater: Theater, from: Room, prop: Prop, minute: Minute) -> Bool {
+pub spec fn Evening.shows_prop(
+  self,
+  theater: Theater,
+  from: Room,
+  prop: Prop,
+  minute: Minute,
+) -> Bool {
   any person: Person {
     @spot(person, minute) is some(spot) and spot.prop == prop and theater.sees(from, spot.room)
   }
+}
+
+pub fn Evening.has_in_view(self, theater: Theater, from: Room, prop: Prop, minute: Minute) -> Bool {
+  claim result == @shows_prop(theater, from, prop, minute)
+
+  for person in 0..min(@tracks.size, max_characters) {
+    spot = @spot(Person(person), minute) else continue
+    if spot.prop == prop and theater.sees(from, spot.room) { return true }
+  }
+
+  false
 }
 
 // The laws that an argument may rely on: nobody, and no prop, moves faster than walking, and a prop

@@ -81,6 +81,7 @@ fn Building.describes(self, evening: Evening, statement: Statement) -> Bool {
 
     if scene.seen.any(sighting => in_view[sighting.person] != sighting.spot) { return false }
     if scene.unseen.any(person => in_view[person] is not none) { return false }
+    if scene.unseen_prop is some(prop) and in_view.any(spot => spot?.prop == prop) { return false }
   }
 
   true

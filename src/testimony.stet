@@ -27,9 +27,14 @@ pub fn Question.span(self) -> Span {
 
 pub data Sighting { person: Person, spot: Spot }
 
-// A speaker's own spot, and who they could and couldn't see from it. It says nothing of anyone who
-// is in neither list.
-pub data Scene { spot: Spot, seen: List<Sighting> = [], unseen: List<Person> = [] }
+// A speaker's own spot, and what they could and couldn't see from it. It says nothing of a person
+// or a prop that it doesn't name.
+pub data Scene {
+  spot: Spot,
+  seen: List<Sighting> = [],
+  unseen: List<Person> = [],
+  unseen_prop: Prop? = none,  // Neither the speaker nor anyone in view was carrying it.
+}
 
 // Says that the scene held in every minute of the span.
 pub data Statement { speaker: Person, span: Span, scene: Scene }
@@ -49,6 +54,9 @@ pub spec fn Scene.is_true(
     and (every person in @unseen {
       if evening.spot(person, minute) is some(spot) { not theater.sees(@spot.room, spot.room) }
     })
+    and (if @unseen_prop is some(prop) {
+      not evening.shows_prop(theater, @spot.room, prop, minute)
+    })
 }
 
 pub spec fn Statement.is_true(self, theater: Theater, evening: Evening) -> Bool {
@@ -65,7 +73,14 @@ spec fn Scene.answers(
   evening: Evening,
   minute: Minute,
 ) -> Bool {
-  every person: Person {
+  has_due_denial = if question.topic is :prop(prop)
+      and not evening.shows_prop(setting.theater, @spot.room, prop, minute) {
+    @unseen_prop == prop
+  } else {
+    @unseen_prop is none
+  }
+
+  has_due_denial and every person: Person {
     is_other = person < setting.characters.size and person != question.speaker
     is_named = is_other and (question.topic is :everyone or question.topic == :person(person))
     if evening.spot(person, minute) is some(spot) and setting.theater.sees(@spot.room, spot.room) {
@@ -148,6 +163,11 @@ fn recall(setting: Setting, evening: Evening, question: Question, minute: Minute
     } else if is_asked_about {
       scene.unseen.push(person)
     }
+  }
+
+  if question.topic is :prop(prop)
+      and not evening.has_in_view(setting.theater, scene.spot.room, prop, minute) {
+    scene.unseen_prop = prop
   }
 
   scene

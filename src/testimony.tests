@@ -1,4 +1,6 @@
-import ./fixtures { barnaby, cressida, foyer, gallery, lantern, olga, playhouse, stage }
+import ./fixtures { evening_of, minute_at, playhouse, Visit }
+import ./fixtures { barnaby, cressida, foyer, gallery, lantern, olga, skull, stage, tybalt, wings }
+import ./wording
 
 const on_stage = Spot { room: stage, prop: lantern }
 
@@ -29,7 +31,8 @@ test "a witness says when they could see someone, and when they couldn't" {
   watching = Scene { spot, seen: [Sighting { person: olga, spot: on_stage }] }
   expect ask(barnaby, :person(olga), 5)
     == [(5, 9, watching), (10, 19, Scene { spot, unseen: [olga] })]
-  expect ask(barnaby, :prop(lantern), 5) == [(5, 9, watching), (10, 19, Scene { spot })]
+  expect ask(barnaby, :prop(lantern), 5)
+    == [(5, 9, watching), (10, 19, Scene { spot, unseen_prop: lantern })]
 }
 
 test "nobody sees back along a one-way sight line" {
@@ -38,4 +41,25 @@ test "nobody sees back along a one-way sight line" {
 
 test "an answer stops at the end of the evening" {
   expect ask(barnaby, :whereabouts, 179) == [(179, 179, Scene { spot: Spot { room: gallery } })]
+}
+
+fn olga_says(visits: [Visit], topic: Topic, from: Str) -> List<Text> {
+  question = Question { speaker: olga, topic, from: minute_at(from) }
+  testify(playhouse(), evening_of(visits), question)
+    .map(said => wording.statement(playhouse(), said))
+}
+
+test "a prop is denied just while it's out of view" {
+  visits = [Visit(olga, wings, "20:00", "20:14"), Visit(tybalt, stage, "20:05", "20:07", skull)]
+  expect olga_says(visits, :prop(skull), "20:00") == [
+    "I was in the wings from 20:00 to 20:04, empty-handed. I saw nobody carrying the skull.",
+    "I was in the wings from 20:05 to 20:07, empty-handed. "
+      + "I could see Tybalt on the stage, carrying the skull.",
+    "I was in the wings from 20:08 to 20:14, empty-handed. I saw nobody carrying the skull.",
+  ]
+}
+
+test "nobody denies the prop in their own hands" {
+  expect olga_says([Visit(olga, wings, "20:00", "20:14", skull)], :prop(skull), "20:00")
+    == ["I was in the wings from 20:00 to 20:14, carrying the skull."]
 }

@@ -30,6 +30,9 @@ pub fn statement_view(setting: Setting, said: Statement, id: Citation? = none) -
     carrying: prop_name(setting, sighting.spot),
   })
 
+  var did_not_see = said.scene.unseen.map(person => setting.characters[person])
+  if said.scene.unseen_prop is some(prop) { did_not_see.push(setting.props[prop]) }
+
   StatementView {
     id,
     text: wording.statement(setting, said),
@@ -39,7 +42,7 @@ pub fn statement_view(setting: Setting, said: Statement, id: Citation? = none) -
     room: setting.rooms[said.scene.spot.room],
     carrying: prop_name(setting, said.scene.spot),
     saw,
-    did_not_see: said.scene.unseen.map(person => setting.characters[person]),
+    did_not_see,
   }
 }
 

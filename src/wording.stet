@@ -31,9 +31,13 @@ pub fn statement(setting: Setting, said: Statement) -> Text {
     }
   }
 
-  if scene.unseen.is_empty() { return text }
+  if not scene.unseen.is_empty() {
+    names = scene.unseen.map(person => Text(setting.characters[person]))
+    text += " There was no sign of {either(names)}."
+  }
+
+  if scene.unseen_prop is some(prop) { text += " I saw nobody carrying {setting.props[prop]}." }
   text
-    + " There was no sign of {either(scene.unseen.map(person => Text(setting.characters[person])))}."
 }
 
 pub fn verdict(setting: Setting, suspect: Person, given: Verdict) -> Text {
@@ -61,10 +65,17 @@ pub fn clash(setting: Setting, found: Clash) -> Text {
     :two_carriers(prop) => "Two people can't both have been carrying {props[prop]}."
     :different_props(person) => "The statements disagree on what {characters[person]} was carrying."
     :not_seen(Sighting { person, spot }, watcher, from) => {
-      place = if spot.room == from { "there" } else { location(setting, spot.room) }
-      "{characters[watcher]}, {location(setting, from)}, would have seen {characters[person]} {place}."
+      would_have_seen(setting, watcher, from, characters[person], spot.room)
+    }
+    :prop_not_seen(prop, room, watcher, from) => {
+      would_have_seen(setting, watcher, from, props[prop], room)
     }
   }
+}
+
+fn would_have_seen(setting: Setting, watcher: Person, from: Room, name: Str, room: Room) -> Text {
+  place = if room == from { "there" } else { location(setting, room) }
+  "{setting.characters[watcher]}, {location(setting, from)}, would have seen {name} {place}."
 }
 
 const platforms = ["stage", "balcony", "catwalk", "roof", "stairs"]

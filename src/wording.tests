@@ -2,7 +2,7 @@ import random
 import ./fixtures { barnaby, cressida, lantern, olga, playhouse, playhouse_draft, stage, wings }
 import ./mystery { Mystery }
 import ./setting { Draft, Prop }
-import ./testimony { Scene }
+import ./testimony { Scene, Topic }
 
 test "a statement says who was where, carrying what" {
   seen = Sighting { person: barnaby, spot: Spot { room: wings, prop: lantern } }
@@ -47,10 +47,17 @@ test "someone in the speaker's room isn't put in a room that was named in betwee
 // was named, unless it says "with me".
 fn read_back(setting: Setting, speaker: Person, text: Str) -> Scene {
   var placed = List<Sighting>(), unseen = List<Person>(), last_named: Room = 0
+  var unseen_prop: Prop? = none
   for sentence in text.split_text(". ") {
     people = setting.cast().filter(person => sentence.contains(setting.characters[person]))
     if sentence.starts_with("There was no sign of") {
       unseen = people
+      continue
+    }
+
+    prop = setting.props.find_where(name => sentence.contains(name)).map(found => Prop(found))
+    if sentence.starts_with("I saw nobody carrying") {
+      unseen_prop = prop
       continue
     }
 
@@ -59,11 +66,10 @@ fn read_back(setting: Setting, speaker: Person, text: Str) -> Scene {
     }
 
     room = if sentence.contains("with me") { placed[0].spot.room } else { last_named }
-    prop = setting.props.find_where(name => sentence.contains(name)).map(found => Prop(found))
     placed.push(Sighting { person: people.first() else speaker, spot: Spot { room, prop } })
   }
 
-  Scene { spot: placed[0].spot, seen: placed[1..], unseen }
+  Scene { spot: placed[0].spot, seen: placed[1..], unseen, unseen_prop }
 }
 
 test "any statement's words say just what it does" (seed: Int) {
@@ -75,8 +81,10 @@ test "any statement's words say just what it does" (seed: Int) {
 
   mystery = Mystery(edit rng, setting)
   for from in 0..180 by 5 {
-    for said in mystery.answer(Question { speaker: rng.below(6), topic: :everyone, from }) {
-      expect read_back(setting, said.speaker, statement(setting, said)) == said.scene
+    for topic in [Topic.everyone, :prop(Prop(rng.below(4)))] {
+      for said in mystery.answer(Question { speaker: rng.below(6), topic, from }) {
+        expect read_back(setting, said.speaker, statement(setting, said)) == said.scene
+      }
     }
   }
 }

@@ -25,11 +25,17 @@ spec fn leaves_time(theater: Theater, one: Statement, other: Statement) -> Bool 
   }
 }
 
+// Whether the speaker would have seen this, and says that they didn't.
+spec fn denies(theater: Theater, said: Statement, sighting: Sighting) -> Bool {
+  scene = said.scene
+  has_unseen_prop = scene.unseen_prop is some(prop) and sighting.spot.prop == prop
+  theater.sees(scene.spot.room, sighting.spot.room)
+    and (scene.unseen.has(sighting.person) or has_unseen_prop)
+}
+
 spec fn keeps_out_of_view(theater: Theater, placing: Statement, watching: Statement) -> Bool {
   every sighting: Sighting {
-    if mentions(placing, sighting) and watching.scene.unseen.has(sighting.person) {
-      not theater.sees(watching.scene.spot.room, sighting.spot.room)
-    }
+    if mentions(placing, sighting) { not denies(theater, watching, sighting) }
   }
 }
 
@@ -203,9 +209,9 @@ proof fn staging_bears_out(
 
   prove places(said, Sighting { person: said.speaker, spot: said.scene.spot }, minute)
 
-  prove every person in said.scene.unseen {
+  prove every person: Person {
     if evening.spot(person, minute) is some(spot) {
-      not theater.sees(said.scene.spot.room, spot.room)
+      not denies(theater, said, Sighting { person, spot })
     }
   } by {
     if evening.spot(person, minute) is some(found) {
