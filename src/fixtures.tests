@@ -17,6 +17,7 @@ pub fn playhouse() -> Setting { Setting(playhouse_draft()) }
 pub const olga = 0
 pub const barnaby = 1
 pub const cressida = 2
+pub const fitz = 3
 pub const tybalt = 5
 pub const stage = 0
 pub const wings = 1

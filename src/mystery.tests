@@ -1,5 +1,5 @@
 import ./fixtures { any_valid_draft, evening_of, minute_at, playhouse, playhouse_draft, Visit }
-import ./fixtures { barnaby, cressida, lantern, rapier, skull }
+import ./fixtures { barnaby, cressida, fitz, lantern, rapier, skull }
 import ./fixtures { foyer, green_room, stage, wardrobe, wings }
 import ./model { Building }
 import ./setting { Prop }
@@ -182,4 +182,42 @@ test "the thief's own denial counts against them" {
   expect mystery.judge(cressida, [denial, carrier]) is :caught(_)
   expect wording.statement(mystery.setting, denial)
     == "I was in the wings from 20:10 to 20:12, empty-handed. I saw nobody carrying the skull."
+}
+
+// Fitz is the thief, and says that he only got to the foyer at 21:20.
+fn with_fitz_in_corridors(truth: [Visit]) -> Mystery {
+  mystery_with(Visit(fitz, foyer, "21:20", "21:30", rapier), truth)
+}
+
+test "a thief who claims the corridors is caught by whoever saw them in a room" {
+  mystery = with_fitz_in_corridors([
+    Visit(cressida, foyer, "21:13", "21:15"),
+    Visit(fitz, foyer, "21:13", "21:30", rapier),
+  ])
+
+  alibi = mystery.answer(Question { speaker: fitz, topic: :everyone, from: minute_at("21:09") })
+  sighting = mystery.only_statement(cressida, :person(fitz), "21:09")
+  cited = alibi + [sighting]
+  expect mystery.judge(fitz, cited) is :caught(_)
+  expect mystery.judge(cressida, cited) is :wrong_suspect(_)
+  expect cited.map(said => wording.statement(mystery.setting, said)) == [
+    "I was in the corridors from 21:09 to 21:13, and saw nobody.",
+    "I was in the foyer from 21:13 to 21:15, empty-handed. Fitz was with me, carrying the rapier.",
+  ]
+
+  expect wording.verdict(mystery.setting, fitz, mystery.judge(fitz, cited))
+    == "The statements put Fitz in the corridors and in the foyer at the same time. "
+      + "The alibi is broken: Fitz took the crown!"
+}
+
+test "a corridor alibi stands if its speaker was seen a minute later, or not at all" {
+  (watched_from, arrival) = each(("21:14", "21:13"), ("21:13", "21:16"))
+  mystery = with_fitz_in_corridors([
+    Visit(cressida, foyer, watched_from, "21:15"),
+    Visit(fitz, foyer, arrival, "21:30", rapier),
+  ])
+
+  alibi = mystery.only_statement(fitz, :everyone, "21:09")
+  witness = mystery.only_statement(cressida, :person(fitz), "21:09")
+  expect mystery.judge(fitz, [alibi, witness]) is :alibi_stands
 }

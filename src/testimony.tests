@@ -1,5 +1,6 @@
 import ./fixtures { evening_of, minute_at, playhouse, Visit }
-import ./fixtures { barnaby, cressida, foyer, gallery, lantern, olga, skull, stage, tybalt, wings }
+import ./fixtures { barnaby, cressida, lantern, olga, skull, tybalt }
+import ./fixtures { foyer, gallery, stage, wardrobe, wings }
 import ./wording
 
 const on_stage = Spot { room: stage, prop: lantern }
@@ -62,4 +63,14 @@ test "a prop is denied just while it's out of view" {
 test "nobody denies the prop in their own hands" {
   expect olga_says([Visit(olga, wings, "20:00", "20:14", skull)], :prop(skull), "20:00")
     == ["I was in the wings from 20:00 to 20:14, carrying the skull."]
+}
+
+test "the corridors are only mentioned if they fill the whole answer" {
+  visits = [Visit(olga, gallery, "19:00", "19:03"), Visit(olga, wardrobe, "19:10", "19:29")]
+  expect olga_says(visits, :prop(skull), "21:59")
+    == ["I was in the corridors at 21:59, and saw nobody."]
+  expect olga_says(visits, :whereabouts, "19:00") == [
+    "I was in the fly gallery from 19:00 to 19:03, empty-handed.",
+    "I was in the wardrobe from 19:10 to 19:29, empty-handed.",
+  ]
 }
