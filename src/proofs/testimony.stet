@@ -15,7 +15,8 @@ spec fn in_view(
 }
 
 // If the statements are true of some other evening, that agrees with the one that they describe on
-// all that was asked. So whoever tells it differently contradicts one of them.
+// all that was asked. So whoever tells it differently contradicts one of them. The exception is a
+// minute in the corridors, in an answer that also has a room.
 pub proof fn statements_settle_the_question(
   setting: Setting,
   evening: Evening,
@@ -27,6 +28,7 @@ pub proof fn statements_settle_the_question(
   require every said in testify(setting, evening, question) { said.is_true(setting.theater, other) }
 
   spec theater = setting.theater
+  claim if question.is_spent_in_corridors(evening) { other.spot(question.speaker, minute) is none }
   claim if evening.spot(question.speaker, minute) is some(own) {
     other.spot(question.speaker, minute) == own
   }
