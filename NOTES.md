@@ -6,7 +6,6 @@
   the thief.
 - **Should each week's mystery start by itself?** We say no, since only the director knows which
   weeks have rehearsals. They ask for each one, and may do so ahead of time.
-- **Should "I was in the corridors" count as evidence?** Today it's a note, which can't be cited.
 - **Must a mystery be solvable without luck?** Today the right three questions always win, but finding
   them takes about 9 with a cast of 6, and 22 with 20. A director may allow as few as three in all.
 - **Should a player have to accept an invitation?** Today any director can add any account by its

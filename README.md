@@ -51,12 +51,18 @@ A statement's `did_not_see` names the people that it denies seeing, or the prop:
 
 > I was in the wings from 20:02 to 20:05, carrying the skull. I saw nobody carrying the rapier.
 
+An answer skips the minutes that its speaker spent in the corridors. If that's all of them, it's one
+statement, which has no `room` and says nothing of what they carried:
+
+> I was in the corridors from 21:09 to 21:13, and saw nobody.
+
 Only the thief lies: about where they were and what they carried, and so about whom they could see.
 Only what a statement says counts, and not what it leaves out. Statements clash when they break one
 of these laws:
 
 - Nobody, and no prop, gets between two rooms in less than the briefing's `minutes_to`. People walk
   by dark corridors, where they see nobody and aren't seen, and needn't cross the rooms on the way.
+- Nobody is in the corridors and in a room in the same minute.
 - A character sees everyone in their own room and in the rooms that it `sees`, and what they carry.
 - A person carries one prop at most, and a prop has one carrier at a time.
 
@@ -103,8 +109,10 @@ of them. You can also set `opens_at` (now, or a time in the coming year), `days`
 Proved:
 
 - **Innocents tell the whole truth.** Each of their statements is true of the simulated evening. An
-  answer leaves out no minute in a room and no sighting that was asked for, and is empty only if they
-  were in the corridors throughout. Only an empty answer gets the note that says so.
+  answer leaves out no minute in a room, and no sighting or denial that was asked for. If they were in
+  the corridors throughout, and only then, it's one statement that says so of all the minutes asked.
+- **What an answer tells you, you can cite.** For each minute that an answer covers, its statements
+  settle where the speaker was, and whether each person or prop that you asked about was in view.
 - **Stories don't change.** In one mystery, a question gets the same answer whoever asks it, and
   whenever. No route edits a saved mystery.
 - **An accusation wins exactly when** it names the thief, and its statements can't all be true in any

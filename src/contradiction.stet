@@ -19,6 +19,7 @@ pub type Clash =
   | different_props(Person)
   | not_seen(sighting: Sighting, watcher: Person, from: Room)
   | prop_not_seen(prop: Prop, room: Room, watcher: Person, from: Room)
+  | not_in_corridors(person: Person, room: Room)
 
 pub spec fn can_all_be_true(theater: Theater, statements: [Statement]) -> Bool {
   any evening: Evening {
@@ -45,7 +46,7 @@ pub fn find_clash(theater: Theater, one: Statement, other: Statement) -> Clash? 
   if misplaced(theater, one, other, gap) is some(clash) { return clash }
 
   if gap > 0 { return none }
-  overlooked(theater, one, other) else overlooked(theater, other, one)
+  ruled_out(theater, one, other) else ruled_out(theater, other, one)
 }
 
 // Returns a minute of each span. They're the same minute if the spans overlap.
@@ -57,7 +58,8 @@ fn closest_minutes(one: Span, other: Span) -> (Minute, Minute) {
 fn placements(statement: Statement) -> List<Sighting> {
   claim every sighting: Sighting { result.has(sighting) == mentions(statement, sighting) }
 
-  [Sighting { person: statement.speaker, spot: statement.scene.spot }] + statement.scene.seen
+  scene = statement.scene else return []
+  [Sighting { person: statement.speaker, spot: scene.spot }] + scene.seen
 }
 
 // Finds a person or a prop that can't be where both statements put them, `gap` minutes apart.
@@ -96,20 +98,30 @@ fn placement_clash(theater: Theater, here: Sighting, there: Sighting, gap: Size)
   none
 }
 
-// Finds a person or a prop that `placing` puts in view of a watcher who didn't see them.
-fn overlooked(theater: Theater, placing: Statement, watching: Statement) -> Clash? {
-  claim (result is none) == keeps_out_of_view(theater, placing, watching)
+// Finds a person or a prop that `placing` puts where `denying` says that they weren't.
+fn ruled_out(theater: Theater, placing: Statement, denying: Statement) -> Clash? {
+  claim (result is none) == escapes_denial(theater, placing, denying)
 
-  from = watching.scene.spot.room
   for sighting in placements(placing) {
-    if not theater.sees(from, sighting.spot.room) { continue }
-    if watching.scene.unseen.has(sighting.person) {
-      return :not_seen(sighting, watching.speaker, from)
-    }
+    if denial_clash(theater, denying, sighting) is some(clash) { return clash }
+  }
 
-    if watching.scene.unseen_prop is some(prop) and sighting.spot.prop == prop {
-      return :prop_not_seen(prop, sighting.spot.room, watching.speaker, from)
-    }
+  none
+}
+
+fn denial_clash(theater: Theater, said: Statement, sighting: Sighting) -> Clash? {
+  claim (result is not none) == denies(theater, said, sighting)
+
+  Sighting { person, spot } = sighting
+  scene = said.scene else {
+    return if person == said.speaker { :not_in_corridors(person, spot.room) } else { none }
+  }
+
+  from = scene.spot.room
+  if not theater.sees(from, spot.room) { return none }
+  if scene.unseen.has(person) { return :not_seen(sighting, said.speaker, from) }
+  if scene.unseen_prop is some(prop) and spot.prop == prop {
+    return :prop_not_seen(prop, spot.room, said.speaker, from)
   }
 
   none

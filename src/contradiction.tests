@@ -18,7 +18,10 @@ fn was_in(
 }
 
 fn missing(person: Person, statement: Statement) -> Statement {
-  Statement { ..statement, scene: Scene { ..statement.scene, unseen: [person] } }
+  Statement {
+    ..statement,
+    scene: statement.scene.map(scene => Scene { ..scene, unseen: [person] }),
+  }
 }
 
 test "a walk fits in exactly its walking time, and no less" {
@@ -57,6 +60,9 @@ fn Corner.any_spot(self, edit rng: random.Rng) -> Spot {
 
 fn Corner.any_statement(self, edit rng: random.Rng, plain: Building) -> Statement {
   (speaker, first) = (@people[rng.below(@people.size)], @start + rng.below(16))
+  span = Span { first, last: first + rng.below(3) }
+  if rng.chance(0.2) { return Statement { speaker, span, scene: none } }
+
   var scene = Scene { spot: @any_spot(edit rng) }
   for person in @people {
     if person == speaker or rng.chance(0.5) { continue }
@@ -69,7 +75,7 @@ fn Corner.any_statement(self, edit rng: random.Rng, plain: Building) -> Statemen
   }
 
   if rng.chance(0.3) { scene.unseen_prop = rng.choice(@props) }
-  Statement { speaker, span: Span { first, last: first + rng.below(3) }, scene }
+  Statement { speaker, span, scene }
 }
 
 fn expect_clashes_match_model(edit rng: random.Rng, draft: Draft, corner: Corner) {

@@ -9,7 +9,7 @@ data Heard is Json {
   speaker: Text,
   from: Text,
   to: Text,
-  room: Text,
+  room: Text?,
   saw: List<Seen>,
   did_not_see: List<Text>,
 }
@@ -54,7 +54,8 @@ pub fn find_lead(player: TestClient, mystery: Str) -> Lead {
       overlaps = alibi.from <= other.to and other.from <= alibi.to
       if overlaps
           and other.did_not_see.has(alibi.speaker)
-          and sight_lines.has((other.room, alibi.room)) {
+          and (other.room, alibi.room) is (some(from), some(to))
+          and sight_lines.has((from, to)) {
         return Lead {
           suspect: alibi.speaker,
           witness: other.speaker,

@@ -68,7 +68,10 @@ pub fn Building.could_happen(self, evening: Evening) -> Bool {
 }
 
 fn Building.describes(self, evening: Evening, statement: Statement) -> Bool {
-  Statement { speaker, span, scene } = statement
+  Statement { speaker, span, .. } = statement
+  scene = statement.scene
+    else return evening.tracks[speaker][span.first..span.last + 1].all(spot => spot is none)
+
   for minute in span.first..=span.last {
     if evening.tracks[speaker][minute] != scene.spot { return false }
     in_view = evening.tracks.map(track => {
@@ -91,9 +94,10 @@ fn Building.describes(self, evening: Evening, statement: Statement) -> Bool {
 // could only break more laws, so if this evening doesn't work, none does.
 pub fn Building.can_all_be_true(self, cast_size: Size, statements: [Statement]) -> Bool {
   var evening = Evening { tracks: List.filled(cast_size, [none; 180]) }
-  for Statement { speaker, span, scene } in statements {
-    for minute in span.first..=span.last {
-      evening.tracks[speaker][minute] = scene.spot
+  for said in statements {
+    scene = said.scene else continue
+    for minute in said.span.first..=said.span.last {
+      evening.tracks[said.speaker][minute] = scene.spot
       for sighting in scene.seen { evening.tracks[sighting.person][minute] = sighting.spot }
     }
   }

@@ -42,10 +42,11 @@ pub fn Mystery.answer(self, question: Question) -> List<Statement> uses nothing 
       and (question.speaker == @plot.thief or statement.is_true(@setting.theater, @plot.truth))
   }
 
-  // An innocent character holds nothing back, so an empty answer means what players are told.
+  // An innocent character holds nothing back, and only claims the corridors if they were in no
+  // room.
   claim if question.speaker != @plot.thief {
     question.is_answered_by(result, @setting, @plot.truth)
-      and result.is_empty() == question.is_spent_in_corridors(@plot.truth)
+      and (any said in result { said.scene is none }) == question.is_spent_in_corridors(@plot.truth)
   }
 
   claim every statement in result { @could_say(statement) }

@@ -79,13 +79,15 @@ pub data QuestionView is Json {
   text: Text,
   answer_at: Moment,
   statements: List<StatementView>?,
-  note: Text?,
 }
 
 fn question_view(game: Game, number: Size, asked: Asked, now: Moment) -> QuestionView {
-  // Nobody is said to have been in the corridors unless their answer is due, and is empty.
-  claim (result.note is not none) == (game.answer(asked, now) is some([]))
   claim result.statements?.size == game.answer(asked, now)?.size
+
+  // Nobody is shown without a room unless they say that they were in the corridors.
+  claim if result.statements is some(shown) and game.answer(asked, now) is some(told) {
+    every at, said in told { (shown[at].room is none) == (said.scene is none) }
+  }
 
   statements = game.answer(asked, now).map(answer => List.filled_by(answer.size, at => {
     statement_view(game.setting(), answer[at], Citation { question: number, statement: at + 1 })
@@ -96,7 +98,6 @@ fn question_view(game: Game, number: Size, asked: Asked, now: Moment) -> Questio
     day: asked.day,
     text: wording.question(game.setting(), asked.question),
     answer_at: game.schedule.end_of(asked.day),
-    note: if statements is some([]) { "I was in the corridors, and saw nobody." } else { none },
     statements,
   }
 }

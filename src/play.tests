@@ -50,22 +50,28 @@ test "a character says that they were in the corridors only if they were in no r
     mystery = "{club}/mysteries/{ann.post("{club}/mysteries", long_corridors).text_at("id")}"
     for minute in [0, 30] { expect ask_fitz(ann, mystery, minute).status() == 202 }
     for from in 60..120 by 5 {
-      expect not scenes.ask(ann, mystery, "Fitz", "everyone", "{ClockTime(from)}").contains("note")
+      reply = scenes.ask(ann, mystery, "Fitz", "everyone", "{ClockTime(from)}")
+      expect not reply.contains("corridors")
     }
 
     wait(day)
-    answers = json.decode<NotebookView>(ann.get("{mystery}/notebook").body).questions
-    in_rooms = answers[..2].flat_map(answer => answer.statements else panic("it's due"))
+    notebook = ann.get("{mystery}/notebook").body
+    expect not notebook.contains("note")
+    answers = json.decode<NotebookView>(notebook).questions
+      .map(question => question.statements else panic("it's due"))
+    in_rooms = answers[0] + answers[1]
     for at, answer in answers[2..] {
       from = 60 + at * 5
       if in_rooms.any(said => said.from.minute < from + 5 and from <= said.to.minute) {
-        expect answer.note is none
+        expect not answer.is_empty() and answer.all(said => said.room is not none)
       } else {
-        expect answer.note == "I was in the corridors, and saw nobody."
+        during = "from {ClockTime(from)} to {ClockTime(from + 4)}"
+        expect answer is [said] and said.text == "I was in the corridors {during}, and saw nobody."
+        expect answer[0].id == Citation { question: at + 3, statement: 1 }
       }
     }
 
-    expect 0 < answers.count(answer => answer.note is not none) < 12
+    expect 0 < answers.count(answer => answer[0].room is none) < 12
   })
 }
 

@@ -36,10 +36,11 @@ pub data Scene {
   unseen_prop: Prop? = none,  // Neither the speaker nor anyone in view was carrying it.
 }
 
-// Says that the scene held in every minute of the span.
-pub data Statement { speaker: Person, span: Span, scene: Scene }
+// Says that the scene held in every minute of the span. With no scene, it says that the speaker was
+// in the corridors throughout.
+pub data Statement { speaker: Person, span: Span, scene: Scene? }
 
-pub spec fn Scene.is_true(
+spec fn Scene.is_true(
   self,
   theater: Theater,
   evening: Evening,
@@ -59,9 +60,14 @@ pub spec fn Scene.is_true(
     })
 }
 
+pub spec fn Statement.is_true_at(self, theater: Theater, evening: Evening, minute: Minute) -> Bool {
+  scene = @scene else return evening.spot(@speaker, minute) is none
+  scene.is_true(theater, evening, @speaker, minute)
+}
+
 pub spec fn Statement.is_true(self, theater: Theater, evening: Evening) -> Bool {
   every minute: Minute {
-    if @span.first <= minute <= @span.last { @scene.is_true(theater, evening, @speaker, minute) }
+    if @span.first <= minute <= @span.last { @is_true_at(theater, evening, minute) }
   }
 }
 
@@ -93,20 +99,29 @@ spec fn Scene.answers(
 }
 
 // Whether the statements leave out nothing that was asked for, and stay within the question. The
-// only minutes that they skip are those that the speaker spent in the corridors.
+// only minutes that they skip are those in the corridors, and only if the speaker was also in a
+// room.
 pub spec fn Question.is_answered_by(
   self,
   statements: [Statement],
   setting: Setting,
   evening: Evening,
 ) -> Bool {
+  if @is_spent_in_corridors(evening) {
+    [only] = statements else return false
+    return only.scene is none
+      and every minute: Minute { only.span.has(minute) == @asks_about(minute) }
+  }
+
   (every minute: Minute {
     (any said in statements { said.span.has(minute) })
       == (@asks_about(minute) and evening.spot(@speaker, minute) is not none)
   })
     and (every said in statements {
       every minute: Minute {
-        if said.span.has(minute) { said.scene.answers(self, setting, evening, minute) }
+        if said.span.has(minute) {
+          said.scene is some(scene) and scene.answers(self, setting, evening, minute)
+        }
       }
     })
 }
@@ -125,7 +140,7 @@ pub fn testify(setting: Setting, evening: Evening, question: Question) -> List<S
   }
 
   claim question.is_answered_by(result, setting, evening)
-  claim result.is_empty() == question.is_spent_in_corridors(evening)
+  claim (any said in result { said.scene is none }) == question.is_spent_in_corridors(evening)
 
   var statements = List<Statement>()
   Span { first, last } = question.span()
@@ -139,6 +154,10 @@ pub fn testify(setting: Setting, evening: Evening, question: Question) -> List<S
       span = Span { first: minute, last: minute }
       statements.push(Statement { speaker: question.speaker, span, scene })
     }
+  }
+
+  if statements.is_empty() {
+    statements.push(Statement { speaker: question.speaker, span: question.span(), scene: none })
   }
 
   statements

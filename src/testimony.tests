@@ -6,7 +6,7 @@ import ./wording
 const on_stage = Spot { room: stage, prop: lantern }
 
 // Olga takes the lantern from the stage to the foyer, while Barnaby watches from the gallery.
-fn ask(speaker: Person, topic: Topic, from: Minute) -> List<(Int, Int, Scene)> {
+fn ask(speaker: Person, topic: Topic, from: Minute) -> List<(Int, Int, Scene?)> {
   var evening = Evening {
     tracks: [[none; evening_minutes], [Spot { room: gallery }; evening_minutes]],
   }
@@ -24,7 +24,7 @@ test "whereabouts cover half an hour, and leave out the corridors" {
   in_foyer = Spot { room: foyer, prop: lantern }
   expect ask(olga, :whereabouts, 5)
     == [(5, 9, Scene { spot: on_stage }), (12, 34, Scene { spot: in_foyer })]
-  expect ask(cressida, :whereabouts, 5).is_empty()
+  expect ask(cressida, :whereabouts, 5) == [(5, 34, none)]
 }
 
 test "a witness says when they could see someone, and when they couldn't" {

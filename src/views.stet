@@ -15,7 +15,7 @@ pub data StatementView {
   speaker: Name,
   from: ClockTime,
   to: ClockTime,
-  room: Name,
+  room: Name?,  // It's left out if the speaker was in the corridors.
   carrying: Name?,
   saw: List<SightingView>,
   did_not_see: List<Name>,
@@ -24,26 +24,30 @@ pub data StatementView {
 pub StatementView is Json
 
 pub fn statement_view(setting: Setting, said: Statement, id: Citation? = none) -> StatementView {
-  saw = said.scene.seen.map(sighting => SightingView {
-    character: setting.characters[sighting.person],
-    room: setting.rooms[sighting.spot.room],
-    carrying: prop_name(setting, sighting.spot),
-  })
-
-  var did_not_see = said.scene.unseen.map(person => setting.characters[person])
-  if said.scene.unseen_prop is some(prop) { did_not_see.push(setting.props[prop]) }
-
-  StatementView {
+  var view = StatementView {
     id,
     text: wording.statement(setting, said),
     speaker: setting.characters[said.speaker],
     from: ClockTime(said.span.first),
     to: ClockTime(said.span.last),
-    room: setting.rooms[said.scene.spot.room],
-    carrying: prop_name(setting, said.scene.spot),
-    saw,
-    did_not_see,
+    room: none,
+    carrying: none,
+    saw: [],
+    did_not_see: [],
   }
+
+  scene = said.scene else return view
+  view.room = setting.rooms[scene.spot.room]
+  view.carrying = prop_name(setting, scene.spot)
+  view.saw = scene.seen.map(sighting => SightingView {
+    character: setting.characters[sighting.person],
+    room: setting.rooms[sighting.spot.room],
+    carrying: prop_name(setting, sighting.spot),
+  })
+
+  view.did_not_see = scene.unseen.map(person => setting.characters[person])
+  if scene.unseen_prop is some(prop) { view.did_not_see.push(setting.props[prop]) }
+  view
 }
 
 fn prop_name(setting: Setting, spot: Spot) -> Name? { setting.props[try spot.prop] }

@@ -1,5 +1,5 @@
 import ./evening { Span }
-import ./fixtures { barnaby, cressida, lantern, olga, playhouse, stage, wings }
+import ./fixtures { barnaby, cressida, fitz, lantern, olga, playhouse, stage, wings }
 import ./testimony { Scene, Sighting }
 
 test "a statement's fields each say what the statement does" {
@@ -13,4 +13,11 @@ test "a statement's fields each say what the statement does" {
       + `"room":"the wings","carrying":"the rapier",`
       + `"saw":[{"character":"Dame Olga","room":"the stage","carrying":"the lantern"}],`
       + `"did_not_see":["Barnaby","Tybalt"]}`
+}
+
+test "a corridor statement has no room or prop, and names nobody" {
+  said = Statement { speaker: fitz, span: Span { first: 129, last: 133 }, scene: none }
+  expect json.encode(statement_view(playhouse(), said, Citation { question: 20, statement: 1 }))
+    == `{"id":"20.1","text":"I was in the corridors from 21:09 to 21:13, and saw nobody.",`
+      + `"speaker":"Fitz","from":"21:09","to":"21:13","saw":[],"did_not_see":[]}`
 }

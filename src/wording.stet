@@ -19,7 +19,7 @@ pub fn question(setting: Setting, asked: Question) -> Text {
 }
 
 pub fn statement(setting: Setting, said: Statement) -> Text {
-  scene = said.scene
+  scene = said.scene else return "I was in the corridors {during(said.span)}, and saw nobody."
   own_place = location(setting, scene.spot.room)
   var text = "I was {own_place} {during(said.span)}, {hands(setting, scene.spot)}."
   for Sighting { person, spot } in scene.seen {
@@ -69,6 +69,10 @@ pub fn clash(setting: Setting, found: Clash) -> Text {
     }
     :prop_not_seen(prop, room, watcher, from) => {
       would_have_seen(setting, watcher, from, props[prop], room)
+    }
+    :not_in_corridors(person, room) => {
+      both = "in the corridors and {location(setting, room)}"
+      "The statements put {characters[person]} {both} at the same time."
     }
   }
 }

@@ -7,8 +7,8 @@ spec fn places(said: Statement, sighting: Sighting, minute: Minute) -> Bool {
 }
 
 spec fn mentions(said: Statement, sighting: Sighting) -> Bool {
-  (sighting.person == said.speaker and sighting.spot == said.scene.spot)
-    or said.scene.seen.has(sighting)
+  scene = said.scene else return false
+  (sighting.person == said.speaker and sighting.spot == scene.spot) or scene.seen.has(sighting)
 }
 
 spec fn sightings_agree(theater: Theater, here: Sighting, there: Sighting, gap: Int) -> Bool {
@@ -25,17 +25,18 @@ spec fn leaves_time(theater: Theater, one: Statement, other: Statement) -> Bool 
   }
 }
 
-// Whether the speaker would have seen this, and says that they didn't.
+// Whether it puts the speaker in a room when they claim the corridors, or is something that they
+// would have seen and say that they didn't.
 spec fn denies(theater: Theater, said: Statement, sighting: Sighting) -> Bool {
-  scene = said.scene
+  scene = said.scene else return sighting.person == said.speaker
   has_unseen_prop = scene.unseen_prop is some(prop) and sighting.spot.prop == prop
   theater.sees(scene.spot.room, sighting.spot.room)
     and (scene.unseen.has(sighting.person) or has_unseen_prop)
 }
 
-spec fn keeps_out_of_view(theater: Theater, placing: Statement, watching: Statement) -> Bool {
+spec fn escapes_denial(theater: Theater, placing: Statement, denying: Statement) -> Bool {
   every sighting: Sighting {
-    if mentions(placing, sighting) { not denies(theater, watching, sighting) }
+    if mentions(placing, sighting) { not denies(theater, denying, sighting) }
   }
 }
 
@@ -46,7 +47,7 @@ pub spec fn agree(theater: Theater, one: Statement, other: Statement) -> Bool {
   overlap = one.span.first <= other.span.last and other.span.first <= one.span.last
   leaves_time(theater, one, other)
     and (if overlap {
-      keeps_out_of_view(theater, one, other) and keeps_out_of_view(theater, other, one)
+      escapes_denial(theater, one, other) and escapes_denial(theater, other, one)
     })
 }
 
@@ -99,11 +100,9 @@ spec fn stated_spot(statements: [Statement], person: Person, minute: Minute) -> 
   }
 
   last = statements.last() else return none
-  if last.span.has(minute) {
-    if last.speaker == person { return last.scene.spot }
-    if last.scene.seen.first_where(seen => seen.person == person) is some(found) {
-      return found.spot
-    }
+  if last.span.has(minute) and last.scene is some(scene) {
+    if last.speaker == person { return scene.spot }
+    if scene.seen.first_where(seen => seen.person == person) is some(found) { return found.spot }
   }
 
   stated_spot(statements[..statements.size - 1], person, minute)
@@ -205,9 +204,11 @@ proof fn staging_bears_out(
   require agree_in_pairs(theater, statements) and is_staging(evening, statements)
   require statements.has(said) and said.span.has(minute) and follows_sight_lines(theater, said)
 
-  claim said.scene.is_true(theater, evening, said.speaker, minute)
+  claim said.is_true_at(theater, evening, minute)
 
-  prove places(said, Sighting { person: said.speaker, spot: said.scene.spot }, minute)
+  prove if said.scene is some(scene) {
+    places(said, Sighting { person: said.speaker, spot: scene.spot }, minute)
+  }
 
   prove every person: Person {
     if evening.spot(person, minute) is some(spot) {
@@ -225,7 +226,8 @@ proof fn staging_bears_out(
 
 // The judge needn't test this, since even the thief only sees along sight lines.
 pub spec fn follows_sight_lines(theater: Theater, said: Statement) -> Bool {
-  every sighting in said.scene.seen { theater.sees(said.scene.spot.room, sighting.spot.room) }
+  scene = said.scene else return true
+  every sighting in scene.seen { theater.sees(scene.spot.room, sighting.spot.room) }
 }
 
 pub proof fn pairs_are_enough(theater: Theater, statements: [Statement]) {
@@ -239,7 +241,7 @@ pub proof fn pairs_are_enough(theater: Theater, statements: [Statement]) {
   staging_is_possible(theater, statements, evening)
   prove every said in statements { said.is_true(theater, evening) } by {
     prove every minute: Minute {
-      if said.span.has(minute) { said.scene.is_true(theater, evening, said.speaker, minute) }
+      if said.span.has(minute) { said.is_true_at(theater, evening, minute) }
     } by {
       staging_bears_out(theater, statements, evening, said, minute)
     }
