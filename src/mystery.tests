@@ -14,11 +14,17 @@ fn any_mystery(seed: Int) -> (Mystery, Building) {
   (Mystery(edit rng, Setting(draft)), Building(draft))
 }
 
-// All that a speaker can tell. Any other question's answer is a part of this.
+// All that a speaker saw, and their denials of each prop during the half hour of the crime.
 fn Mystery.whole_story(self, speaker: Person) -> List<Statement> {
   var story = List<Statement>()
   for from in 0..180 by 5 {
     story += @answer(Question { speaker, topic: :everyone, from })
+  }
+
+  for prop in 0..@setting.props.size {
+    for from in @plot.window.first..=@plot.window.last by 15 {
+      story += @answer(Question { speaker, topic: :prop(Prop(prop)), from })
+    }
   }
 
   story
@@ -220,4 +226,22 @@ test "a corridor alibi stands if its speaker was seen a minute later, or not at 
   alibi = mystery.only_statement(fitz, :everyone, "21:09")
   witness = mystery.only_statement(cressida, :person(fitz), "21:09")
   expect mystery.judge(fitz, [alibi, witness]) is :alibi_stands
+}
+
+// An id is a statement's place in its answer, so a new way to split one would move saved ids.
+test "a statement only ends where its speaker's spot or sightings change" (seed: Int) {
+  (mystery, _) = any_mystery(seed)
+  var rng = random.new(seed)
+  for from in 0..180 {
+    speaker = rng.below(mystery.setting.characters.size)
+    answer = mystery.answer(Question { speaker, topic: any_topic(edit rng, mystery.setting), from })
+    for at in 1..answer.size {
+      (earlier, later) = (answer[at - 1], answer[at])
+      (some(one), some(next)) = (earlier.scene, later.scene) else panic("both are in rooms")
+      expect earlier.span.last < later.span.first
+      if earlier.span.last + 1 == later.span.first {
+        expect one.spot != next.spot or one.seen != next.seen
+      }
+    }
+  }
 }

@@ -1,8 +1,10 @@
+import random
 import tasks
 import server/scenarios { day, power_loss, start, TestClient, wait }
 import ./detective { find_lead, question_everyone }
 import ./scenes { found_club, named, sign_up, stage_mystery, with_server }
 import ./fixtures
+import ./mystery { Mystery }
 
 with scenarios
 
@@ -72,6 +74,52 @@ test "a character says that they were in the corridors only if they were in no r
     }
 
     expect 0 < answers.count(answer => answer[0].room is none) < 12
+  })
+}
+
+// The seed of a mystery in the playhouse, and questions for its thief and for a witness.
+data CorridorLie { seed: Int, alibi: Question, rebuttal: Question }
+
+// Finds a thief who claims the corridors, and a witness whose first statement has them in a room.
+fn find_corridor_lie() -> CorridorLie {
+  for seed in 0..100 {
+    var rng = random.new(seed)
+    invented = Mystery(edit rng, fixtures.playhouse())
+    thief = invented.solution().thief
+    for from in invented.window().first..=invented.window().last {
+      alibi = Question { speaker: thief, topic: :everyone, from }
+      if invented.answer(alibi)[0].scene is not none { continue }
+      for speaker in invented.setting.cast() {
+        rebuttal = Question { speaker, topic: :person(thief), from }
+        if invented.answer(rebuttal)[0].scene is some(scene) and not scene.seen.is_empty() {
+          return CorridorLie { seed, alibi, rebuttal }
+        }
+      }
+    }
+  }
+
+  panic("some thieves lie about the corridors")
+}
+
+test "a corridor statement is cited by its id, and its verdict outlasts a restart" {
+  CorridorLie { seed, alibi, rebuttal } = find_corridor_lie()
+  names = fixtures.playhouse_draft().characters
+  (thief, witness, from) = (names[alibi.speaker], names[rebuttal.speaker], ClockTime(alibi.from))
+  with_server(() => {
+    ann = sign_up("ann")
+    club = found_club(ann, [])
+    Random.below.answer_next(seed)
+    mystery = stage_mystery(ann, club)
+    expect scenes.ask(ann, mystery, thief, "everyone", "{from}").status() == 202
+    expect scenes.ask(ann, mystery, witness, thief, "{from}").status() == 202
+    scenarios.move_clock(day)
+    won = scenes.accuse(ann, mystery, thief, ["1.1", "2.1"])
+    expect won.text_at("verdict") == "caught"
+    expect won.text_at("text").starts_with("The statements put {thief} in the corridors and ")
+
+    power_loss()
+    start([])
+    expect ann.get("{mystery}/notebook").text_at("accusations.0.text") == won.text_at("text")
   })
 }
 
