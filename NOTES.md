@@ -1,32 +1,21 @@
 # Notes
 
 ## Open questions
-- **Two statements clash, and the player accuses the innocent one of their speakers. Is that a
-  win?** We say no. So that nobody has to guess, every mystery has two different witnesses against
-  the thief.
-- **Should each week's mystery start by itself?** We say no, since only the director knows which
-  weeks have rehearsals. They ask for each one, and may do so ahead of time.
-- **Must a mystery be solvable without luck?** Today the right three questions always win, but finding
-  them takes about 9 with a cast of 6, and 22 with 20. A director may allow as few as three in all.
-- **Should a player have to accept an invitation?** Today any director can add any account by its
-  name, even one that has just left. A name that looks like an email address isn't verified.
-- **Should anyone be able to sign up?** Today they can. So a director can get more questions through
-  a second account, and each stranger can fill hundreds of megabytes of the server's memory.
-- **Should a mystery stay closed if the server's clock is set back?** Today it goes by the clock, so it
-  would reopen for players who have read the solution.
+None.
 
 ## Rules that must always hold
 1. An innocent character never tells me anything false, or leaves out something that I asked for.
+   That includes not having seen a prop, and having spent all of the time in the corridors.
 2. Nobody changes their story: whoever asks, and whenever, a question gets the same answer.
 3. Every mystery can be solved, with the questions that I'm allowed.
 4. I win only if the statements that I cite can't all be true, and break the thief's alibi. If
-   they do, I win.
+   they do, I win. Denials and corridor statements count like any others.
 5. Nobody gets ahead unfairly: no extra questions, no early answers, and no look at the solution
    or at another player's notebook. Until the close, only my own answers and verdicts say anything
    of who the thief is.
 6. Only a club's members see its mysteries, and only its director runs it.
 7. My notebook only grows, and lasts as long as its mystery and my account. A move that the rules
-   allow is never refused.
+   allow is never refused. An id keeps its statement, and a verdict stands, even after an upgrade.
 
 ## Other rules
 - A day lasts 24 hours from the mystery's opening, so `opens_at` sets the hour when answers come.

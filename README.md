@@ -29,6 +29,12 @@ call $mystery/notebook
 call $mystery/accusations --json '{"suspect": "Fitz", "statements": ["1.1", "1.2"]}'
 ```
 
+Before you host it:
+
+- **It's meant for people who trust each other.** Anyone who can reach it may sign up. It doesn't guard
+  against second accounts, which get their own questions, or against strangers filling its memory.
+- **It trusts its clock.** Setting that back can reopen a mystery whose solution has been read.
+
 ## How to play
 
 The evening runs from 19:00 to 21:59, and the briefing names the half hour in which the crown was
@@ -67,7 +73,8 @@ of these laws:
 - A person carries one prop at most, and a prop has one carrier at a time.
 
 A clash shows that one of two speakers is lying, and a second witness shows which. Once a day you
-may accuse a suspect, citing two to four statements from your notebook.
+may accuse a suspect, citing two to four statements from your notebook. Accusing the innocent side of
+a real clash loses.
 
 | Verdict | When |
 |-|-|
@@ -98,11 +105,28 @@ Bodies are JSON. A refusal has an `error` code and a `message`.
 | `GET …/:id/solution` | Shows the thief, a confession and the evidence, once it has closed |
 | `GET /healthz` | Says whether the server is up |
 
+## Directing
+
+You add players by their account names, without their consent, and a player may leave. You stage each
+mystery yourself, ahead of time if you like. None starts by itself.
+
 To stage a mystery, send a `title` and a `setting` like the sample's. The same setting gives a new
 mystery each time. It needs 3 to 20 characters, 3 to 24 rooms that are all within 15 minutes of each
 other, and two rooms with no view of the crown's. It may have up to 40 props, and the crown isn't one
 of them. You can also set `opens_at` (now, or a time in the coming year), `days` (7, or 2 to 14) and
 `questions_per_day` (half the cast but at least 3, or 3 to 20).
+
+Every mystery has three questions that win it, but finding them may take luck, and the allowance is
+yours to choose. Each player gets `questions_per_day` on every day but the last. This is roughly how
+many it takes to find a clash in the sample's building, by hearing every alibi and then asking who saw
+whom. A second witness takes at least one more.
+
+| Cast | Typically | Nine times in ten |
+|-|-|-|
+| 3 | 6 | 14 |
+| 6 | 9 | 18 |
+| 10 | 13 | 21 |
+| 20 | 22 | 32 |
 
 ## What's proved, and what isn't
 
