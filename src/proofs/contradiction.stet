@@ -214,13 +214,6 @@ proof fn staging_bears_out(
     if evening.spot(person, minute) is some(spot) {
       not denies(theater, said, Sighting { person, spot })
     }
-  } by {
-    if evening.spot(person, minute) is some(found) {
-      sighting = Sighting { person, spot: found }
-      if statements.first_where(other => places(other, sighting, minute)) is some(placing) {
-        prove agree(theater, placing, said)
-      }
-    }
   }
 }
 
