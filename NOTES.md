@@ -1,7 +1,8 @@
 # Notes
 
 ## Open questions
-None.
+- **Should a room be allowed the name "the corridors"?** Today it is. It's judged as any other room,
+  but a verdict can then put someone "in the corridors and in the corridors at the same time".
 
 ## Rules that must always hold
 1. An innocent character never tells me anything false, or leaves out something that I asked for.

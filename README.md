@@ -137,6 +137,7 @@ Proved:
   the corridors throughout, and only then, it's one statement that says so of all the minutes asked.
 - **What an answer tells you, you can cite.** For each minute that an answer covers, its statements
   settle where the speaker was, and whether each person or prop that you asked about was in view.
+  This supposes that the evening holds just the cast, which is only tested.
 - **Stories don't change.** In one mystery, a question gets the same answer whoever asks it, and
   whenever. No route edits a saved mystery.
 - **An accusation wins exactly when** it names the thief, and its statements can't all be true in any
@@ -181,6 +182,8 @@ Only tested:
   works from the director's own lists.
 - Two whole servers with different thieves send the director and another player the same replies,
   even once someone has caught the thief. That includes the standings and the list of mysteries.
+- A notebook that was saved before denials and corridor statements gains them, and keeps its ids and
+  verdicts.
 - Checking a setting takes time in proportion to its size.
 - The wording and the JSON, the ranking, and the lengths of a day and of each kind of question.
 - Notebooks stay private, and requests behave under races, crashes and a failing disk.

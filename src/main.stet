@@ -7,8 +7,9 @@
 // What must never happen, and what stops it:
 // - An innocent character lies, or holds something back. See the claims on `testify` and
 //   `Mystery.answer`.
+// - An answer tells something that can't be cited. See `statements_settle_the_question`.
 // - A story changes. See `nobody_changes_their_story`, and `State.rules`, which keeps a saved
-//   mystery as it is.
+//   mystery as it is. Answers aren't saved, so upgrade.tests checks that old ids keep theirs.
 // - A mystery couldn't have happened, or can't be solved. `Mystery.new` checks each one.
 // - Someone wins without a contradiction, or loses with one. See the claims on `Theater.new`,
 //   `find_clash` and `Mystery.judge`.

@@ -20,6 +20,7 @@ test "the cover story changes only the thief's own evening, and denies the theft
   draft = any_valid_draft(edit rng)
   setting = Setting(draft)
   Plot { thief, theft, truth, cover, .. } = invent(edit rng, setting)
+  expect truth.tracks.size == setting.characters.size and cover.tracks.size == truth.tracks.size
   for person in setting.cast() {
     expect (truth.tracks[person] == cover.tracks[person]) == (person != thief)
   }
