@@ -1,8 +1,7 @@
 # Notes
 
 ## Open questions
-- **Should a room be allowed the name "the corridors"?** Today it is. It's judged as any other room,
-  but a verdict can then put someone "in the corridors and in the corridors at the same time".
+None.
 
 ## Rules that must always hold
 1. An innocent character never tells me anything false, or leaves out something that I asked for.
@@ -17,6 +16,11 @@
 6. Only a club's members see its mysteries, and only its director runs it.
 7. My notebook only grows, and lasts as long as its mystery and my account. A move that the rules
    allow is never refused. An id keeps its statement, and a verdict stands, even after an upgrade.
+8. My timeline says all that my statements say of its rows and minutes, and no more. Each id is one
+   that I can cite, and says its entry of every minute in the stretch.
+9. My timeline depends only on the briefing and the answers that I've received. Until the close,
+   neither timeline tells me anything else about the thief, the evening or another player's notebook.
+10. The real evening agrees with every innocent statement, and with the confession.
 
 ## Other rules
 - A day lasts 24 hours from the mystery's opening, so `opens_at` sets the hour when answers come.
@@ -31,5 +35,9 @@
 - A player who leaves a club and comes back has the same notebook.
 - A director can't leave their club. Deleting their account deletes it, with all of its mysteries.
 - No two characters, rooms or props share a name, whatever its case. None may be called
-  "whereabouts" or "everyone", and no prop "the crown" or "crown".
+  "whereabouts" or "everyone", no prop "the crown" or "crown", and no room "the corridors" or
+  "corridors". A mystery that was saved with such a name keeps it.
+- A timeline is free, changes nothing, and can be read whenever the notebook can.
+- A timeline's refusals come in this order: a bad time, an outsider, the seal, `bad_span` and
+  `unknown_topic`. An option that's sent empty is refused, and doesn't take its default.
 - A member directs up to 10 clubs, each with up to 100 members and 100 mysteries.
