@@ -112,9 +112,10 @@ mystery yourself, ahead of time if you like. None starts by itself.
 
 To stage a mystery, send a `title` and a `setting` like the sample's. The same setting gives a new
 mystery each time. It needs 3 to 20 characters, 3 to 24 rooms that are all within 15 minutes of each
-other, and two rooms with no view of the crown's. It may have up to 40 props, and the crown isn't one
-of them. You can also set `opens_at` (now, or a time in the coming year), `days` (7, or 2 to 14) and
-`questions_per_day` (half the cast but at least 3, or 3 to 20).
+other, and two rooms with no view of the crown's. No room may be called "the corridors". It may have
+up to 40 props, and the crown isn't one of them. You can also set `opens_at` (now, or a time in the
+coming year), `days` (7, or 2 to 14) and `questions_per_day` (half the cast but at least 3, or 3 to
+20).
 
 Every mystery has three questions that win it, but finding them may take luck, and the allowance is
 yours to choose. Each player gets `questions_per_day` on every day but the last. This is roughly how

@@ -69,6 +69,23 @@ test "a mystery that couldn't be played is refused, with the reason" {
   })
 }
 
+test "no room may be called the corridors, though a name may come close" {
+  with_server(() => {
+    ann = sign_up("ann")
+    path = "{found_club(ann, [])}/mysteries"
+    for name in ["The Corridors", "corridors", " CORRIDORS "] {
+      refused = ann.post(path, playhouse_request().replace("the foyer", name))
+      expect refused.status() == 422 and refused.text_at("error") == "bad_setting"
+    }
+
+    for name in ["the east corridor", "the corridor", "the east corridors"] {
+      expect ann.post(path, playhouse_request().replace("the foyer", name)).status() == 201
+    }
+
+    expect ann.post(path, playhouse_request().replace("the skull", "the corridors")).status() == 201
+  })
+}
+
 test "a setting that fills the request is staged, however costly its names are to compare" {
   with_server(() => {
     ann = sign_up("ann")

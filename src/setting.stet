@@ -46,6 +46,7 @@ pub type Flaw =
   | repeated_name(Text)
   | reserved_name(Text)
   | crown_as_prop
+  | corridors_as_room
   | unknown_room(Text)
   | too_far_apart(Text, Text)
   | crown_in_plain_sight
@@ -55,6 +56,7 @@ pub fn Flaw.explanation(self) -> Text {
     :repeated_name(name) => "The name {name} is used twice."
     :reserved_name(name) => "The name {name} is kept for a kind of question."
     :crown_as_prop => "The crown stays in its box until it's stolen, so leave it out of the props."
+    :corridors_as_room => "The corridors run between the rooms, so no room can have that name."
     :unknown_room(name) => "{name} isn't one of the rooms."
     :too_far_apart(from, to) => "There's no way to walk from {from} to {to} in {max_walk} minutes."
     :crown_in_plain_sight => "At least two rooms must have no view of the crown's room."
@@ -70,7 +72,9 @@ pub fn Setting.new(draft: Draft) -> Setting {
     if not used.add(key) { fail Flaw.repeated_name(name) }
   }
 
-  if props.any(name => is_the_crown(name)) { fail Flaw.crown_as_prop }
+  // Innocent characters would say that they were carrying the crown, or in the corridors.
+  if props.any(name => is_called(name, "crown")) { fail Flaw.crown_as_prop }
+  if rooms.any(name => is_called(name, "corridors")) { fail Flaw.corridors_as_room }
 
   index = RoomIndex(rooms)
   theater = draft.theater(index)
@@ -79,9 +83,9 @@ pub fn Setting.new(draft: Draft) -> Setting {
   Setting { characters, rooms, props, crown_room, theater }
 }
 
-// Innocent characters would say that they were carrying a prop of this name.
-fn is_the_crown(name: Str) -> Bool {
-  unicode.name_key(name).words().list() is ["crown"] | ["the", "crown"]
+// Whether the name is this word, with or without "the".
+fn is_called(name: Str, word: Str) -> Bool {
+  unicode.name_key(name).words().list() is [last] | ["the", last] and last == word
 }
 
 fn Draft.theater(self, index: RoomIndex) -> Theater {

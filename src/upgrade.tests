@@ -1,13 +1,15 @@
-// Starts the server on a store that was written before denials and corridor statements were added.
-// Cressida is the thief of its one mystery, in which Ann has played for three days.
+// Starts the server on stores that earlier releases wrote.
 import json
 import server/scenarios { anonymous, as_user, day, move_clock, power_loss, start }
 import ./main
 import ./play { NotebookView }
-import ./scenes { accuse }
+import ./saved_club { log_in, room_called_corridors, with_saved_club }
+import ./scenes { accuse, ask }
 
 with scenarios
 
+// From before denials and corridor statements were added. Cressida is the thief of its one mystery,
+// in which Ann has played for three days.
 const old_store: [u8] = embed "golden/before_denials.store"
 const mystery = "/clubs/0668a13e0934b02cb031cac548cdff98/mysteries/0668a13e0953f0273c0a363c33ec1904"
 
@@ -53,5 +55,16 @@ test "an old notebook keeps its ids and verdicts, and gains the new evidence" {
     expect ann.get("{mystery}/notebook").text_at("accusations.2.text") == won.text_at("text")
     expect ann.get("{mystery}/standings").json_at("standings")
       == `[{"player":"ann","solved_on_day":4,"failed_accusations":2,"questions":4}]`
+  })
+}
+
+test "a mystery that was saved with a room called the corridors still plays" {
+  with_saved_club(() => {
+    move_clock(1h)
+    (bo, path) = (log_in("bo"), room_called_corridors)
+    expect bo.get(path).text_at("rooms.6.name") == "the corridors"
+    expect ask(bo, path, "Fitz", "whereabouts", "20:00").status() == 202
+    move_clock(day)
+    expect accuse(bo, path, "Fitz", ["1.1", "1.1"]).text_at("verdict") == "alibi_stands"
   })
 }
