@@ -207,6 +207,22 @@ fn Game.look_up(self, notebook: Notebook, citation: Citation, now: Moment) -> St
   statements.get(citation.statement - 1)
 }
 
+// A statement in a notebook.
+pub data Heard { id: Citation, said: Statement }
+
+// The statements of the answers that have come, in the notebook's order.
+pub fn Game.heard(self, notebook: Notebook, now: Moment) -> List<Heard> {
+  var heard = List<Heard>()
+  for number, asked in notebook.asked {
+    statements = @answer(asked, now) else continue
+    for at, said in statements {
+      heard.push(Heard { id: Citation { question: number + 1, statement: at + 1 }, said })
+    }
+  }
+
+  heard
+}
+
 // Whether both games would have given this notebook the same answers so far.
 pub spec fn Game.sounds_like(self, other: Game, notebook: Notebook, now: Moment) -> Bool {
   every asked in notebook.asked { @answer(asked, now) == other.answer(asked, now) }

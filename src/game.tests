@@ -34,6 +34,21 @@ test "answers come when the day ends, and the solution when the game does" {
   expect game.solution(opening + 72h - 1ms) is none and game.solution(opening + 72h) is not none
 }
 
+test "a player has heard the answers of the days that are over, under the ids that cite them" {
+  game = three_day_game()
+  var notebook = Notebook()
+  for (from, day) in [(0, 0), (60, 0), (120, 1)] {
+    game.ask(edit notebook, question_at(from), opening + 24h * day)
+  }
+
+  (since_opening, answered) = each((24h - 1ms, 0), (24h, 2), (48h, 3), (100h, 3))
+  now = opening + since_opening
+  heard = game.heard(notebook, now)
+  told = notebook.asked[..answered].flat_map(asked => game.mystery.answer(asked.question))
+  expect heard.map(one => one.said) == told
+  expect game.cited(notebook, heard.map(one => one.id), now) == told
+}
+
 test "a player cites only what they've heard, once a day, until they win" {
   game = three_day_game()
   Solution { thief, exposures, .. } = game.mystery.solution()
