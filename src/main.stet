@@ -1,8 +1,8 @@
 // Who Took the Crown: a server of backstage mysteries for drama clubs.
 //
 // The game uses no ports. In the order to read them, its modules are theater, setting, evening,
-// testimony, contradiction, simulation, plot, mystery, schedule and game. The routes are in
-// accounts, clubs, mysteries, play and results.
+// testimony, contradiction, simulation, plot, mystery, schedule, game, snapshot and
+// timeline. The routes are in accounts, clubs, mysteries, play, results and timelines.
 //
 // What must never happen, and what stops it:
 // - An innocent character lies, or holds something back. See the claims on `testify` and
@@ -40,6 +40,7 @@ import ./results
 import ./secrecy
 import ./setting
 import ./state { database }
+import ./timelines
 
 // A club's rows can only be read for one of its members. That takes this claim and those on the
 // first two functions. The rules also compare a notebook with what it was, and show it to nobody.
@@ -64,6 +65,7 @@ fn add_routes(edit router: http.Router<Text>) {
   mysteries.add_routes(edit router)
   play.add_routes(edit router)
   results.add_routes(edit router)
+  timelines.add_routes(edit router)
   router.health("/healthz", () => true)
 }
 

@@ -130,3 +130,5 @@ pub fn Setting.cast(self) -> List<Person> {
 pub fn Setting.find_person(self, name: Str) -> Person? { Person(try find_name(@characters, name)) }
 
 pub fn Setting.find_prop(self, name: Str) -> Prop? { Prop(try find_name(@props, name)) }
+
+pub fn Setting.find_room(self, name: Str) -> Room? { Room(try find_name(@rooms, name)) }

@@ -50,4 +50,4 @@ pub fn statement_view(setting: Setting, said: Statement, id: Citation? = none) -
   view
 }
 
-fn prop_name(setting: Setting, spot: Spot) -> Name? { setting.props[try spot.prop] }
+pub fn prop_name(setting: Setting, spot: Spot) -> Name? { setting.props[try spot.prop] }

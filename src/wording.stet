@@ -1,9 +1,9 @@
 // Puts questions, statements and verdicts into English, with the director's names.
 import ./clock_time { ClockTime }
-import ./contradiction { Clash }
+import ./contradiction { Clash, Traveler }
 import ./evening { Span, Spot }
 import ./mystery { Verdict }
-import ./setting { Person, Setting }
+import ./setting { Name, Person, Setting }
 import ./testimony { Question, Sighting, Statement }
 import ./theater { Room }
 
@@ -53,11 +53,7 @@ pub fn clash(setting: Setting, found: Clash) -> Text {
   Setting { characters, props, theater, .. } = setting
   match found {
     :too_far(traveler, from, to, minutes) => {
-      name = match traveler {
-        :person(person) => characters[person]
-        :prop(prop) => props[prop]
-      }
-
+      name = traveler_name(setting, traveler)
       both = "The statements put {name} {location(setting, from)} and {location(setting, to)}"
       if minutes == 0 { return "{both} at the same time." }
       "{both} only {minutes.with_noun("minute", "minutes")} apart, and the walk takes {theater.walk(from, to)}."
@@ -74,6 +70,13 @@ pub fn clash(setting: Setting, found: Clash) -> Text {
       both = "in the corridors and {location(setting, room)}"
       "The statements put {characters[person]} {both} at the same time."
     }
+  }
+}
+
+pub fn traveler_name(setting: Setting, traveler: Traveler) -> Name {
+  match traveler {
+    :person(person) => setting.characters[person]
+    :prop(prop) => setting.props[prop]
   }
 }
 

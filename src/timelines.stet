@@ -1,0 +1,143 @@
+// The route that draws the evening as a timeline, from a player's notebook.
+import json { Json }
+import server/http { Request, SignedIn }
+import server/verbs { Verbs }
+import ./access { Viewer }
+import ./clock_time { ClockTime }
+import ./evening { evening_minutes, Span }
+import ./game { Citation }
+import ./refusals
+import ./setting { Name, Setting }
+import ./snapshot { Source }
+import ./state { database, State }
+import ./timeline { Snapshots, Stretch, Subject }
+import ./views { prop_name }
+import ./wording
+
+pub fn add_routes(edit router: http.Router<Text>) {
+  router.read("GET /clubs/:club/mysteries/:id/timeline", show_timeline)
+}
+
+pub data Choice {
+  about: Text? = none,
+  from: ClockTime = ClockTime { minute: 0 },
+  to: ClockTime = ClockTime { minute: evening_minutes - 1 },
+}
+
+// An empty `about` names nothing, so it's refused as any other unknown name is.
+pub Choice is http.Query { null_is_none = false }
+
+fn Choice.span(self) -> Span {
+  if @from.minute > @to.minute {
+    fail refusals.unusable("bad_span", "{@from} is after {@to}.")
+  }
+
+  Span { first: @from.minute, last: @to.minute }
+}
+
+fn Choice.subjects(self, setting: Setting) -> List<Subject> {
+  name = @about else return setting.cast().map(person => Subject.person(person))
+  if setting.find_person(name) is some(person) { return [:person(person)] }
+  if setting.find_prop(name) is some(prop) { return [:prop(prop)] }
+  if setting.find_room(name) is some(room) { return [:room(room)] }
+  fail refusals.unusable("unknown_topic", "A timeline is about a character, a prop or a room.")
+}
+
+data Row { subject: Subject, stretches: List<Stretch> }
+
+// All that a reply is written from.
+pub type Timeline { setting: Setting, rows: List<Row> }
+
+fn Choice.draw(self, setting: Setting, snapshots: Snapshots) -> Timeline {
+  span = @span()
+  rows = @subjects(setting).map(subject => {
+    Row { subject, stretches: timeline.stretches(setting, snapshots, subject, span) }
+  })
+
+  Timeline { setting, rows }
+}
+
+fn show_timeline(
+  caller: SignedIn<Text>,
+  request: Request,
+  club: Str,
+  id: Str,
+  choice: Choice,
+) -> TimelineView {
+  now = Clock.now()
+  database.read(request, state => {
+    read_timeline(state, access.viewer_for(state, caller, club), id, choice, now).view()
+  })
+}
+
+pub fn read_timeline(
+  state: State,
+  viewer: Viewer,
+  id: Str,
+  choice: Choice,
+  now: Moment,
+) -> Timeline {
+  played = access.game(state, viewer, id)
+  heard = played.heard(access.notebook(state, viewer, id), now)
+  snapshots = List.filled_by(evening_minutes, minute => {
+    snapshot.of_statements(played.setting(), heard, minute)
+  })
+
+  choice.draw(played.setting(), snapshots)
+}
+
+pub data SourceView { id: Citation, speaker: Name }
+
+// In the corridors, it has no room and says nothing of a prop.
+pub data PlacedView { character: Name, room: Name?, carrying: Name?, statements: List<SourceView> }
+pub data AbsentView { name: Name, room: Name, statements: List<SourceView> }
+
+pub data StretchView {
+  from: ClockTime,
+  to: ClockTime,
+  placed: List<PlacedView>,
+  absent: List<AbsentView>,
+  witnesses: List<Name>,
+}
+
+pub data RowView is Json { name: Name, stretches: List<StretchView> }
+pub data TimelineView is Json { rows: List<RowView> }
+
+fn Timeline.view(self) -> TimelineView {
+  TimelineView { rows: @rows.map(row => row_view(@setting, row)) }
+}
+
+fn row_view(setting: Setting, row: Row) -> RowView {
+  RowView {
+    name: match row.subject {
+      :person(person) => setting.characters[person]
+      :prop(prop) => setting.props[prop]
+      :room(room) => setting.rooms[room]
+    },
+    stretches: row.stretches.map(stretch => stretch_view(setting, stretch)),
+  }
+}
+
+fn stretch_view(setting: Setting, stretch: Stretch) -> StretchView {
+  Stretch { span, picture } = stretch
+  StretchView {
+    from: ClockTime(span.first),
+    to: ClockTime(span.last),
+    placed: picture.placed.map(entry => PlacedView {
+      character: setting.characters[entry.fact.person],
+      room: entry.fact.spot.map(spot => setting.rooms[spot.room]),
+      carrying: if entry.fact.spot is some(spot) { prop_name(setting, spot) } else { none },
+      statements: source_views(setting, entry.sources),
+    }),
+    absent: picture.absent.map(entry => AbsentView {
+      name: wording.traveler_name(setting, entry.fact.traveler),
+      room: setting.rooms[entry.fact.room],
+      statements: source_views(setting, entry.sources),
+    }),
+    witnesses: picture.witnesses.map(person => setting.characters[person]),
+  }
+}
+
+fn source_views(setting: Setting, sources: [Source]) -> List<SourceView> {
+  sources.map(source => SourceView { id: source.id, speaker: setting.characters[source.speaker] })
+}

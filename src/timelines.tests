@@ -1,0 +1,174 @@
+import server/scenarios { day, move_clock, TestClient }
+import ./saved_club { cressidas_theft, log_in, room_called_corridors, with_saved_club }
+import ./scenes { accuse, ask, sign_up }
+import ./fixtures
+
+with scenarios
+
+const mystery = cressidas_theft
+const mine = mystery + "/timeline"
+
+// Runs a scene on the second day, with Bo, whose notebook is the one in timeline.tests.
+fn with_notebook(scene: fn(TestClient)) {
+  with_saved_club(() => {
+    move_clock(1h)
+    bo = log_in("bo")
+    expect ask(bo, mystery, "Cressida", "whereabouts", "20:00").status() == 202
+    expect ask(bo, mystery, "Barnaby", "the rapier", "20:00").status() == 202
+    expect ask(bo, mystery, "Dame Olga", "Cressida", "20:00").status() == 202
+    expect ask(bo, mystery, "Fitz", "everyone", "20:04").status() == 202
+    move_clock(day)
+    scene(bo)
+  })
+}
+
+fn rows(player: TestClient, path: Str) -> List<RowView> {
+  json.decode_strict<TimelineView>(player.get(path).body).rows
+}
+
+fn minutes(row: RowView) -> List<Text> { row.stretches.map(each => "{each.from}-{each.to}") }
+
+const unknown_evening = `[{"from":"19:00","to":"21:59","placed":[],"absent":[],"witnesses":[]}]`
+
+fn expect_empty_timeline(player: TestClient) {
+  drawn = player.get(mine)
+  expect drawn.int_at("rows.size") == 6
+  for row in 0..6 {
+    expect drawn.json_at("rows.{row}.stretches") == unknown_evening
+  }
+}
+
+test "a timeline can be about one character, over the minutes that are chosen" {
+  with_notebook(bo => {
+    path = "{mine}?about=cressida&from=20:00&to=20:12"
+    expect rows(bo, path) is [row]
+      and row.name == "Cressida"
+      and minutes(row) == [
+        "20:00-20:01", "20:02-20:05", "20:06-20:06", "20:07-20:08", "20:09-20:10", "20:11-20:12",
+      ]
+
+    drawn = bo.get(path)
+    olga = `"statements":[{"id":"3.2","speaker":"Dame Olga"}]`
+    expect drawn.json_at("rows.0.stretches.2")
+      == `{"from":"20:06","to":"20:06","placed":[{"character":"Cressida","room":"the stage",`
+        + `"carrying":"the rapier","statements":[{"id":"1.1","speaker":"Cressida"}]}],`
+        + `"absent":[{"name":"Cressida","room":"the stage",`
+        + olga
+        + `},`
+        + `{"name":"Cressida","room":"the fly gallery",`
+        + olga
+        + `}],"witnesses":["Dame Olga"]}`
+
+    expect drawn.json_at("rows.0.stretches.0.placed.0")
+      == `{"character":"Cressida","room":"the stage","statements":[{"id":"3.1","speaker":"Dame Olga"}]}`
+  })
+}
+
+test "with no options, a timeline has the whole cast and the whole evening" {
+  with_notebook(bo => {
+    expect rows(bo, mine).map(row => row.name) == fixtures.playhouse_draft().characters
+    drawn = bo.get(mine)
+    expect drawn.header("content-type") == bo.get("{mystery}/notebook").header("content-type")
+    expect drawn.json_at("rows.5.stretches") == unknown_evening
+    expect drawn.json_at("rows.3.stretches.1")
+      == `{"from":"20:04","to":"20:08","placed":[{"character":"Fitz",`
+        + `"statements":[{"id":"4.1","speaker":"Fitz"}]}],"absent":[],"witnesses":[]}`
+
+    expect rows(bo, "{mine}?from=21:59").map(row => minutes(row)) == List.filled(6, ["21:59-21:59"])
+  })
+}
+
+test "a timeline can be about a prop or a room, whatever the case of its name" {
+  with_notebook(bo => {
+    expect rows(bo, "{mine}?about=The%20Rapier&from=20:01&to=20:06") is [rapier]
+      and rapier.name == "the rapier"
+      and minutes(rapier) == ["20:01-20:01", "20:02-20:05", "20:06-20:06"]
+
+    expect rows(bo, "{mine}?about=%20THE%20STAGE&from=20:04&to=20:09") is [stage]
+      and stage.name == "the stage"
+      and minutes(stage) == ["20:04-20:05", "20:06-20:06", "20:07-20:08", "20:09-20:09"]
+      and stage.stretches[0].absent.map(entry => entry.name) == ["Cressida", "the rapier"]
+      and stage.stretches[0].witnesses == ["Dame Olga", "Barnaby", "Cressida"]
+  })
+}
+
+test "an answer reaches the timeline when its day ends" {
+  with_notebook(bo => {
+    before = bo.get(mine).body
+    expect ask(bo, mystery, "Cressida", "Fitz", "20:04").status() == 202
+    move_clock(23h)
+    expect bo.get(mine).body == before
+    move_clock(1h)
+
+    expect rows(bo, "{mine}?about=cressida&from=20:07&to=20:08")[0].stretches is [on_stage]
+      and on_stage.placed is [entry]
+      and entry.statements.map(source => "{source.id}") == ["1.1", "5.1"]
+
+    cressida = `"statements":[{"id":"5.1","speaker":"Cressida"}]`
+    expect bo.get("{mine}?about=fitz").json_at("rows.0.stretches.1")
+      == `{"from":"20:04","to":"20:08","placed":[{"character":"Fitz",`
+        + `"statements":[{"id":"4.1","speaker":"Fitz"}]}],`
+        + `"absent":[{"name":"Fitz","room":"the stage",`
+        + cressida
+        + `},`
+        + `{"name":"Fitz","room":"the wings",`
+        + cressida
+        + `}],"witnesses":[]}`
+  })
+}
+
+test "a timeline is empty before the mystery opens" {
+  with_saved_club(() => expect_empty_timeline(log_in("bo")))
+}
+
+test "a member who has asked nothing has an empty timeline, and reading it isn't a move" {
+  with_notebook(bo => {
+    cy = log_in("cy")
+    expect_empty_timeline(cy)
+    expect bo.get("{mystery}/standings").json_at("standings")
+      == `[{"player":"bo","failed_accusations":0,"questions":4}]`
+    expect cy.get("{mystery}/notebook").int_at("questions_left_today") == 4
+  })
+}
+
+test "neither a win nor the close changes a timeline" {
+  with_notebook(bo => {
+    before = bo.get(mine).body
+    expect accuse(bo, mystery, "Cressida", ["1.1", "3.2"]).text_at("verdict") == "caught"
+    expect bo.get(mine).body == before
+    move_clock(day * 6)
+    expect bo.get(mystery).text_at("status") == "closed" and bo.get(mine).body == before
+  })
+}
+
+fn expect_refusals(member: TestClient, path: Str) {
+  for query in ["from=18:59", "to=22:00", "from=8pm", "to="] {
+    expect member.get("{path}?{query}").status() == 400
+  }
+
+  backward = member.get("{path}?from=20:10&to=20:09")
+  expect backward.status() == 422 and backward.text_at("error") == "bad_span"
+  for about in ["everyone", "whereabouts", "the%20crown", "the%20corridors", "", "x".repeat(81)] {
+    unknown = member.get("{path}?about={about}")
+    expect unknown.status() == 422 and unknown.text_at("error") == "unknown_topic"
+  }
+
+  outsider = sign_up("dee")
+  for query in ["", "?about=everyone", "?from=20:10&to=20:09"] {
+    expect outsider.get("{path}{query}").status() == 404
+  }
+}
+
+test "a timeline is refused for a bad time, span or name, and to an outsider" {
+  with_saved_club(() => {
+    move_clock(each(day, day * 8))
+    expect_refusals(log_in("bo"), mine)
+  })
+}
+
+test "a room that was saved as the corridors has a row like any other" {
+  with_saved_club(() => {
+    expect rows(log_in("bo"), "{room_called_corridors}/timeline?about=The%20Corridors") is [row]
+      and row.name == "the corridors"
+  })
+}
