@@ -32,7 +32,8 @@ fn set_up_customer(name: Str) -> Customer {
   expect sign_up("{name}gone").call("DELETE", "/me", `{"password":"break a leg tonight"}`).status()
     == 204
   expect accuse(player, mystery, suspect, ["1.1", "1.1"]).status() == 201
-  expect player.get("{mystery}/timeline?about={name}%20understudy").status() == 200
+  options = "about={name}%20understudy&from=20:00&to=20:30"
+  expect player.get("{mystery}/timeline?{options}").status() == 200
 
   Customer {
     people: [director, player],

@@ -15,7 +15,7 @@ import ./views { prop_name }
 import ./wording
 
 pub fn add_routes(edit router: http.Router<Text>) {
-  router.read("GET /clubs/:club/mysteries/:id/timeline", show_timeline)
+  router.stream("GET /clubs/:club/mysteries/:id/timeline", show_timeline)
 }
 
 pub data Choice {
@@ -59,15 +59,18 @@ fn Choice.draw(self, setting: Setting, snapshots: Snapshots) -> Timeline {
 
 fn show_timeline(
   caller: SignedIn<Text>,
+  edit out: http.Stream,
   request: Request,
   club: Str,
   id: Str,
   choice: Choice,
-) -> TimelineView {
+) {
   now = Clock.now()
-  database.read(request, state => {
-    read_timeline(state, access.viewer_for(state, caller, club), id, choice, now).view()
+  drawn = database.read(request, state => {
+    read_timeline(state, access.viewer_for(state, caller, club), id, choice, now)
   })
+
+  drawn.send(edit out)
 }
 
 pub fn read_timeline(
@@ -86,13 +89,13 @@ pub fn read_timeline(
   choice.draw(played.setting(), snapshots)
 }
 
-pub data SourceView { id: Citation, speaker: Name }
+data SourceView { id: Citation, speaker: Name }
 
 // In the corridors, it has no room and says nothing of a prop.
-pub data PlacedView { character: Name, room: Name?, carrying: Name?, statements: List<SourceView> }
-pub data AbsentView { name: Name, room: Name, statements: List<SourceView> }
+data PlacedView { character: Name, room: Name?, carrying: Name?, statements: List<SourceView> }
+data AbsentView { name: Name, room: Name, statements: List<SourceView> }
 
-pub data StretchView {
+data StretchView is Json {
   from: ClockTime,
   to: ClockTime,
   placed: List<PlacedView>,
@@ -100,21 +103,40 @@ pub data StretchView {
   witnesses: List<Name>,
 }
 
-pub data RowView is Json { name: Name, stretches: List<StretchView> }
-pub data TimelineView is Json { rows: List<RowView> }
+// Every entry repeats its names, so a full notebook's reply can be over 150 MB, which is too much
+// to build at once. This writes a stretch at a time.
+fn Timeline.send(self, edit out: http.Stream) {
+  out.send_with(http.json(200, ""), to => {
+    var body = json.Encoder.new()
+    body.open_object()
+    body.add_name("rows")
+    body.open_list()
+    for row in @rows {
+      body.open_object()
+      body.add_name("name")
+      body.add_text(subject_name(@setting, row.subject))
+      body.add_name("stretches")
+      body.open_list()
+      for stretch in row.stretches {
+        body.add_value(stretch_view(@setting, stretch), json.encode_to<StretchView>)
+        to.add(body.take_written())
+      }
 
-fn Timeline.view(self) -> TimelineView {
-  TimelineView { rows: @rows.map(row => row_view(@setting, row)) }
+      body.close_list()
+      body.close_object()
+    }
+
+    body.close_list()
+    body.close_object()
+    to.add(body.finish())
+  })
 }
 
-fn row_view(setting: Setting, row: Row) -> RowView {
-  RowView {
-    name: match row.subject {
-      :person(person) => setting.characters[person]
-      :prop(prop) => setting.props[prop]
-      :room(room) => setting.rooms[room]
-    },
-    stretches: row.stretches.map(stretch => stretch_view(setting, stretch)),
+fn subject_name(setting: Setting, subject: Subject) -> Name {
+  match subject {
+    :person(person) => setting.characters[person]
+    :prop(prop) => setting.props[prop]
+    :room(room) => setting.rooms[room]
   }
 }
 

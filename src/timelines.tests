@@ -1,26 +1,32 @@
+import random
 import server/scenarios { day, move_clock, TestClient }
 import ./saved_club { cressidas_theft, log_in, room_called_corridors, with_saved_club }
-import ./scenes { accuse, ask, sign_up }
+import ./scenes { accuse, ask, found_club, sign_up, with_server }
+import ./setting { Draft, SightLineDraft, WalkDraft }
+import ./testimony { Question }
+import ./mystery { Mystery }
 import ./fixtures
 
 with scenarios
 
-const mystery = cressidas_theft
-const mine = mystery + "/timeline"
+const mine = cressidas_theft + "/timeline"
 
 // Runs a scene on the second day, with Bo, whose notebook is the one in timeline.tests.
 fn with_notebook(scene: fn(TestClient)) {
   with_saved_club(() => {
     move_clock(1h)
     bo = log_in("bo")
-    expect ask(bo, mystery, "Cressida", "whereabouts", "20:00").status() == 202
-    expect ask(bo, mystery, "Barnaby", "the rapier", "20:00").status() == 202
-    expect ask(bo, mystery, "Dame Olga", "Cressida", "20:00").status() == 202
-    expect ask(bo, mystery, "Fitz", "everyone", "20:04").status() == 202
+    expect ask(bo, cressidas_theft, "Cressida", "whereabouts", "20:00").status() == 202
+    expect ask(bo, cressidas_theft, "Barnaby", "the rapier", "20:00").status() == 202
+    expect ask(bo, cressidas_theft, "Dame Olga", "Cressida", "20:00").status() == 202
+    expect ask(bo, cressidas_theft, "Fitz", "everyone", "20:04").status() == 202
     move_clock(day)
     scene(bo)
   })
 }
+
+data RowView { name: Name, stretches: List<StretchView> }
+data TimelineView is Json { rows: List<RowView> }
 
 fn rows(player: TestClient, path: Str) -> List<RowView> {
   json.decode_strict<TimelineView>(player.get(path).body).rows
@@ -68,7 +74,8 @@ test "with no options, a timeline has the whole cast and the whole evening" {
   with_notebook(bo => {
     expect rows(bo, mine).map(row => row.name) == fixtures.playhouse_draft().characters
     drawn = bo.get(mine)
-    expect drawn.header("content-type") == bo.get("{mystery}/notebook").header("content-type")
+    expect drawn.header("content-type")
+      == bo.get("{cressidas_theft}/notebook").header("content-type")
     expect drawn.json_at("rows.5.stretches") == unknown_evening
     expect drawn.json_at("rows.3.stretches.1")
       == `{"from":"20:04","to":"20:08","placed":[{"character":"Fitz",`
@@ -95,7 +102,7 @@ test "a timeline can be about a prop or a room, whatever the case of its name" {
 test "an answer reaches the timeline when its day ends" {
   with_notebook(bo => {
     before = bo.get(mine).body
-    expect ask(bo, mystery, "Cressida", "Fitz", "20:04").status() == 202
+    expect ask(bo, cressidas_theft, "Cressida", "Fitz", "20:04").status() == 202
     move_clock(23h)
     expect bo.get(mine).body == before
     move_clock(1h)
@@ -125,19 +132,19 @@ test "a member who has asked nothing has an empty timeline, and reading it isn't
   with_notebook(bo => {
     cy = log_in("cy")
     expect_empty_timeline(cy)
-    expect bo.get("{mystery}/standings").json_at("standings")
+    expect bo.get("{cressidas_theft}/standings").json_at("standings")
       == `[{"player":"bo","failed_accusations":0,"questions":4}]`
-    expect cy.get("{mystery}/notebook").int_at("questions_left_today") == 4
+    expect cy.get("{cressidas_theft}/notebook").int_at("questions_left_today") == 4
   })
 }
 
 test "neither a win nor the close changes a timeline" {
   with_notebook(bo => {
     before = bo.get(mine).body
-    expect accuse(bo, mystery, "Cressida", ["1.1", "3.2"]).text_at("verdict") == "caught"
+    expect accuse(bo, cressidas_theft, "Cressida", ["1.1", "3.2"]).text_at("verdict") == "caught"
     expect bo.get(mine).body == before
     move_clock(day * 6)
-    expect bo.get(mystery).text_at("status") == "closed" and bo.get(mine).body == before
+    expect bo.get(cressidas_theft).text_at("status") == "closed" and bo.get(mine).body == before
   })
 }
 
@@ -170,5 +177,67 @@ test "a room that was saved as the corridors has a row like any other" {
   with_saved_club(() => {
     expect rows(log_in("bo"), "{room_called_corridors}/timeline?about=The%20Corridors") is [row]
       and row.name == "the corridors"
+  })
+}
+
+// Its names are the longest that JSON can have. Its long walks keep most of the cast out of sight,
+// and all of its rooms but one see each other, so each denial rules out 23 of them.
+fn wordiest_draft() -> Draft {
+  padding = "\u{1}".repeat(77)
+  rooms = List.filled_by(24, number => Name("r{number.zero_pad(2)}{padding}"))
+  var walks = List<WalkDraft>(), sight_lines = List<SightLineDraft>()
+  for at, from in rooms {
+    for to in rooms[at + 1..] {
+      walks.push(WalkDraft { from, to, minutes: 15 })
+      if at > 0 { sight_lines.push(SightLineDraft { from, to }) }
+    }
+  }
+
+  characters = List.filled_by(20, number => Name("c{number.zero_pad(2)}{padding}"))
+  Draft { characters, crown_room: rooms[0], rooms, walks, sight_lines }
+}
+
+// The 260 questions that get the most denials, counting each of their minutes.
+fn most_denied(draft: Draft, seed: Int) -> List<Question> {
+  var rng = random.new(seed)
+  invented = Mystery(edit rng, Setting(draft))
+  var counted = List<(Int, Question)>()
+  for speaker in invented.setting.cast() {
+    for from in 0..evening_minutes {
+      question = Question { speaker, topic: :everyone, from }
+      denials = invented.answer(question).sum(said => {
+        (said.span.last - said.span.first + 1) * (said.scene?.unseen.size else 0)
+      })
+
+      counted.push((denials, question))
+    }
+  }
+
+  counted.sorted_by(each => each.0).last_items(260).map(each => each.1)
+}
+
+test "the fullest notebook's timeline can be read" {
+  set_time_limit(120s)
+  (draft, seed) = (wordiest_draft(), 1)
+  questions = most_denied(draft, seed)
+  with_server(() => {
+    ann = sign_up("ann")
+    mysteries = "{found_club(ann, [])}/mysteries"
+    body = json.object().put("title", "Hide and seek").put("days", 14).put("questions_per_day", 20)
+    Random.below.answer_next(seed)
+    path = "{mysteries}/{ann.post(mysteries, body.put("setting", draft).finish()).text_at("id")}"
+    for daily in questions.chunks(20) {
+      for Question { speaker, from, .. } in daily {
+        expect ask(ann, path, draft.characters[speaker], "everyone", "{ClockTime(from)}").status()
+          == 202
+      }
+
+      move_clock(day)
+    }
+
+    drawn = ann.get("{path}/timeline")
+    expect drawn.status() == 200
+      and drawn.body.size > 150_000_000
+      and drawn.int_at("rows.size") == 20
   })
 }
