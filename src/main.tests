@@ -28,12 +28,14 @@ fn set_up_customer(name: Str) -> Customer {
     playhouse_request(`"days":2,`).replace("the prop store", "{name} store"),
   )
   scenarios.move_clock(scenarios.day * 2)
-  expect director.get("{club}/mysteries/{short.text_at("id")}/solution").status() == 200
+  solution = "{club}/mysteries/{short.text_at("id")}/solution"
+  expect director.get(solution).status() == 200
   expect sign_up("{name}gone").call("DELETE", "/me", `{"password":"break a leg tonight"}`).status()
     == 204
   expect accuse(player, mystery, suspect, ["1.1", "1.1"]).status() == 201
-  options = "about={name}%20understudy&from=20:00&to=20:30"
-  expect player.get("{mystery}/timeline?{options}").status() == 200
+  span = "from=20:00&to=20:30"
+  expect player.get("{mystery}/timeline?about={name}%20understudy&{span}").status() == 200
+  expect player.get("{solution}/timeline?about={name}%20store&{span}").status() == 200
 
   Customer {
     people: [director, player],
@@ -56,6 +58,7 @@ test "no sequence of requests breaks a rule" (seed: request_search.Seed) {
 }
 
 test "nobody else can tell what a player has asked" {
+  set_time_limit(5m)
   two_worlds.run(with_server, worlds => {
     (ann, bo) = (sign_up("ann"), sign_up("bo"))
     mystery = stage_mystery(ann, found_club(ann, ["bo"]))

@@ -195,6 +195,7 @@ pub data Solution {
   theft: Span,
   confession: List<Statement>,  // Where the thief really was during the window.
   exposures: List<Exposure>,
+  evening: Evening,  // What really happened.
 }
 
 pub fn Mystery.solution(self) -> Solution {
@@ -205,5 +206,6 @@ pub fn Mystery.solution(self) -> Solution {
     theft,
     confession: testify(@setting, truth, whereabouts),
     exposures: @exposures(),
+    evening: truth,
   }
 }

@@ -25,6 +25,10 @@ pub fn of_move(refusal: Refusal) -> Error {
   error.conflict(reason, "{refusal}")
 }
 
+pub fn sealed() -> Error {
+  error.conflict("The solution is sealed until the mystery closes.", "not_closed_yet")
+}
+
 data ErrorBody is Json { error: Text, message: Text }
 
 pub fn respond(request: Request, failure: Error) -> Response {

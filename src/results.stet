@@ -1,5 +1,4 @@
 // The routes for how a mystery turned out: the standings, and the solution once it has closed.
-import error
 import json { Json }
 import server/http { Request, SignedIn }
 import server/verbs { Verbs }
@@ -7,6 +6,7 @@ import ./access { Viewer }
 import ./clock_time { ClockTime }
 import ./game { Standing }
 import ./mystery { Clue, Solution }
+import ./refusals
 import ./setting { Name, Setting }
 import ./state { database, State }
 import ./views { statement_view, StatementView }
@@ -46,8 +46,7 @@ fn show_solution(caller: SignedIn<Text>, request: Request, club: Str, id: Str) -
 
 pub fn read_solution(state: State, viewer: Viewer, id: Str, now: Moment) -> SolutionView {
   played = access.game(state, viewer, id)
-  solution = played.solution(now)
-    else fail error.conflict("The solution is sealed until the mystery closes.", "not_closed_yet")
+  solution = played.solution(now) else fail refusals.sealed()
   solution_view(played.setting(), solution)
 }
 

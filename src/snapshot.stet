@@ -1,7 +1,7 @@
 // Who is where in one minute, and who or what isn't, all over the building. A snapshot only gathers
 // what it's told: it doesn't judge between accounts, or infer anything from walking times.
 import ./contradiction { Traveler }
-import ./evening { Minute, Spot }
+import ./evening { Evening, Minute, Spot }
 import ./game { Citation, Heard }
 import ./setting { Person, Prop, Setting }
 import ./testimony { Statement }
@@ -18,6 +18,11 @@ pub data Entry<T> { fact: T, sources: List<Source> }
 
 // Both lists are in the briefing's order.
 pub data Snapshot { placed: List<Entry<Placement>>, absent: List<Entry<Absence>> }
+
+pub fn of_evening(setting: Setting, evening: Evening, minute: Minute) -> Snapshot {
+  facts = setting.cast().map(person => Placement { person, spot: evening.spot(person, minute) })
+  Snapshot { placed: facts.map(fact => Entry { fact, sources: [] }), absent: [] }
+}
 
 pub fn of_statements(setting: Setting, heard: [Heard], minute: Minute) -> Snapshot {
   current = heard.filter(each => each.said.span.first <= minute <= each.said.span.last)

@@ -1,4 +1,4 @@
-// The route that draws the evening as a timeline, from a player's notebook.
+// The routes that draw the evening as a timeline: from a player's notebook, and as it really was.
 import json { Json }
 import server/http { Request, SignedIn }
 import server/verbs { Verbs }
@@ -16,6 +16,7 @@ import ./wording
 
 pub fn add_routes(edit router: http.Router<Text>) {
   router.stream("GET /clubs/:club/mysteries/:id/timeline", show_timeline)
+  router.stream("GET /clubs/:club/mysteries/:id/solution/timeline", show_real_evening)
 }
 
 pub data Choice {
@@ -84,6 +85,38 @@ pub fn read_timeline(
   heard = played.heard(access.notebook(state, viewer, id), now)
   snapshots = List.filled_by(evening_minutes, minute => {
     snapshot.of_statements(played.setting(), heard, minute)
+  })
+
+  choice.draw(played.setting(), snapshots)
+}
+
+fn show_real_evening(
+  caller: SignedIn<Text>,
+  edit out: http.Stream,
+  request: Request,
+  club: Str,
+  id: Str,
+  choice: Choice,
+) {
+  now = Clock.now()
+  drawn = database.read(request, state => {
+    read_real_evening(state, access.viewer_for(state, caller, club), id, choice, now)
+  })
+
+  drawn.send(edit out)
+}
+
+pub fn read_real_evening(
+  state: State,
+  viewer: Viewer,
+  id: Str,
+  choice: Choice,
+  now: Moment,
+) -> Timeline {
+  played = access.game(state, viewer, id)
+  solution = played.solution(now) else fail refusals.sealed()
+  snapshots = List.filled_by(evening_minutes, minute => {
+    snapshot.of_evening(played.setting(), solution.evening, minute)
   })
 
   choice.draw(played.setting(), snapshots)

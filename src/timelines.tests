@@ -10,6 +10,7 @@ import ./fixtures
 with scenarios
 
 const mine = cressidas_theft + "/timeline"
+const real = cressidas_theft + "/solution/timeline"
 
 // Runs a scene on the second day, with Bo, whose notebook is the one in timeline.tests.
 fn with_notebook(scene: fn(TestClient)) {
@@ -173,10 +174,71 @@ test "a timeline is refused for a bad time, span or name, and to an outsider" {
   })
 }
 
+test "the real evening is sealed exactly as the solution is, even for a winner and the director" {
+  with_notebook(bo => {
+    expect accuse(bo, cressidas_theft, "Cressida", ["1.1", "3.2"]).text_at("verdict") == "caught"
+    move_clock(day * 6 - 1m)
+    members = [bo, log_in("ann"), log_in("cy")]
+    for member in members {
+      for query in ["", "?about=Cressida", "?about=everyone"] {
+        sealed = member.get("{real}{query}")
+        expect sealed.status() == 409 and sealed.text_at("error") == "not_closed_yet"
+        expect sealed.body == member.get("{cressidas_theft}/solution").body
+      }
+    }
+
+    expect sign_up("dee").get(real).status() == 404
+    move_clock(1m)
+    for member in members { expect member.get(real).status() == 200 }
+  })
+}
+
+test "the real evening places everyone in every minute, and cites nothing" {
+  with_notebook(bo => {
+    move_clock(day * 6)
+    everyone = rows(bo, real)
+    expect everyone.map(row => row.name) == fixtures.playhouse_draft().characters
+    for row in everyone {
+      for StretchView { placed, absent, .. } in row.stretches {
+        expect placed is [entry] and entry.character == row.name and entry.statements.is_empty()
+        expect absent.is_empty()
+      }
+    }
+
+    taken_at = bo.get("{cressidas_theft}/solution").text_at("taken_at")
+    expect bo.get("{real}?about=the%20prop%20store&from={taken_at}&to={taken_at}").body
+      == `{"rows":[{"name":"the prop store","stretches":[{"from":"20:04","to":"20:04",`
+        + `"placed":[{"character":"Cressida","room":"the prop store","statements":[]}],`
+        + `"absent":[],"witnesses":["Cressida"]}]}]}`
+
+    cressida = "?about=Cressida&from=20:00&to=20:08"
+    expect rows(bo, real + cressida) is [truth]
+      and minutes(truth) == ["20:00-20:01", "20:02-20:03", "20:04-20:05", "20:06-20:08"]
+      and truth.stretches.map(each => each.placed[0].room)
+        == ["the stage", none, "the prop store", none]
+      and truth.stretches.map(each => each.witnesses) == [["Dame Olga"], [], [], []]
+
+    expect rows(bo, mine + cressida)[0].stretches.all(each => each.placed[0].room == "the stage")
+  })
+}
+
+test "the real evening is refused for a bad time, span or name, and to an outsider" {
+  with_saved_club(() => {
+    move_clock(day * 8)
+    expect_refusals(log_in("bo"), real)
+  })
+}
+
 test "a room that was saved as the corridors has a row like any other" {
   with_saved_club(() => {
-    expect rows(log_in("bo"), "{room_called_corridors}/timeline?about=The%20Corridors") is [row]
-      and row.name == "the corridors"
+    move_clock(day * 8)
+    (bo, query) = (log_in("bo"), "timeline?about=The%20Corridors")
+    expect rows(bo, "{room_called_corridors}/{query}") is [row] and row.name == "the corridors"
+
+    // It has its visitors, and not those who were between rooms.
+    stretches = rows(bo, "{room_called_corridors}/solution/{query}")[0].stretches
+    visits = stretches.flat_map(each => each.placed)
+    expect not visits.is_empty() and visits.all(entry => entry.room == "the corridors")
   })
 }
 
