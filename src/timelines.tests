@@ -4,7 +4,10 @@ import ./saved_club { cressidas_theft, log_in, room_called_corridors, with_saved
 import ./scenes { accuse, ask, found_club, sign_up, with_server }
 import ./setting { Draft, SightLineDraft, WalkDraft }
 import ./testimony { Question }
-import ./mystery { Mystery }
+import ./timeline_model { Drawing, DrawnRow, DrawnStretch, Sketchbook }
+import ./play { NotebookView }
+import ./views { StatementView }
+import ./mystery { Mystery, Solution }
 import ./fixtures
 
 with scenarios
@@ -26,14 +29,11 @@ fn with_notebook(scene: fn(TestClient)) {
   })
 }
 
-data RowView { name: Name, stretches: List<StretchView> }
-data TimelineView is Json { rows: List<RowView> }
-
-fn rows(player: TestClient, path: Str) -> List<RowView> {
-  json.decode_strict<TimelineView>(player.get(path).body).rows
+fn rows(player: TestClient, path: Str) -> List<DrawnRow> {
+  json.decode_strict<Drawing>(player.get(path).body).rows
 }
 
-fn minutes(row: RowView) -> List<Text> { row.stretches.map(each => "{each.from}-{each.to}") }
+fn minutes(row: DrawnRow) -> List<Text> { row.stretches.map(each => "{each.from}-{each.to}") }
 
 const unknown_evening = `[{"from":"19:00","to":"21:59","placed":[],"absent":[],"witnesses":[]}]`
 
@@ -110,7 +110,7 @@ test "an answer reaches the timeline when its day ends" {
 
     expect rows(bo, "{mine}?about=cressida&from=20:07&to=20:08")[0].stretches is [on_stage]
       and on_stage.placed is [entry]
-      and entry.statements.map(source => "{source.id}") == ["1.1", "5.1"]
+      and entry.statements.map(source => source.id) == ["1.1", "5.1"]
 
     cressida = `"statements":[{"id":"5.1","speaker":"Cressida"}]`
     expect bo.get("{mine}?about=fitz").json_at("rows.0.stretches.1")
@@ -199,7 +199,7 @@ test "the real evening places everyone in every minute, and cites nothing" {
     everyone = rows(bo, real)
     expect everyone.map(row => row.name) == fixtures.playhouse_draft().characters
     for row in everyone {
-      for StretchView { placed, absent, .. } in row.stretches {
+      for DrawnStretch { placed, absent, .. } in row.stretches {
         expect placed is [entry] and entry.character == row.name and entry.statements.is_empty()
         expect absent.is_empty()
       }
@@ -242,6 +242,88 @@ test "a room that was saved as the corridors has a row like any other" {
   })
 }
 
+// Stages the draft with the most days and questions, and returns its path and its secret.
+fn stage(director: TestClient, draft: Draft, seed: Int) -> (Text, Mystery) {
+  mysteries = "{found_club(director, [])}/mysteries"
+  body = json.object().put("title", "Test").put("days", 14).put("questions_per_day", 20)
+  Random.below.answer_next(seed)
+  id = director.post(mysteries, body.put("setting", draft).finish()).text_at("id")
+  var rng = random.new(seed)
+  ("{mysteries}/{id}", Mystery(edit rng, Setting(draft)))
+}
+
+// Spends a day's questions near the theft, where accounts disagree, with many of them to the thief.
+fn ask_around(edit rng: random.Rng, player: TestClient, path: Str, secret: Mystery) {
+  Setting { characters, props, .. } = secret.setting
+  Solution { thief, theft, .. } = secret.solution()
+  for _ in 0..20 {
+    speaker = if rng.chance(0.3) { thief } else { rng.below(characters.size) }
+    topics: List<Name> = if rng.chance(0.5) {
+      ["whereabouts", "everyone"]
+    } else {
+      characters + props
+    }
+
+    from = if rng.chance(0.8) { theft.first + rng.between(-15, 10) } else { rng.below(180) }
+    asked =
+      ask(player, path, characters[speaker], topics[rng.below(topics.size)], "{ClockTime(from)}")
+    expect asked.status() == 202 or asked.text_at("error") == "already_asked"
+  }
+}
+
+fn statements_heard(player: TestClient, path: Str) -> List<StatementView> {
+  json.decode<NotebookView>(player.get("{path}/notebook").body).questions
+    .flat_map(question => question.statements else [])
+}
+
+// Tries the whole cast, and then some rows of each kind over any minutes.
+fn expect_as_modeled(
+  edit rng: random.Rng,
+  player: TestClient,
+  path: Str,
+  draft: Draft,
+  model: Sketchbook,
+) {
+  expect rows(player, path) == draft.characters.map(name => model.row(name, 0, 179))
+  for names in [draft.characters + [], draft.rooms + [], draft.props + []] {
+    for name in rng.sample(names, min(names.size, 3)) {
+      first = rng.below(if rng.chance(0.7) { 45 } else { 180 })
+      last = rng.between(first, 179)
+      query = "about={name.percent_encode()}&from={ClockTime(first)}&to={ClockTime(last)}"
+      expect rows(player, "{path}?{query}") == [model.row(name, first, last)]
+    }
+  }
+}
+
+test "any notebook's timeline, and any real evening's, is the one that the model draws" (
+  seed: u32,
+) {
+  set_time_limit(120s)
+  var rng = random.new(seed)
+  draft = if rng.chance(0.5) {
+    fixtures.playhouse_draft()
+  } else {
+    fixtures.any_valid_draft(edit rng)
+  }
+
+  with_server(() => {
+    ann = sign_up("ann")
+    (path, secret) = stage(ann, draft, seed)
+    for _ in 0..rng.between(1, 2) {
+      ask_around(edit rng, ann, path, secret)
+      move_clock(day)
+    }
+
+    ask_around(edit rng, ann, path, secret)  // These have no answers yet.
+    model = Sketchbook.of_statements(draft, statements_heard(ann, path))
+    expect_as_modeled(edit rng, ann, "{path}/timeline", draft, model)
+
+    move_clock(day * 13)
+    truth = Sketchbook.of_evening(draft, secret.solution().evening)
+    expect_as_modeled(edit rng, ann, "{path}/solution/timeline", draft, truth)
+  })
+}
+
 // Its names are the longest that JSON can have. Its long walks keep most of the cast out of sight,
 // and all of its rooms but one see each other, so each denial rules out 23 of them.
 fn wordiest_draft() -> Draft {
@@ -260,14 +342,12 @@ fn wordiest_draft() -> Draft {
 }
 
 // The 260 questions that get the most denials, counting each of their minutes.
-fn most_denied(draft: Draft, seed: Int) -> List<Question> {
-  var rng = random.new(seed)
-  invented = Mystery(edit rng, Setting(draft))
+fn most_denied(secret: Mystery) -> List<Question> {
   var counted = List<(Int, Question)>()
-  for speaker in invented.setting.cast() {
+  for speaker in secret.setting.cast() {
     for from in 0..evening_minutes {
       question = Question { speaker, topic: :everyone, from }
-      denials = invented.answer(question).sum(said => {
+      denials = secret.answer(question).sum(said => {
         (said.span.last - said.span.first + 1) * (said.scene?.unseen.size else 0)
       })
 
@@ -280,15 +360,10 @@ fn most_denied(draft: Draft, seed: Int) -> List<Question> {
 
 test "the fullest notebook's timeline can be read" {
   set_time_limit(120s)
-  (draft, seed) = (wordiest_draft(), 1)
-  questions = most_denied(draft, seed)
   with_server(() => {
-    ann = sign_up("ann")
-    mysteries = "{found_club(ann, [])}/mysteries"
-    body = json.object().put("title", "Hide and seek").put("days", 14).put("questions_per_day", 20)
-    Random.below.answer_next(seed)
-    path = "{mysteries}/{ann.post(mysteries, body.put("setting", draft).finish()).text_at("id")}"
-    for daily in questions.chunks(20) {
+    (ann, draft) = (sign_up("ann"), wordiest_draft())
+    (path, secret) = stage(ann, draft, 1)
+    for daily in most_denied(secret).chunks(20) {
       for Question { speaker, from, .. } in daily {
         expect ask(ann, path, draft.characters[speaker], "everyone", "{ClockTime(from)}").status()
           == 202
