@@ -212,15 +212,50 @@ pub data Heard { id: Citation, said: Statement }
 
 // The statements of the answers that have come, in the notebook's order.
 pub fn Game.heard(self, notebook: Notebook, now: Moment) -> List<Heard> {
+  // Each can be cited by its id, and nothing that can be cited is left out.
+  claim every each in result { @look_up(notebook, each.id, now) == each.said }
+  claim every id: Citation {
+    @has_told(notebook, id, now) == any each in result { each.id == id }
+  }
+
+  numbered(notebook.asked.map(asked => @answer(asked, now)))
+}
+
+fn numbered(answers: [List<Statement>?]) -> List<Heard> {
+  claim every each in result { statement_at(answers, each.id) == each.said }
+  claim every id: Citation {
+    if statement_at(answers, id) is not none {
+      any each in result { each.id == id }
+    }
+  }
+
   var heard = List<Heard>()
-  for number, asked in notebook.asked {
-    statements = @answer(asked, now) else continue
+  for number, answer in answers {
+    invariant every id: Citation {
+      if id.question <= number and statement_at(answers, id) is not none {
+        any each in heard { each.id == id }
+      }
+    }
+
+    statements = answer else continue
     for at, said in statements {
+      invariant every id: Citation {
+        is_done = id.question <= number or (id.question == number + 1 and id.statement <= at)
+        if is_done and statement_at(answers, id) is not none {
+          any each in heard { each.id == id }
+        }
+      }
+
       heard.push(Heard { id: Citation { question: number + 1, statement: at + 1 }, said })
     }
   }
 
   heard
+}
+
+spec fn statement_at(answers: [List<Statement>?], id: Citation) -> Statement? {
+  statements = try (try answers.get(id.question - 1))
+  statements.get(id.statement - 1)
 }
 
 // Whether both games would have given this notebook the same answers so far.

@@ -199,6 +199,14 @@ pub data Solution {
 }
 
 pub fn Mystery.solution(self) -> Solution {
+  // Its evening agrees with the confession, and with whatever an innocent character says.
+  claim every said in result.confession { said.is_true(@setting.theater, result.evening) }
+  claim every question: Question {
+    if question.speaker != result.thief {
+      every said in @answer(question) { said.is_true(@setting.theater, result.evening) }
+    }
+  }
+
   Plot { thief, theft, window, truth, .. } = @plot
   whereabouts = Question { speaker: thief, topic: :whereabouts, from: window.first }
   Solution {

@@ -7,11 +7,12 @@
 import error
 import server/private_rows { Private }
 import ./access { Viewer }
-import ./game { citations_find_the_same, Game }
+import ./game { citations_find_the_same, Game, the_same_is_heard }
 import ./mysteries
 import ./play { NewAccusation, NewQuestion }
 import ./results
 import ./state { State }
+import ./timelines { Choice }
 
 type Outcome<T> = replied(T) | refused(error.Error)
 
@@ -77,6 +78,23 @@ pub fn sealed_solution_tells_nothing(
   proof_only(identical(before, after))
 }
 
+pub fn sealed_evening_tells_nothing(
+  edit state: State,
+  viewer: Viewer,
+  id: Str,
+  other: Game,
+  choice: Choice,
+  now: Moment,
+) -> ProofOnly<Bool> fails nothing {
+  claim result
+
+  if now >= other.schedule.closes_at() { return proof_only(true) }
+  before = outcome(() => timelines.read_real_evening(state, viewer, id, choice, now))
+  if swap_in(edit state, viewer, id, other) is none { return proof_only(true) }
+  after = outcome(() => timelines.read_real_evening(state, viewer, id, choice, now))
+  proof_only(identical(before, after))
+}
+
 pub fn asking_tells_nothing(
   edit state: State,
   viewer: Viewer,
@@ -109,6 +127,24 @@ pub fn notebook_tells_only_its_answers(
   before = outcome(() => play.read_notebook(state, viewer, id, now))
   game = swap_in(edit state, viewer, id, other) else return proof_only(true)
   after = outcome(() => play.read_notebook(state, viewer, id, now))
+  proof_only(not game.sounds_like(other, notebook, now) or identical(before, after))
+}
+
+pub fn timeline_tells_only_its_answers(
+  edit state: State,
+  viewer: Viewer,
+  id: Str,
+  other: Game,
+  choice: Choice,
+  now: Moment,
+) -> ProofOnly<Bool> fails nothing {
+  claim result
+
+  notebook = access.notebook(state, viewer, id)
+  before = outcome(() => timelines.read_timeline(state, viewer, id, choice, now))
+  game = swap_in(edit state, viewer, id, other) else return proof_only(true)
+  after = outcome(() => timelines.read_timeline(state, viewer, id, choice, now))
+  proof the_same_is_heard(game, other, notebook, now)
   proof_only(not game.sounds_like(other, notebook, now) or identical(before, after))
 }
 

@@ -1,5 +1,5 @@
 // Follows a character, a prop or a room through the snapshots of an evening.
-import ./evening { evening_minutes, Span }
+import ./evening { evening_minutes, Minute, Span }
 import ./setting { Person, Prop, Setting }
 import ./snapshot { Absence, Entry, Placement, Snapshot }
 import ./theater { Room }
@@ -19,6 +19,16 @@ pub data Picture {
 
 pub data Stretch { span: Span, picture: Picture }
 
+// Whether they cover the span exactly once, in order, and each is as long as it can be.
+spec fn are_runs(found: [Stretch], span: Span) -> Bool {
+  found.first()?.span.first == span.first
+    and found.last()?.span.last == span.last
+    and every at in 1..found.size {
+      found[at].span.first == found[at - 1].span.last + 1
+        and found[at].picture != found[at - 1].picture
+    }
+}
+
 // Splits the span wherever the subject's picture changes.
 pub fn stretches(
   setting: Setting,
@@ -26,9 +36,43 @@ pub fn stretches(
   subject: Subject,
   span: Span,
 ) -> List<Stretch> {
+  claim are_runs(result, span)
+  claim every stretch in result {
+    every minute: Minute {
+      if stretch.span.has(minute) {
+        stretch.picture == subject.picture(setting, snapshots[minute])
+      }
+    }
+  }
+
+  runs(snapshots.map(snapshot => subject.picture(setting, snapshot)), span)
+}
+
+fn runs(pictures: [Picture], span: Span) -> List<Stretch> {
+  require span.last < pictures.size
+
+  claim are_runs(result, span)
+  claim every stretch in result {
+    every minute in stretch.span.first..stretch.span.last + 1 {
+      pictures.get(minute) == stretch.picture
+    }
+  }
+
   var found = List<Stretch>()
   for minute in span.first..span.last + 1 {
-    picture = subject.picture(setting, snapshots[minute])
+    invariant if minute == span.first {
+      found.is_empty()
+    } else {
+      are_runs(found, Span { first: span.first, last: minute - 1 })
+    }
+
+    invariant every stretch in found {
+      every earlier in stretch.span.first..stretch.span.last + 1 {
+        pictures.get(earlier) == stretch.picture
+      }
+    }
+
+    picture = pictures[minute]
     if found.last() is some(latest) and latest.picture == picture {
       found[found.size - 1].span.last = minute
     } else {
@@ -39,7 +83,47 @@ pub fn stretches(
   found
 }
 
+spec fn Subject.is_named_by(self, fact: Placement) -> Bool {
+  self == :person(fact.person)
+    or (fact.spot is some(spot)
+      and (self == :room(spot.room) or (spot.prop is some(prop) and self == :prop(prop))))
+}
+
+spec fn Subject.is_seen_from(self, setting: Setting, snapshot: Snapshot, from: Room) -> Bool {
+  if self is :room(room) { return setting.theater.sees(from, room) }
+  any entry in snapshot.placed {
+    @is_named_by(entry.fact)
+      and entry.fact.spot is some(spot)
+      and setting.theater.sees(from, spot.room)
+  }
+}
+
 fn Subject.picture(self, setting: Setting, snapshot: Snapshot) -> Picture {
+  // It has just the entries that name the subject.
+  claim every entry: Entry<Placement> {
+    result.placed.has(entry) == (snapshot.placed.has(entry) and @is_named_by(entry.fact))
+  }
+
+  claim every entry: Entry<Absence> {
+    Absence { traveler, room } = entry.fact
+    is_named = self == :room(room)
+      or (traveler is :person(person) and self == :person(person))
+      or (traveler is :prop(prop) and self == :prop(prop))
+    result.absent.has(entry) == (snapshot.absent.has(entry) and is_named)
+  }
+
+  // A witness is someone who's placed with a view of the subject, and all such people are listed.
+  claim every person: Person {
+    result.witnesses.has(person)
+      == (person < setting.characters.size
+        and self != :person(person)
+        and any entry in snapshot.placed {
+          entry.fact.person == person
+            and entry.fact.spot is some(spot)
+            and @is_seen_from(setting, snapshot, spot.room)
+        })
+  }
+
   placed = snapshot.placed.filter(entry => @is_in_placement(entry.fact))
   absent = snapshot.absent.filter(entry => @is_in_absence(entry.fact))
 

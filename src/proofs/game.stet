@@ -1,4 +1,4 @@
-// A lemma for secrecy.stet.
+// Lemmas for secrecy.stet.
 part of game
 
 // What a player can cite depends only on the answers that they've had.
@@ -24,5 +24,18 @@ pub proof fn citations_find_the_same(
       and game.cited(notebook, citations, now) returns mine
       and other.cited(notebook, citations, now) returns theirs {
     mine == theirs
+  }
+}
+
+pub proof fn the_same_is_heard(game: Game, other: Game, notebook: Notebook, now: Moment) {
+  claim if game.sounds_like(other, notebook, now) {
+    identical(game.heard(notebook, now), other.heard(notebook, now))
+  }
+
+  prove if game.sounds_like(other, notebook, now) {
+    identical(
+      notebook.asked.map(asked => game.answer(asked, now)),
+      notebook.asked.map(asked => other.answer(asked, now)),
+    )
   }
 }
