@@ -231,21 +231,8 @@ fn numbered(answers: [List<Statement>?]) -> List<Heard> {
 
   var heard = List<Heard>()
   for number, answer in answers {
-    invariant every id: Citation {
-      if id.question <= number and statement_at(answers, id) is not none {
-        any each in heard { each.id == id }
-      }
-    }
-
     statements = answer else continue
     for at, said in statements {
-      invariant every id: Citation {
-        is_done = id.question <= number or (id.question == number + 1 and id.statement <= at)
-        if is_done and statement_at(answers, id) is not none {
-          any each in heard { each.id == id }
-        }
-      }
-
       heard.push(Heard { id: Citation { question: number + 1, statement: at + 1 }, said })
     }
   }

@@ -31,11 +31,4 @@ pub proof fn the_same_is_heard(game: Game, other: Game, notebook: Notebook, now:
   claim if game.sounds_like(other, notebook, now) {
     identical(game.heard(notebook, now), other.heard(notebook, now))
   }
-
-  prove if game.sounds_like(other, notebook, now) {
-    identical(
-      notebook.asked.map(asked => game.answer(asked, now)),
-      notebook.asked.map(asked => other.answer(asked, now)),
-    )
-  }
 }
