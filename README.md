@@ -26,6 +26,7 @@ call $mystery/questions --json '{"ask": "Fitz", "about": "whereabouts", "from": 
 
 # Tomorrow:
 call $mystery/notebook
+call "$mystery/timeline?about=Fitz&from=20:00&to=20:29"
 call $mystery/accusations --json '{"suspect": "Fitz", "statements": ["1.1", "1.2"]}'
 ```
 
@@ -82,6 +83,33 @@ a real clash loses.
 | `wrong_suspect` | It clashes, but the other speaker is the liar |
 | `alibi_stands` | None of the suspect's statements clashes. That says nothing of their guilt |
 
+## The timeline
+
+Your timeline draws the answers that have reached your notebook. It's free, and changes nothing. It
+has `rows`, one for each character, or just one for the character, prop or room in `?about=`. `?from=`
+and `?to=` choose the minutes, both included, and default to the whole evening.
+
+A row has a `name`, and `stretches` that cover those minutes once, in order. Each has `from`, `to` and
+three lists, and runs for as long as all three stay the same, sources included.
+
+| List | Has |
+|-|-|
+| `placed` | Each `character`, `room` and `carrying` that a statement gives, of its speaker or of someone seen. Empty hands have no `carrying`, and the corridors no `room` either |
+| `absent` | Each `name` and `room` that a denial rules out: the speaker's room, and each room that it sees |
+| `witnesses` | Whom to ask next: everyone whom a statement puts in a room with a view of this room, or of any room where this character or prop is `placed`. Nobody is their own witness |
+
+A row keeps the entries that name its character, prop or room. An entry's `statements` has the `id` and
+`speaker` of each one that says so, in the notebook's order. The rest follows the briefing's order, with
+the corridors last, empty hands first, and characters before props.
+
+Accounts that disagree stand side by side. Nothing marks a clash or a liar, and nothing is inferred
+from walking times. Once the mystery closes, `solution/timeline` shows the real evening in the same
+form. It places everyone in every minute, and its `absent` and `statements` are empty.
+
+A bad time gets 400, `from` after `to` gets 422 `bad_span`, and any other `about` gets 422
+`unknown_topic`. A reply is typically about 20 KB, but a full notebook in the largest setting can pass
+150 MB, so a long one is sent in chunks.
+
 ## Routes
 
 Bodies are JSON. A refusal has an `error` code and a `message`.
@@ -100,9 +128,11 @@ Bodies are JSON. A refusal has an `error` code and a `message`.
 | `GET`, `DELETE /clubs/:club/mysteries/:id` | Shows the briefing, or deletes it (director) |
 | `POST …/:id/questions` | Leaves a question: `ask`, `about` and `from` |
 | `GET …/:id/notebook` | Shows your questions, their answers and your accusations |
+| `GET …/:id/timeline` | Draws your answers as a timeline, by `about`, `from` and `to` |
 | `POST …/:id/accusations` | Accuses a `suspect`, citing `statements` |
 | `GET …/:id/standings` | Shows who has solved it |
 | `GET …/:id/solution` | Shows the thief, a confession and the evidence, once it has closed |
+| `GET …/:id/solution/timeline` | Draws the real evening in the same way, once it has closed |
 | `GET /healthz` | Says whether the server is up |
 
 ## Directing
@@ -153,6 +183,15 @@ Proved:
   changes nothing else. A game gives no answer before its day ends, and no solution before it closes.
   An accepted move is saved, under the day on which it was made. Turning the player's words into a
   question, and passing the right time and citations, are only tested.
+- **A timeline says what your statements say, and no more.** It's drawn from exactly the statements
+  that you can cite. A minute has an entry for all that they say of the setting's characters, props and
+  rooms, and for nothing else. Each entry cites just the statements that say so, and true statements
+  never give a false entry. A row has just the entries that name it, and just its witnesses. Its
+  stretches cover the minutes once, in order, hold in each of their minutes, and are as long as they
+  can be. Each of these steps is proved by itself. That the routes join them up, the order of the
+  lists, and that nothing is listed twice are only tested.
+- **The real evening agrees with every innocent statement, and with the confession.** Each of its
+  minutes places each character once, where they really were. Its route is only tested.
 - **A saved notebook only grows,** and only by its own player's requests, whatever the route.
 - **Only the director runs a club:** no route lets anyone but its founder delete it, stage or delete
   its mysteries, or change its players, except to leave.
@@ -160,10 +199,11 @@ Proved:
   and the index of directors. Like the two above, this trusts sign-in and the store.
 - **Replies don't give away the thief.** Swap a mystery for any other with the same title, schedule,
   setting and half hour of the crime. The briefing, the standings, the reply to a question and the
-  sealed solution's refusal stay the same. If the player's answers so far are the same, so are their
-  notebook, and any accusation that's refused or gets `alibi_stands`. Refusals are compared too. This
-  stops at the functions that the handlers call, which src/secrecy.stet names. It leaves the saved
-  notebooks as they are, and says nothing of timing, or of how the half hour is chosen.
+  refusals of the sealed solution and real evening stay the same. If the player's answers so far are the
+  same, so are their notebook, their timeline, and any accusation that's refused or gets `alibi_stands`.
+  Refusals are compared too. This stops at the functions that the handlers call, which src/secrecy.stet
+  names. It leaves the saved notebooks as they are, and says nothing of timing, or of how the half hour
+  is chosen.
 
 Checked at run time:
 
@@ -181,10 +221,12 @@ Only tested:
   The solution says who and when.
 - In generated buildings, the briefing's map and the verdicts match those of a plain model, which
   works from the director's own lists.
+- In generated mysteries, both timelines match those of a plain model. The player's is drawn from
+  the notebook that they're sent.
 - Two whole servers with different thieves send the director and another player the same replies,
   even once someone has caught the thief. That includes the standings and the list of mysteries.
 - A notebook that was saved before denials and corridor statements gains them, and keeps its ids and
   verdicts.
 - Checking a setting takes time in proportion to its size.
 - The wording and the JSON, the ranking, and the lengths of a day and of each kind of question.
-- Notebooks stay private, and requests behave under races, crashes and a failing disk.
+- Notebooks and timelines stay private, and requests behave under races, crashes and a failing disk.

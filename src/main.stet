@@ -15,6 +15,9 @@
 //   `find_clash` and `Mystery.judge`.
 // - Someone gets extra questions or an early look. A Game keeps its mystery private, and its
 //   methods claim when they give anything out. `State.rules` only lets a notebook grow.
+// - A timeline says more or less than the notebook. See the claims on `Game.heard`,
+//   `snapshot.of_statements` and `timeline.stretches`, and the model in timeline_model.tests.
+// - The real evening contradicts an innocent or the confession. See `Mystery.solution`.
 // - A reply or a refusal gives away the thief. See secrecy.stet.
 // - An outsider sees a club, or a player runs one. See the first claim below, and `State.rules`.
 // - One director's setting holds up everyone else's moves. See the last two claims below.
