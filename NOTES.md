@@ -1,7 +1,8 @@
 # Notes
 
 ## Open questions
-None.
+- Should a mystery that has closed get more days? The ticket doesn't say. Any member may have read
+  its solution by then, so reopening it would break rules 5 and 9. For now, it gets 409 `closed`.
 
 ## Rules that must always hold
 1. An innocent character never tells me anything false, or leaves out something that I asked for.
@@ -12,7 +13,7 @@ None.
    they do, I win. Denials and corridor statements count like any others.
 5. Nobody gets ahead unfairly: no extra questions, no early answers, and no look at the solution
    or at another player's notebook. Until the close, only my own answers and verdicts say anything
-   of who the thief is.
+   of who the thief is. A mystery that has closed never reopens.
 6. Only a club's members see its mysteries, and only its director runs it.
 7. My notebook only grows, and lasts as long as its mystery and my account. A move that the rules
    allow is never refused. An id keeps its statement, and a verdict stands, even after an upgrade.
@@ -21,6 +22,8 @@ None.
 9. My timeline depends only on the briefing and the answers that I've received. Until the close,
    neither timeline tells me anything else about the thief, the evening or another player's notebook.
 10. The real evening agrees with every innocent statement, and with the confession.
+11. A mystery's days never go down or pass 14, and only its director can add to them.
+12. Its length is the only thing about a saved mystery that can ever change.
 
 ## Other rules
 - A day lasts 24 hours from the mystery's opening, so `opens_at` sets the hour when answers come.
@@ -40,4 +43,6 @@ None.
 - A timeline is free, changes nothing, and can be read whenever the notebook can.
 - A timeline's refusals come in this order: a bad time, an outsider, the seal, `bad_span` and
   `unknown_topic`. An option that's sent empty is refused, and doesn't take its default.
+- An extension's refusals come in this order: a bad total (400), an outsider, a player, an unknown
+  mystery, `bad_days` and `closed`. The total that a mystery already has gets 200, even once it has closed.
 - A member directs up to 10 clubs, each with up to 100 members and 100 mysteries.
