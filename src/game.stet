@@ -5,7 +5,7 @@ import unicode
 import server/store
 import ./evening { Span }
 import ./mystery { Mystery, Solution, Verdict }
-import ./schedule { Day, Schedule }
+import ./schedule { Day, DayCount, Schedule }
 import ./setting { Person, Setting }
 import ./testimony { Question, Statement }
 
@@ -25,6 +25,27 @@ pub fn Game.solution(self, now: Moment) -> Solution? {
   claim (result is not none) == (now >= @schedule.closes_at())
 
   if now >= @schedule.closes_at() { @mystery.solution() } else { none }
+}
+
+pub type ExtensionRefusal = fewer_days | closed
+
+// `days` is the new total. Once a game has closed its solution is out, so it can't have more.
+pub fn Game.extended_to(self, days: DayCount, now: Moment) -> Game {
+  claim succeeds
+    == (days == @schedule.days or (days > @schedule.days and now < @schedule.closes_at()))
+
+  // It's the game that would have been staged with that many days.
+  claim if succeeds {
+    identical(result, Game(@title, Schedule { ..@schedule, days }, @mystery))
+  }
+
+  if days < @schedule.days { fail ExtensionRefusal.fewer_days }
+  if days > @schedule.days and now >= @schedule.closes_at() { fail ExtensionRefusal.closed }
+  Game { ..self, schedule: Schedule { ..@schedule, days } }
+}
+
+pub fn Game.is_same_but_for_days(self, other: Game) -> Bool {
+  other == Game { ..self, schedule: Schedule { ..@schedule, days: other.schedule.days } }
 }
 
 // Only `Game.ask` makes one, so no question is answered without being counted.

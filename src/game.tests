@@ -34,6 +34,18 @@ test "answers come when the day ends, and the solution when the game does" {
   expect game.solution(opening + 72h - 1ms) is none and game.solution(opening + 72h) is not none
 }
 
+test "a game can gain days until its solution is out, and never loses any" {
+  (game, close) = (three_day_game(), opening + 72h)
+  longer = game.extended_to(4, each(opening - 1ms, opening, close - 1ms))
+  expect longer.solution(close + 24h - 1ms) is none
+  expect longer.solution(close + 24h) == game.solution(close)
+  expect game.extended_to(14, close + each(0ms, 24h, 24h * 9_999)) fails :closed
+  for now in [opening, close] {
+    expect game.extended_to(3, now) == game
+    expect game.extended_to(2, now) fails :fewer_days
+  }
+}
+
 test "a player has heard the answers of the days that are over, under the ids that cite them" {
   game = three_day_game()
   var notebook = Notebook()

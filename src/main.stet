@@ -46,7 +46,7 @@ import ./state { database }
 import ./timelines
 
 // A club's rows can only be read for one of its members. That takes this claim and those on the
-// first two functions. The rules also compare a notebook with what it was, and show it to nobody.
+// first two functions. The rules also compare a row with what it was, and show it to nobody.
 claim never uses private_rows.read_as except [
   access.viewer_for,
   access.writer_for,

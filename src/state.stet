@@ -134,13 +134,23 @@ pub State is saved_state.Stored {
       tx.keeps_rule("only the director changes a club's players, unless one leaves", own_seats)
     proved require kept_own_seats
 
-    fixed_games = games.all_changes(before.games, ((club, _), old_row, new_row) => {
-      directed.has(club) and (old_row is none or new_row is none)
+    own_games = games.all_changes(before.games, ((club, _), _, _) => directed.has(club))
+    kept_own_games = tx.keeps_rule("only the director changes a club's mysteries", own_games)
+    proved require kept_own_games
+
+    games_lengthen = games.all_changes(before.games, (_, old_row, new_row) => {
+      (some(was), some(now)) = (old_row, new_row) else return true
+      reader = private_rows.read_as(was.owner)
+      was.read(reader) is some(earlier)
+        and now.read(reader) is some(later)
+        and later.is_same_but_for_days(earlier)
+        and later.schedule.days >= earlier.schedule.days
+        and (later.schedule.days == earlier.schedule.days or tx.now < earlier.schedule.closes_at())
     })
 
-    kept_fixed_games =
-      tx.keeps_rule("a mystery is only staged or deleted, and by the director", fixed_games)
-    proved require kept_fixed_games
+    kept_games_lengthen =
+      tx.keeps_rule("a saved mystery only gains days, and only until it closes", games_lengthen)
+    proved require kept_games_lengthen
 
     own_notebooks = notebooks.all_changes(before.notebooks, ((club, id, member), _, new_row) => {
       if games.has((club, id)) { member == user } else { new_row is none }

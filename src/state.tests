@@ -10,13 +10,13 @@ import ./setting { Person }
 import ./testimony { Question }
 
 // Returns whether the rules let `user` make this edit, where Ann directs a club that Bo plays in.
-fn is_allowed(user: Str, make_edit: fn(edit State)) -> Bool {
+fn is_allowed(user: Str, now: Moment = Moment.epoch(), make_edit: fn(edit State)) -> Bool {
   var before = State {}
   put_club(edit before, "club", "ann")
   for member in ["ann", "bo"] { put_seat(edit before, member) }
   put_game(edit before, "game", seed: 0)
   put_notebook(edit before, "bo")
-  var after = copy before, tx = saved_state.fake_tx(user, Moment.epoch())
+  var after = copy before, tx = saved_state.fake_tx(user, now)
   make_edit(edit after)
   saved_state.run_rules(before, after, edit tx)
   tx.broken_rule is none
@@ -30,10 +30,12 @@ fn put_seat(edit state: State, member: Str) {
   state.seats.put(("club", member), Private("club", Seat { name: member }))
 }
 
-fn sample_game(seed: Int) -> Game {
+const week = Schedule { opens_at: Moment.epoch(), days: 7, questions_per_day: 3 }
+const nine_days = Schedule { ..week, days: 9 }
+
+fn sample_game(seed: Int = 0, schedule: Schedule = week, title: Str = "Test") -> Game {
   var rng = random.new(seed)
-  schedule = Schedule { opens_at: Moment.epoch(), days: 7, questions_per_day: 3 }
-  Game("Test", schedule, Mystery(edit rng, playhouse()))
+  Game(title, schedule, Mystery(edit rng, playhouse()))
 }
 
 fn put_game(edit state: State, id: Str, seed: Int = 1) {
@@ -64,10 +66,31 @@ test "a member directs at most 10 clubs, of at most 100 players" {
   expect not is_allowed("ann", state => for i in 1..100 { put_seat(edit state, "{i}") })
 }
 
-test "a mystery is only staged or deleted, and by the director" {
+test "only the director stages or deletes a mystery, and nobody swaps it for another" {
   expect is_allowed("ann", state => state.games.remove(("club", "game")))
   expect not is_allowed("ann", state => put_game(edit state, "game"))
   expect not is_allowed("bo", state => put_game(edit state, "other"))
+}
+
+fn may_save(user: Str, changed: Game, now: Moment = Moment.epoch(), owner: Str = "club") -> Bool {
+  is_allowed(user, now, state => state.games.put(("club", "game"), Private(owner, changed)))
+}
+
+test "a mystery's days never go down, and only its director adds to them, until it closes" {
+  longer = sample_game(schedule: nine_days)
+  expect may_save("ann", longer) and not may_save("bo", longer)
+  expect not may_save("ann", sample_game(schedule: Schedule { ..week, days: 6 }))
+  expect may_save("ann", longer, week.closes_at() - 1ms)
+  expect not may_save("ann", longer, week.closes_at())
+}
+
+test "nothing else about a mystery changes with its days" {
+  expect not may_save("ann", sample_game(seed: 1, schedule: nine_days))
+  expect not may_save("ann", sample_game(schedule: nine_days, title: "Renamed"))
+  expect not may_save("ann", sample_game(schedule: nine_days), owner: "other")
+  expect not may_save("ann", sample_game(schedule: Schedule { ..nine_days, questions_per_day: 4 }))
+  postponed = Schedule { ..nine_days, opens_at: week.opens_at + 1ms }
+  expect not may_save("ann", sample_game(schedule: postponed))
 }
 
 test "a club has at most 100 mysteries" {
