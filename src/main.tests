@@ -3,7 +3,9 @@ import server/access_test { Customer }
 import server/request_search
 import server/scenarios
 import server/two_worlds
-import ./scenes { accuse, ask, found_club, playhouse_request, sign_up, stage_mystery, with_server }
+import ./scenes {
+  accuse, ask, extend, found_club, playhouse_request, sign_up, stage_mystery, with_server,
+}
 
 with scenarios
 
@@ -33,6 +35,7 @@ fn set_up_customer(name: Str) -> Customer {
   expect sign_up("{name}gone").call("DELETE", "/me", `{"password":"break a leg tonight"}`).status()
     == 204
   expect accuse(player, mystery, suspect, ["1.1", "1.1"]).status() == 201
+  expect extend(director, mystery, 9).status() == 200
   span = "from=20:00&to=20:30"
   expect player.get("{mystery}/timeline?about={name}%20understudy&{span}").status() == 200
   expect player.get("{solution}/timeline?about={name}%20store&{span}").status() == 200

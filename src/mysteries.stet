@@ -25,6 +25,7 @@ pub fn add_routes(edit router: http.Router<Text>) {
 
   router.read("GET /clubs/:club/mysteries", list)
   router.read("GET /clubs/:club/mysteries/:id", show)
+  router.write("POST /clubs/:club/mysteries/:id/extension", extend)
   router.write("DELETE /clubs/:club/mysteries/:id", delete)
 }
 
@@ -95,6 +96,39 @@ fn show(caller: SignedIn<Text>, request: Request, club: Str, id: Str) -> Briefin
 
 pub fn read_briefing(state: State, viewer: Viewer, id: Str, now: Moment) -> Briefing {
   briefing(id, access.game(state, viewer, id), now)
+}
+
+// The new total, counted from the opening.
+data Extension is Json { days: DayCount }
+
+fn extend(
+  caller: SignedIn<Text>,
+  request: Request,
+  club: Str,
+  id: Str,
+  new: Extension,
+) -> Response {
+  database.write(request, caller, (state, tx) => {
+    viewer = access.writer_for(state, tx, club)
+    http.json_of(200, give_days(edit state, viewer, id, new.days, tx.now))
+  })
+}
+
+pub fn give_days(
+  edit state: State,
+  viewer: Viewer,
+  id: Str,
+  days: DayCount,
+  now: Moment,
+) -> Briefing {
+  viewer.permit_directing()
+  game = access.game(state, viewer, id)
+  extended = game.extended_to(days, now) catch refusal { fail refusals.of_extension(refusal) }
+  if days != game.schedule.days {
+    state.games.put((viewer.club(), id), Private(viewer.club(), extended))
+  }
+
+  briefing(id, extended, now)
 }
 
 fn delete(caller: SignedIn<Text>, request: Request, club: Str, id: Str) -> Response {

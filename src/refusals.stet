@@ -2,7 +2,7 @@
 import error { Error }
 import json { Json }
 import server/http { Request, Response }
-import ./game { Refusal }
+import ./game { ExtensionRefusal, Refusal }
 
 // A 422 whose message may repeat what the client wrote, since it isn't logged.
 pub fn unusable(code: Literal, message: Str) -> Error {
@@ -23,6 +23,13 @@ pub fn of_move(refusal: Refusal) -> Error {
   }
 
   error.conflict(reason, "{refusal}")
+}
+
+pub fn of_extension(refusal: ExtensionRefusal) -> Error {
+  match refusal {
+    :fewer_days => unusable("bad_days", "A mystery can't have fewer days than it has now.")
+    :closed => error.conflict("This mystery is over, and its solution is out.", "closed")
+  }
 }
 
 pub fn sealed() -> Error {

@@ -36,6 +36,7 @@ test "whoever refuses a request, the reply has a code and a whole sentence" {
       "{club}/mysteries",
       "{mystery}/questions",
       "{mystery}/accusations",
+      "{mystery}/extension",
     ]
     for path in paths {
       for body in wrong_bodies() {

@@ -1,8 +1,11 @@
 // Helpers for the tests that run the real server on a simulated network, disk and clock.
 import json
+import random
 import server/scenarios { Reply, TestClient, anonymous, as_user }
+import ./clock_time { ClockTime }
 import ./fixtures
 import ./main
+import ./mystery { Clue, Mystery, Solution }
 
 pub fn with_server(scene: fn()) { scenarios.run(main.main, scene) }
 
@@ -34,6 +37,10 @@ pub fn stage_mystery(director: TestClient, club: Str, fields: Str = "") -> Text 
   "{club}/mysteries/{id}"
 }
 
+pub fn extend(director: TestClient, mystery: Str, days: Int) -> Reply {
+  director.post("{mystery}/extension", json.object().put("days", days).finish())
+}
+
 pub fn ask(player: TestClient, mystery: Str, speaker: Str, about: Str, from: Str) -> Reply {
   body = json.object().put("ask", speaker).put("about", about).put("from", from).finish()
   player.post("{mystery}/questions", body)
@@ -42,4 +49,25 @@ pub fn ask(player: TestClient, mystery: Str, speaker: Str, about: Str, from: Str
 pub fn accuse(player: TestClient, mystery: Str, suspect: Str, statements: List<Text>) -> Reply {
   body = json.object().put("suspect", suspect).put("statements", statements).finish()
   player.post("{mystery}/accusations", body)
+}
+
+// What the sample becomes, if it's staged after `Random.below.answer_next(seed)`.
+pub fn mystery_from(seed: Int) -> Mystery {
+  var rng = random.new(seed)
+  Mystery(edit rng, fixtures.playhouse())
+}
+
+// Asks the two questions that win the seed's mystery. Returns its thief, and the ids to cite.
+pub fn ask_for_proof(solver: TestClient, path: Str, seed: Int) -> (Text, List<Text>) {
+  mystery = mystery_from(seed)
+  Solution { thief, exposures, .. } = mystery.solution()
+  names = mystery.setting.characters
+  var cited = List<Text>()
+  for Clue { question, statement } in [exposures[0].alibi, exposures[0].rebuttal] {
+    asked = ask(solver, path, names[question.speaker], names[thief], "{ClockTime(question.from)}")
+    at = mystery.answer(question).find(statement) else panic("it's obtainable")
+    cited.push("{asked.int_at("number")}.{at + 1}")
+  }
+
+  (Text(names[thief]), cited)
 }

@@ -1,19 +1,14 @@
 // The proofs stop at the handlers, so this tries the whole server, and finds new routes by itself.
-import random
 import server/scenarios { day, move_clock, Reply, TestClient }
 import server/two_worlds
-import ./clock_time { ClockTime }
 import ./fixtures { olga, playhouse }
-import ./mystery { Clue, Mystery, Solution }
-import ./scenes { accuse, ask, found_club, playhouse_request, sign_up, with_server }
+import ./mystery { Mystery }
+import ./scenes {
+  accuse, ask, ask_for_proof, found_club, mystery_from, playhouse_request, sign_up, with_server,
+}
 import ./testimony { Question }
 
 with scenarios
-
-fn mystery_from(seed: Int) -> Mystery {
-  var rng = random.new(seed)
-  Mystery(edit rng, playhouse())
-}
 
 // Finds two mysteries with different thieves, but the same window and the same answer from Olga.
 fn find_twin_seeds() -> (Int, Int) {
@@ -39,18 +34,9 @@ fn stage_and_solve(director: TestClient, solver: TestClient, club: Str, seed: In
   staged = director.post("{club}/mysteries", playhouse_request(`"days":8,`))
   path = "{club}/mysteries/{staged.text_at("id")}"
 
-  mystery = mystery_from(seed)
-  Solution { thief, exposures, .. } = mystery.solution()
-  names = mystery.setting.characters
-  var cited = List<Text>()
-  for Clue { question, statement } in [exposures[0].alibi, exposures[0].rebuttal] {
-    asked = ask(solver, path, names[question.speaker], names[thief], "{ClockTime(question.from)}")
-    at = mystery.answer(question).find(statement) else panic("it's obtainable")
-    cited.push("{asked.int_at("number")}.{at + 1}")
-  }
-
+  (thief, cited) = ask_for_proof(solver, path, seed)
   move_clock(day)
-  expect accuse(solver, path, names[thief], cited).text_at("verdict") == "caught"
+  expect accuse(solver, path, thief, cited).text_at("verdict") == "caught"
   staged
 }
 

@@ -3,8 +3,8 @@ import json
 import server/scenarios { anonymous, as_user, day, move_clock, power_loss, start }
 import ./main
 import ./play { NotebookView }
-import ./saved_club { log_in, room_called_corridors, with_saved_club }
-import ./scenes { accuse, ask }
+import ./saved_club { cressidas_theft, log_in, room_called_corridors, with_saved_club }
+import ./scenes { accuse, ask, extend }
 
 with scenarios
 
@@ -66,5 +66,33 @@ test "a mystery that was saved with a room called the corridors still plays" {
     expect ask(bo, path, "Fitz", "whereabouts", "20:00").status() == 202
     move_clock(day)
     expect accuse(bo, path, "Fitz", ["1.1", "1.1"]).text_at("verdict") == "alibi_stands"
+  })
+}
+
+test "an old mystery can be given more days, and its notebook stays as it was" {
+  scenarios.run(main.main, files: [("data/state.1", old_store)], () => {
+    move_clock(day * 5 + 1h)
+    ann = log_in("ann")
+    notebook = ann.get("{mystery}/notebook")
+    expect notebook.int_at("questions.size") == 4 and notebook.int_at("accusations.size") == 2
+
+    extended = extend(ann, mystery, 8)
+    expect extended.int_at("day") == 6 and extended.int_at("days") == 8
+    expect extended.text_at("closes_at") == extended.text_at("opens_at").replace("03-01", "03-09")
+
+    power_loss()
+    start([])
+    expect ann.get(mystery).body == extended.body
+    expect ann.get("{mystery}/notebook").body == notebook.body
+  })
+}
+
+test "when an old mystery is given more days, the club's others keep their own" {
+  with_saved_club(() => {
+    move_clock(day * 5 + 1h)
+    ann = log_in("ann")
+    other = ann.get(room_called_corridors)
+    expect extend(ann, cressidas_theft, 8).int_at("days") == 8
+    expect other.int_at("days") == 7 and ann.get(room_called_corridors).body == other.body
   })
 }
