@@ -45,4 +45,6 @@
   `unknown_topic`. An option that's sent empty is refused, and doesn't take its default.
 - An extension's refusals come in this order: a bad total (400), an outsider, a player, an unknown
   mystery, `bad_days` and `closed`. The total that a mystery already has gets 200, even once it has closed.
+- The solution and the real evening wait for any change that's being saved, since it may be an
+  extension. So they get 503 while a failing disk leaves one in doubt. A full disk doesn't stop them.
 - A member directs up to 10 clubs, each with up to 100 members and 100 mysteries.

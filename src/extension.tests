@@ -105,7 +105,7 @@ test "the solution and the real evening stay sealed until the new close" {
     move_clock(day - 1s)
     expect refusal(bo.get(path)) == "409 not_closed_yet"
     go_to_day(10)
-    expect bo.get(path).status() == 200
+    expect bo.get(path).status() == 200 and bo.call("HEAD", path, "").status() == 200
   })
 }
 
@@ -197,5 +197,70 @@ test "an extension doesn't bring back a mystery that's being deleted" {
     }))
 
     expect statuses is [200 | 404, 204] and ann.get(mystery).status() == 404
+  })
+}
+
+test "an extension that's still being saved at the close doesn't let the solution out" {
+  with_week((ann, bo, mystery) => {
+    path = mystery + each("/solution", "/solution/timeline")
+    go_to_day(7)
+    move_clock(day - 1s)
+    scenarios.set_disk_fault(:slow(2s))
+    (extended, peeked) = tasks.all(
+      () => extend(ann, mystery, 9),
+      () => {
+        _ = tasks.sleep(1500ms)
+        bo.get(path)
+      },
+    )
+
+    expect extended.status() == 200 and peeked.status() == 409
+  })
+}
+
+test "at the close, either the extension or the solution is refused" {
+  with_week((ann, bo, mystery) => {
+    path = mystery + each("/solution", "/solution/timeline")
+    go_to_day(7)
+    (extended, peeked) = simulate(
+      only: [],
+      () => tasks.all(
+        () => extend(ann, mystery, 9),
+        () => {
+          _ = bo.get(mystery)
+          move_clock(day)
+          bo.get(path)
+        },
+      ),
+    )
+
+    expect (extended.status(), peeked.status()) is (200, 409) | (409, 200)
+  })
+}
+
+test "the solution can be read while the disk is full" {
+  with_week((ann, bo, mystery) => {
+    go_to_day(7)
+    scenarios.set_disk_fault(:full)
+    expect extend(ann, mystery, 9).status() == 507
+    go_to_day(8)
+    expect bo.get(mystery + each("/solution", "/solution/timeline")).status() == 200
+  })
+}
+
+test "whatever fails, an accepted extension is kept, and a mystery whose solution is out stays closed" {
+  with_week((ann, bo, mystery) => {
+    go_to_day(7)
+    (extended, peeked) = simulate(() => {
+      reply = extend(ann, mystery, 9)
+      move_clock(day + 12h)
+      (reply, bo.get("{mystery}/solution"))
+    })
+
+    power_loss()
+    start([])
+    days = ann.get(mystery).int_at("days")
+    if extended.end is :status(200) { expect days == 9 }
+    if peeked.end is :status(200) { expect days == 7 }
   })
 }

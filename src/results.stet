@@ -8,13 +8,15 @@ import ./game { Standing }
 import ./mystery { Clue, Solution }
 import ./refusals
 import ./setting { Name, Setting }
-import ./state { database, State }
+import ./state { database, settled_now, State }
 import ./views { statement_view, StatementView }
 import ./wording
 
 pub fn add_routes(edit router: http.Router<Text>) {
   router.read("GET /clubs/:club/mysteries/:id/standings", show_standings)
-  router.read("GET /clubs/:club/mysteries/:id/solution", show_solution)
+
+  // It saves nothing, but only a write may call `settled_now`.
+  router.write("GET HEAD /clubs/:club/mysteries/:id/solution", show_solution)
 }
 
 pub data Standings is Json { standings: List<Standing> }
@@ -38,7 +40,7 @@ pub data SolutionView is Json {
 }
 
 fn show_solution(caller: SignedIn<Text>, request: Request, club: Str, id: Str) -> SolutionView {
-  now = Clock.now()
+  now = settled_now(caller)
   database.read(request, state => {
     read_solution(state, access.viewer_for(state, caller, club), id, now)
   })

@@ -9,14 +9,16 @@ import ./game { Citation }
 import ./refusals
 import ./setting { Name, Setting }
 import ./snapshot { Source }
-import ./state { database, State }
+import ./state { database, settled_now, State }
 import ./timeline { Snapshots, Stretch, Subject }
 import ./views { prop_name }
 import ./wording
 
 pub fn add_routes(edit router: http.Router<Text>) {
   router.stream("GET /clubs/:club/mysteries/:id/timeline", show_timeline)
-  router.stream("GET /clubs/:club/mysteries/:id/solution/timeline", show_real_evening)
+
+  // It saves nothing, but only a write may call `settled_now`.
+  router.write_stream("GET HEAD /clubs/:club/mysteries/:id/solution/timeline", show_real_evening)
 }
 
 pub data Choice {
@@ -98,7 +100,7 @@ fn show_real_evening(
   id: Str,
   choice: Choice,
 ) {
-  now = Clock.now()
+  now = settled_now(caller)
   drawn = database.read(request, state => {
     read_real_evening(state, access.viewer_for(state, caller, club), id, choice, now)
   })
