@@ -180,6 +180,33 @@ pub proof fn nobody_changes_their_story(
   }
 }
 
+// No extension lets anyone play on once the solution is out, takes away or hurries an answer, or
+// costs a player a move that they could have made.
+pub proof fn extending_harms_nobody(
+  game: Game,
+  days: DayCount,
+  now: Moment,
+  notebook: Notebook,
+  time: Moment,
+) {
+  claim if game.extended_to(days, now) returns longer and game.solution(now) is not none {
+    longer == game
+  }
+
+  claim if game.extended_to(days, now) returns longer { longer.sounds_like(game, notebook, time) }
+  claim if game.extended_to(days, now) returns longer {
+    every question: Question {
+      if game.may_ask(notebook, question, time) { longer.may_ask(notebook, question, time) }
+    }
+  }
+
+  claim if game.extended_to(days, now) returns longer {
+    every cited: List<Citation> {
+      if game.may_accuse(notebook, cited, time) { longer.may_accuse(notebook, cited, time) }
+    }
+  }
+}
+
 // A question in a notebook, and a statement in its answer. Both count from 1, as in "3.2".
 pub data Citation { question: Size, statement: Size }
 

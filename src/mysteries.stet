@@ -121,6 +121,9 @@ pub fn give_days(
   days: DayCount,
   now: Moment,
 ) -> Briefing {
+  claim if fails { identical(state, old state) }
+  claim if succeeds { access.game(state, viewer, id).schedule.days == days }
+
   viewer.permit_directing()
   game = access.game(state, viewer, id)
   extended = game.extended_to(days, now) catch refusal { fail refusals.of_extension(refusal) }

@@ -11,6 +11,7 @@ import ./game { citations_find_the_same, Game, the_same_is_heard }
 import ./mysteries
 import ./play { NewAccusation, NewQuestion }
 import ./results
+import ./schedule { DayCount }
 import ./state { State }
 import ./timelines { Choice }
 
@@ -111,6 +112,25 @@ pub fn asking_tells_nothing(
   if swap_in(edit swapped, viewer, id, other) is none { return proof_only(true) }
   before = outcome(() => play.leave_question(edit state, viewer, id, new, now))
   after = outcome(() => play.leave_question(edit swapped, viewer, id, new, now))
+  proof_only(identical(before, after))
+}
+
+pub fn extending_tells_nothing(
+  edit state: State,
+  viewer: Viewer,
+  id: Str,
+  other: Game,
+  days: DayCount,
+  now: Moment,
+) -> ProofOnly<Bool> fails nothing {
+  claim result
+
+  var swapped = copy state
+
+  // allow(lost-edit): only the reply matters
+  if swap_in(edit swapped, viewer, id, other) is none { return proof_only(true) }
+  before = outcome(() => mysteries.give_days(edit state, viewer, id, days, now))
+  after = outcome(() => mysteries.give_days(edit swapped, viewer, id, days, now))
   proof_only(identical(before, after))
 }
 
