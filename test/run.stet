@@ -1,5 +1,5 @@
 // Tries the built server on real sockets and files: it fills a club with the largest mysteries,
-// uses a day's questions, and looks for it all again after a kill.
+// extends them, uses a day's questions, and looks for it all again after a kill.
 import exec
 import json { Json }
 import settings
@@ -8,7 +8,8 @@ import web
 
 data Joined is Json { token: Text }
 data Made is Json { id: Text }
-data Mysteries is Json { mysteries: List<Made> }
+data Staged is Json { id: Text, days: Int }
+data Mysteries is Json { mysteries: List<Staged> }
 data Asked is Json { text: Text }
 data Notebook is Json { questions_left_today: Int, questions: List<Asked> }
 
@@ -42,7 +43,7 @@ fn largest_mystery() -> NewMystery {
 
   (characters, props) = (longest_names("c", 20), longest_names("p", 40))
   setting = Setting { characters, props, crown_room: rooms[0], rooms, walks, sight_lines }
-  NewMystery { title: "The largest", days: 14, questions_per_day: 20, setting }
+  NewMystery { title: "The largest", days: 2, questions_per_day: 20, setting }
 }
 
 // Starts the server, and waits until it says that it's ready.
@@ -62,10 +63,13 @@ fn main() {
   club = api.post_json<Made>("/clubs", `{"name":"Footlights"}`).id
 
   largest = largest_mystery()
-  var staged = List<Made>(), questions = List<Asked>()
+  var staged = List<Staged>(), questions = List<Asked>()
   for _ in 0..100 {
-    staged.push(api.post_json<Made>("/clubs/{club}/mysteries", json.encode(largest)))
+    made = api.post_json<Made>("/clubs/{club}/mysteries", json.encode(largest))
+    staged.push(api.post_json<Staged>("/clubs/{club}/mysteries/{made.id}/extension", `{"days":14}`))
   }
+
+  if staged.any(each => each.days != 14) { panic("a mystery wasn't extended") }
 
   id = staged[0].id
   for name in largest.setting.characters {
@@ -76,7 +80,7 @@ fn main() {
   _ = exec.stop(server, :kill, 0s)
   server = start()
   if api.get_json<Mysteries>("/clubs/{club}/mysteries").mysteries != staged.reversed() {
-    panic("a mystery is lost")
+    panic("a mystery or its extension is lost")
   }
 
   notebook = api.get_json<Notebook>("/clubs/{club}/mysteries/{id}/notebook")
