@@ -126,6 +126,7 @@ Bodies are JSON. A refusal has an `error` code and a `message`.
 | `POST /clubs/:club/mysteries` | Stages a mystery (director) |
 | `GET /clubs/:club/mysteries` | Lists them, newest first |
 | `GET`, `DELETE /clubs/:club/mysteries/:id` | Shows the briefing, or deletes it (director) |
+| `POST …/:id/extension` | Raises its total of `days`, until it closes (director) |
 | `POST …/:id/questions` | Leaves a question: `ask`, `about` and `from` |
 | `GET …/:id/notebook` | Shows your questions, their answers and your accusations |
 | `GET …/:id/timeline` | Draws your answers as a timeline, by `about`, `from` and `to` |
@@ -159,6 +160,15 @@ whom. A second witness takes at least one more.
 | 10 | 13 | 21 |
 | 20 | 22 | 32 |
 
+If the players need longer, post `{"days": 9}` to the mystery's `extension` before it closes. That's
+the new total, counted from the opening, and the reply is the briefing. The mystery then runs as if it
+had been staged with that many days, so the day that was last has the usual questions, even if it's
+today. Today's moves still count, and a win still stands. You can do this more than once, and sending
+the total that it already has changes nothing.
+
+A total that isn't a whole number from 2 to 14 gets 400, and one below the present total gets 422
+`bad_days`. Once a mystery has closed its solution is out, so a higher one gets 409 `closed`.
+
 ## What's proved, and what isn't
 
 Proved:
@@ -170,7 +180,13 @@ Proved:
   settle where the speaker was, and whether each person or prop that you asked about was in view.
   This supposes that the evening holds just the cast, which is only tested.
 - **Stories don't change.** In one mystery, a question gets the same answer whoever asks it, and
-  whenever. No route edits a saved mystery.
+  whenever.
+- **Only a saved mystery's length can change,** whatever the route. Its days never go down or pass 14,
+  and none are added once it has closed.
+- **An extension gives the mystery that would have been staged with that many days.** Until the close,
+  the game accepts any higher total up to 14. An accepted one is saved, and a refusal changes nothing.
+  It takes away no move, and changes no answer or when it comes. Reading the total from the request,
+  and that the route lets the director in, are only tested.
 - **An accusation wins exactly when** it names the thief, and its statements can't all be true in any
   evening that obeys the laws. `caught` and `wrong_suspect` both mean that a lie of the thief's was
   cited. This supposes that the real evening obeys the laws, which is checked at run time.
@@ -193,14 +209,15 @@ Proved:
 - **The real evening agrees with every innocent statement, and with the confession.** Each of its
   minutes places each character once, where they really were. Its route is only tested.
 - **A saved notebook only grows,** and only by its own player's requests, whatever the route.
-- **Only the director runs a club:** no route lets anyone but its founder delete it, stage or delete
-  its mysteries, or change its players, except to leave.
+- **Only the director runs a club:** no route lets anyone but its founder delete it, stage, extend or
+  delete its mysteries, or change its players, except to leave.
 - **A club's rows can only be opened for one of its members,** or by the rules that check each write
   and the index of directors. Like the two above, this trusts sign-in and the store.
 - **Replies don't give away the thief.** Swap a mystery for any other with the same title, schedule,
-  setting and half hour of the crime. The briefing, the standings, the reply to a question and the
-  refusals of the sealed solution and real evening stay the same. If the player's answers so far are the
-  same, so are their notebook, their timeline, and any accusation that's refused or gets `alibi_stands`.
+  setting and half hour of the crime. The briefing, the standings, the replies to a question and an
+  extension, and the refusals of the sealed solution and real evening stay the same. If the player's
+  answers so far are the same, so are their notebook, their timeline, and any accusation that's refused
+  or gets `alibi_stands`.
   Refusals are compared too. This stops at the functions that the handlers call, which src/secrecy.stet
   names. It leaves the saved notebooks as they are, and says nothing of timing, or of how the half hour
   is chosen.
@@ -227,6 +244,7 @@ Only tested:
   even once someone has caught the thief. That includes the standings and the list of mysteries.
 - A notebook that was saved before denials and corridor statements gains them, and keeps its ids and
   verdicts.
+- An extension that's still being saved at the close doesn't let the solution or the real evening out.
 - Checking a setting takes time in proportion to its size.
 - The wording and the JSON, the ranking, and the lengths of a day and of each kind of question.
 - Notebooks and timelines stay private, and requests behave under races, crashes and a failing disk.

@@ -9,7 +9,10 @@
 //   `Mystery.answer`.
 // - An answer tells something that can't be cited. See `statements_settle_the_question`.
 // - A story changes. See `nobody_changes_their_story`, and `State.rules`, which keeps a saved
-//   mystery as it is. Answers aren't saved, so upgrade.tests checks that old ids keep theirs.
+//   plot as it is. Answers aren't saved, so upgrade.tests checks that old ids keep theirs.
+// - A mystery loses days, passes 14, or changes in any other way. See `DayCount` and `State.rules`.
+// - A mystery reopens once its solution is out. See `extending_harms_nobody`, `State.rules` and
+//   `settled_now`.
 // - A mystery couldn't have happened, or can't be solved. `Mystery.new` checks each one.
 // - Someone wins without a contradiction, or loses with one. See the claims on `Theater.new`,
 //   `find_clash` and `Mystery.judge`.
