@@ -171,56 +171,57 @@ A total that isn't a whole number from 2 to 14 gets 400, and one below the prese
 
 ## What's proved, and what isn't
 
+The proofs are about the game and its saved data, and they trust sign-in and the store. What joins the
+game to HTTP is only tested: reading the names and numbers in a request, passing on the right time,
+not refusing a request that the game allows, and writing the reply's sentences and JSON.
+
 Proved:
 
 - **Innocents tell the whole truth.** Each of their statements is true of the simulated evening. An
-  answer leaves out no minute in a room, and no sighting or denial that was asked for. If they were in
-  the corridors throughout, and only then, it's one statement that says so of all the minutes asked.
-- **What an answer tells you, you can cite.** For each minute that an answer covers, its statements
-  settle where the speaker was, and whether each person or prop that you asked about was in view.
-  This supposes that the evening holds just the cast, which is only tested.
+  answer leaves out no minute in a room, and no sighting or denial that was asked for. They say that
+  they were in the corridors exactly when they spent all of the question's minutes there.
+- **You can cite what an answer tells you, except for the minutes that it skips.** For each other minute,
+  its statements settle where the speaker was, and whether each person or prop that you asked about was
+  in view. This supposes that the evening holds just the cast, which is only tested.
 - **Stories don't change.** In one mystery, a question gets the same answer whoever asks it, and
-  whenever.
+  whenever. That this lasts through an upgrade is only tested.
 - **Only a saved mystery's length can change,** whatever the route. Its days never go down or pass 14,
   and none are added once it has closed.
 - **An extension gives the mystery that would have been staged with that many days.** Until the close,
   the game accepts any higher total up to 14. An accepted one is saved, and a refusal changes nothing.
-  It takes away no move, and changes no answer or when it comes. Reading the total from the request,
-  and that the route lets the director in, are only tested.
+  Any move that was allowed is still allowed, and every answer is the same and comes at the same time.
 - **An accusation wins exactly when** it names the thief, and its statements can't all be true in any
   evening that obeys the laws. `caught` and `wrong_suspect` both mean that a lie of the thief's was
   cited. This supposes that the real evening obeys the laws, which is checked at run time.
-- **The map is right.** Each walking time is that of the quickest chain of passages, a room sees just
-  itself and along its sight lines, and a building is refused as too large only if it is. Turning the
-  director's names into those passages and sight lines is only tested.
-- **A move is accepted exactly when the rules allow it:** while the mystery is open, until the player
-  has won, and within the day's allowance. A question must be new and come before the last day, and
-  an accusation must cite only what the player has heard. A move adds itself to the notebook and
-  changes nothing else. A game gives no answer before its day ends, and no solution before it closes.
-  An accepted move is saved, under the day on which it was made. Turning the player's words into a
-  question, and passing the right time and citations, are only tested.
+- **The map is right.** Each walking time is that of the quickest chain of walks, and a room sees just
+  itself and along its sight lines. A building is refused for its distances exactly when two of its
+  rooms aren't within 15 minutes of each other.
+- **The game accepts a move exactly when the rules allow it:** while the mystery is open, until the
+  player has won, and within the day's allowance. A question must be new and come before the last day,
+  and an accusation must cite only what the player has heard. An accepted move is saved under the day
+  on which it was made, and changes nothing else in the notebook.
+- **Nothing comes early.** The game gives no answer before its day ends, and no solution before the close.
 - **A timeline says what your statements say, and no more.** It's drawn from exactly the statements
-  that you can cite. A minute has an entry for all that they say of the setting's characters, props and
-  rooms, and for nothing else. Each entry cites just the statements that say so, and true statements
-  never give a false entry. A row has just the entries that name it, and just its witnesses. Its
-  stretches cover the minutes once, in order, hold in each of their minutes, and are as long as they
-  can be. Each of these steps is proved by itself. That the routes join them up, the order of the
-  lists, and that nothing is listed twice are only tested.
-- **The real evening agrees with every innocent statement, and with the confession.** Each of its
-  minutes places each character once, where they really were. Its route is only tested.
-- **A saved notebook only grows,** and only by its own player's requests, whatever the route.
+  that you can cite. Each entry cites just the statements that say so, and true statements never give a
+  false entry. A row has just the entries that name it, and just its witnesses. Its stretches cover the
+  minutes once, in order, hold in each of their minutes, and are as long as they can be. Each of these
+  steps is proved by itself. Joining them up, and keeping the lists in order and free of repeats, are
+  only tested.
+- **The real evening agrees with every innocent statement, and with the confession.** It places each
+  character once in each minute. That it's right about the rest of the thief's evening, and that the
+  confession includes the theft, are only tested.
+- **A saved notebook only grows,** and only by its own player's requests, whatever the route. Removing
+  a whole notebook is checked at run time.
 - **Only the director runs a club:** no route lets anyone but its founder delete it, stage, extend or
   delete its mysteries, or change its players, except to leave.
-- **A club's rows can only be opened for one of its members,** or by the rules that check each write
-  and the index of directors. Like the two above, this trusts sign-in and the store.
+- **A route can only open a club's data for one of its members.** That members can't read each other's
+  notebooks is only tested.
 - **Replies don't give away the thief.** Swap a mystery for any other with the same title, schedule,
   setting and half hour of the crime. The briefing, the standings, the replies to a question and an
-  extension, and the refusals of the sealed solution and real evening stay the same. If the player's
-  answers so far are the same, so are their notebook, their timeline, and any accusation that's refused
-  or gets `alibi_stands`.
-  Refusals are compared too. This stops at the functions that the handlers call, which src/secrecy.stet
-  names. It leaves the saved notebooks as they are, and says nothing of timing, or of how the half hour
-  is chosen.
+  extension, and the refusals of the sealed solution and real evening stay the same. If your answers
+  so far are the same, so are your notebook, your timeline, and any accusation that's refused or gets
+  `alibi_stands`. The proof doesn't cover the reply to staging, the list of mysteries, or a leak of
+  another player's verdict. Nor does it cover how long a reply takes, or how the half hour is chosen.
 
 Checked at run time:
 
