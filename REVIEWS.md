@@ -50,3 +50,52 @@ questions with a scratch build, and then ran the committed program on that data.
 - Full notebooks in the largest setting (replies of up to 58 MB, each under 0.2 s), and 100 readers of
   3 MB ones at once.
 - Kills and restarts, data reached through a link, and a journal cut in half, which it refused to open.
+
+## 8 January 2027, at d3b3f7d
+
+A second look at the same code, so the bug above is still open. I found one more, which is minor.
+I saw no lost data or panic.
+
+### Bug: a no-break space lets in "the crown" as a prop, and "the corridors" as a room
+
+- **Input:** stage the sample with the skull renamed `"the\u00a0crown"`, or the foyer renamed
+  `"the\u00a0corridors"`. That's a no-break space, which text pasted from a web page can have.
+- **Right answer:** 422 `bad_setting`, since NOTES.md rules out both names, and these look just like
+  them. "the crown" is refused with a tab or two spaces in it, or with a no-break space before it.
+- **What it did:** each got 201. With both, Tybalt, who was innocent, said: "I was in the corridors
+  from 20:16 to 20:17, carrying the crown. Dame Olga was with me, carrying the lantern." To a player
+  that's a confession, and a sighting where nobody can be seen.
+
+It's minor, since only the director can cause it, and the briefing shows both names.
+
+### For the owner to decide
+
+- **Some thieves can be picked out from their own alibi, with no witness.** Innocent characters never
+  go from one prop straight to another, but a thief who lies about a prop may: "I was in the fly
+  gallery from 20:11 to 20:22, carrying the lantern. I was in the foyer from 20:29 to 20:32, carrying
+  the skull." I asked everyone's whereabouts for the crime's half hour, in 1,000 sample mysteries.
+  65 thieves said such a thing, and none of the 5,000 innocents did. It breaks none of the game's laws,
+  and a win still takes a clash. But a player who knows the pattern needs no second witness.
+
+### What I tried
+
+All of it ran on the built server. For later days, a scratch build backdated the data, and the
+committed program then read it.
+
+- An upgrade from the first release (b819679), after a kill: 60 mysteries and 300 notebooks kept their
+  ids, statements, verdicts and solutions, but for the intended new wording and evidence. Their evenings
+  obeyed the laws, and their standings matched my own ranking.
+- 20,000 stagings in extreme buildings, which all succeeded. In 1,000 sample mysteries, the theft was
+  unseen, within the briefing's half hour, and in the confession.
+- Six players asking and accusing at once across the opening, a day's end, the start of the last day
+  and the close. Nobody got an extra move or an early answer.
+- Each limit on clubs, players and mysteries, with races for the last club and the last mystery, and
+  paging through 110 clubs while leaving some.
+- Deleting a club with 10,000 full notebooks (0.2 s), and a director with 100,000 (gone in 2 s).
+  Deleting an account while it was asking and being added to a club, and then killing the server.
+- A journal that couldn't grow: staging got 507, the solution could still be read, and nothing was
+  lost. A second server on the same data was refused, and a logout outlasted a kill.
+- Readers who stall on large timelines and notebooks, with memory limited to 512 MB. Further ones got
+  503 after 137 timelines or 21 notebooks, and another club's questions still went through.
+- HEAD, conditional and cross-site requests for the sealed routes, odd queries, cursors and paths,
+  misspelled and repeated JSON fields, and invisible characters in names.
