@@ -96,3 +96,103 @@ test "when an old mystery is given more days, the club's others keep their own" 
     expect other.int_at("days") == 7 and ann.get(room_called_corridors).body == other.body
   })
 }
+
+// From when a name could be blank, broken or just like another. Ann directs its club, Bo and Cy
+// play, and both of its mysteries are on their second day.
+const lax_store: [u8] = embed "golden/before_name_rules.store"
+const blank_club = "/clubs/0668a13e096f4809c3f93988436f2229"
+const olgas_theft = blank_club + "/mysteries/0668a13e09c92073ac600f638f4c7d7d"
+const odd_names = blank_club + "/mysteries/0668a13e09e478bc02a5ab9b695c5894"
+
+const odd_cast: List<Text> = [
+  "Dame Olga",
+  "Dame\u{a0}Olga",
+  "\u{200b}",
+  "Fi\ntz",
+  "every\u{2060}one",
+]
+
+const odd_props: List<Text> = [
+  "the\u{a0}crown",
+  "Dame  Olga",
+  "the\u{a0}foyer",
+  "the skull",
+  "the\u{a0}skull",
+]
+
+fn with_lax_store(scene: fn()) {
+  scenarios.run(main.main, files: [("data/state.1", lax_store)], () => {
+    move_clock(day + 1h)
+    scene()
+  })
+}
+
+test "names that were saved blank, broken or alike are shown as they were" {
+  with_lax_store(() => {
+    ann = log_in("ann")
+    expect ann.get(blank_club).text_at("name") == "   "
+    expect extend(ann, odd_names, 8).status() == 200
+    power_loss()
+    start([])
+
+    briefing = ann.get(odd_names)
+    expect briefing.text_at("title") == "a\nb"
+    expect json.decode<List<Text>>(briefing.json_at("characters")) == odd_cast
+    expect json.decode<List<Text>>(briefing.json_at("props")) == odd_props
+  })
+}
+
+test "each character with such a name can be asked, asked about and accused by it" {
+  with_lax_store(() => {
+    bo = log_in("bo")
+    for at, name in odd_cast {
+      other = odd_cast[(at + 1) % odd_cast.size]
+      for (about, words) in [
+        ("everyone", "who could you see from 20:00 to 20:04"),
+        (other, "what did you see of {other} from 20:00 to 20:14"),
+        (odd_props[at], "did you see anyone carrying {odd_props[at]} from 20:00 to 20:14"),
+      ] {
+        expect ask(bo, odd_names, name, about, "20:00").text_at("text") == "{name}, {words}?"
+      }
+
+      move_clock(day)
+      expect accuse(bo, odd_names, name, ["1.1", "2.1"]).text_at("suspect") == name
+    }
+  })
+}
+
+test "both timelines tell apart the characters, props and rooms whose saved names are alike" {
+  with_lax_store(() => {
+    move_clock(day * 6)
+    bo = log_in("bo")
+    for path in ["{odd_names}/timeline", "{odd_names}/solution/timeline"] {
+      for name in odd_cast + odd_props + ["the foyer"] {
+        for typed in [name, " {name.upper_ascii()}"] {
+          expect bo.get("{path}?about={typed.percent_encode()}").text_at("rows.0.name") == name
+        }
+      }
+
+      expect bo.get("{path}?about=").text_at("error") == "unknown_topic"
+    }
+  })
+}
+
+test "a saved thief still goes from one prop to another, and a lost accusation stays lost" {
+  with_lax_store(() => {
+    (bo, cy) = (log_in("bo"), log_in("cy"))
+    expect ask(cy, olgas_theft, "Dame Olga", "whereabouts", "19:34").status() == 202
+    move_clock(day)
+    for player in [bo, cy] {
+      notebook = json.decode<NotebookView>(player.get("{olgas_theft}/notebook").body)
+      expect (notebook.questions[0].statements else panic("it's due")).map(said => said.text) == [
+        "I was in the wardrobe from 19:34 to 19:49, carrying the prompt book.",
+        "I was in the foyer from 19:57 to 20:03, carrying the rapier.",
+      ]
+    }
+
+    // Bo cited 1.1 twice.
+    expect bo.get("{olgas_theft}/notebook").text_at("accusations.0.verdict") == "alibi_stands"
+    expect bo.get("{olgas_theft}/standings").json_at("standings.0")
+      == `{"player":"bo","failed_accusations":1,"questions":1}`
+  })
+}
