@@ -1,5 +1,6 @@
 import ./fixtures { any_valid_draft, playhouse }
 import ./model { Building }
+import ./testimony { Question, testify }
 
 test "the theft could really happen, in the window, and nobody sees it" (seed: Int) {
   var rng = random.new(seed)
@@ -42,4 +43,42 @@ test "anyone may be the thief, and some thieves lie about a prop" {
   })
 
   expect 20 < false_props < 120
+}
+
+// What a character says that they carried, in each statement of their whereabouts in the window.
+fn Plot.claimed_props(self, setting: Setting, speaker: Person) -> List<Prop?> {
+  story = if speaker == @thief { @cover } else { @truth }
+  answer = testify(setting, story, Question { speaker, topic: :whereabouts, from: @window.first })
+  answer.filter_map(said => said.scene).map(scene => scene.spot.prop)
+}
+
+// Whether the thief claims a prop for a minute when they were really in a room without it.
+fn Plot.has_false_prop(self) -> Bool {
+  for minute, told in @cover.tracks[@thief] {
+    (some(claimed), some(real)) = (told, @truth.tracks[@thief][minute]) else continue
+    if claimed.prop is not none and claimed.prop != real.prop { return true }
+  }
+
+  false
+}
+
+test "going straight from one prop to another doesn't mark the thief, who still lies about props" {
+  var rng = random.new(1), swappers = 0, thieves = 0
+  setting = playhouse()
+  plots = List.filled_by(1_000, _ => invent(edit rng, setting))
+  for plot in plots {
+    for speaker in setting.cast() {
+      props = plot.claimed_props(setting, speaker)
+      for at in 1..props.size {
+        if (props[at - 1], props[at]) is (some(one), some(next)) and one != next {
+          swappers += 1
+          if speaker == plot.thief { thieves += 1 }
+          break
+        }
+      }
+    }
+  }
+
+  expect thieves * 3 <= swappers
+  expect 120 <= plots.count(plot => plot.has_false_prop()) <= 200
 }
