@@ -1,3 +1,4 @@
+import ./evening { Track }
 import ./fixtures { any_valid_draft, playhouse }
 import ./model { Building }
 import ./testimony { Question, testify }
@@ -81,4 +82,41 @@ test "going straight from one prop to another doesn't mark the thief, who still 
 
   expect thieves * 3 <= swappers
   expect 120 <= plots.count(plot => plot.has_false_prop()) <= 200
+}
+
+// What's carried in each run of three stays. "1-2" is a prop, then nothing, and then another prop.
+fn habits(track: Track) -> List<Text> {
+  var stays = track.filter_map(spot => spot)
+  stays.dedup()
+  List.filled_by(stays.size - 2, first => {
+    var props = List<Prop>(), habit = ""
+    for stay in stays[first..first + 3] {
+      if stay.prop is some(prop) { props.push_unique(prop) }
+      habit += if props.find_where(prop => prop == stay.prop) is some(at) {
+        "{at + 1}"
+      } else {
+        "-"
+      }
+    }
+
+    habit
+  })
+}
+
+test "in any setting, a thief only claims to handle props in ways that innocents do" (seed: Int) {
+  var rng = random.new(1), innocent_habits = Set<Text>()
+  sample = playhouse()
+  for _ in 0..100 {
+    Plot { thief, truth, .. } = invent(edit rng, sample)
+    for person, track in truth.tracks {
+      if person != thief { innocent_habits.extend(habits(track)) }
+    }
+  }
+
+  rng = random.new(seed)
+  setting = Setting(any_valid_draft(edit rng))
+  for _ in 0..50 {
+    Plot { thief, cover, .. } = invent(edit rng, setting)
+    for habit in habits(cover.tracks[thief]) { expect innocent_habits.has(habit) }
+  }
 }
