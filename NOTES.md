@@ -24,6 +24,8 @@
 10. The real evening agrees with every innocent statement, and with the confession.
 11. A mystery's days never go down or pass 14, and only its director can add to them.
 12. Its length is the only thing about a saved mystery that can ever change.
+13. In a new mystery, the thief only claims to handle props in ways that innocents do. So nobody
+    says that they went straight from one prop to another.
 
 ## Other rules
 - A day lasts 24 hours from the mystery's opening, so `opens_at` sets the hour when answers come.

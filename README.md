@@ -237,6 +237,8 @@ Only tested:
   whose story holds up until someone else is asked.
 - The thief really is in the crown's room, unseen, within the briefing's half hour, and denies it.
   The solution says who and when.
+- The thief only claims to handle props in ways that innocents do, so nobody goes straight from one
+  prop to another. A mystery that was saved with such a story keeps it.
 - In generated buildings, the briefing's map and the verdicts match those of a plain model, which
   works from the director's own lists.
 - In generated mysteries, both timelines match those of a plain model. The player's is drawn from

@@ -22,6 +22,7 @@
 //   `snapshot.of_statements` and `timeline.stretches`, and the model in timeline_model.tests.
 // - The real evening contradicts an innocent or the confession. See `Mystery.solution`.
 // - A reply or a refusal gives away the thief. See secrecy.stet.
+// - The thief claims to handle props as no innocent does. See the tests in plot.tests.
 // - An outsider sees a club, or a player runs one. See the first claim below, and `State.rules`.
 // - One director's setting holds up everyone else's moves. See the last two claims below.
 

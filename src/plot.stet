@@ -31,13 +31,15 @@ pub fn invent(edit rng: Rng, setting: Setting) -> Plot {
   caper = plan_caper(edit rng, setting, thief)
 
   var stays = simulation.wander(edit rng, setting.theater, [caper.alibi, caper.refuge])
+  lies_about_prop = rng.chance(false_prop_chance)
+  if lies_about_prop { empty_hands_around(caper.alibi, edit stays) }
   for stay in place_innocents(edit rng, setting, caper, cast[1..]) {
     stays += simulation.wander(edit rng, setting.theater, [stay])
   }
 
   var cover = simulation.act_out(edit rng, setting, stays)
   truth = with_detour(cover, setting, caper)
-  if rng.chance(false_prop_chance) { claim_false_prop(edit rng, setting, caper, edit cover) }
+  if lies_about_prop { claim_false_prop(edit rng, setting, caper, edit cover) }
 
   evidence_ends = max(caper.alibi.last, caper.real_arrival)
   opens = rng.between(evidence_ends - window_minutes + 1, caper.theft.first)
@@ -108,6 +110,14 @@ fn with_detour(take evening: Evening, setting: Setting, caper: Caper) -> Evening
   for minute in theft.first..=theft.last { track[minute] = Spot { room: theft.room, prop } }
   for minute in real_arrival..refuge.first { track[minute] = Spot { room: refuge.room, prop } }
   evening
+}
+
+// No innocent goes straight from one prop to another, so a false one has to come between empty
+// hands. `stays` are the thief's, in order.
+fn empty_hands_around(alibi: Stay, edit stays: List<Stay>) {
+  at = stays.find(alibi) else panic("the alibi is one of the thief's stays")
+  stays[at - 1].needs_empty_hands = true
+  stays[at + 1].needs_empty_hands = true
 }
 
 // Embroiders the alibi with a prop that someone else really had, if there's one that fits the rest

@@ -10,7 +10,7 @@ const put_down_chance = 0.4
 const pick_up_chance = 0.8
 
 // It includes both ends, which may lie outside the evening.
-pub data Stay { person: Person, room: Room, first: Int, last: Int }
+pub data Stay { person: Person, room: Room, first: Int, last: Int, needs_empty_hands: Bool = false }
 
 // Fills the rest of one person's evening, before and after the stays that the plot needs.
 pub fn wander(edit rng: Rng, theater: Theater, take stays: List<Stay>) -> List<Stay> {
@@ -56,14 +56,14 @@ pub fn act_out(edit rng: Rng, setting: Setting, stays: [Stay]) -> Evening {
 
   var carried: List<Prop?> = List.filled(setting.characters.size, none)
   var evening = Evening { tracks: List.filled(setting.characters.size, [none; evening_minutes]) }
-  for Stay { person, room, first, last } in stays.sorted_by(stay => stay.first) {
+  for Stay { person, room, first, last, needs_empty_hands } in stays.sorted_by(stay => stay.first) {
     edit pile = lying[room]
     if carried[person] is some(prop) {
-      if rng.chance(put_down_chance) {
+      if needs_empty_hands or rng.chance(put_down_chance) {
         pile.push(prop)
         carried[person] = none
       }
-    } else if not pile.is_empty() and rng.chance(pick_up_chance) {
+    } else if not needs_empty_hands and not pile.is_empty() and rng.chance(pick_up_chance) {
       carried[person] = pile.swap_remove(rng.below(pile.size))
     }
 
