@@ -1,7 +1,7 @@
 // A director gives a mystery more days. upgrade.tests does the same to ones that were saved before.
 import tasks
 import time
-import server/scenarios { day, move_clock, power_loss, Reply, start, TestClient }
+import server/scenarios { Call, day, move_clock, power_loss, Reply, start, TestClient }
 import ./scenes {
   accuse, ask, ask_for_proof, extend, found_club, sign_up, stage_mystery, with_server,
 }
@@ -200,21 +200,35 @@ test "an extension doesn't bring back a mystery that's being deleted" {
   })
 }
 
+// Sends the request just after the close, while an extension that came in time is being saved.
+fn during_late_extension(director: TestClient, mystery: Str, request: Call) -> Reply {
+  go_to_day(7)
+  move_clock(day - 1s)
+  scenarios.set_disk_fault(:slow(2s))
+  (extended, reply) = tasks.all(
+    () => extend(director, mystery, 9),
+    () => {
+      _ = tasks.sleep(1500ms)
+      request.send()
+    },
+  )
+
+  expect extended.status() == 200
+  reply
+}
+
 test "an extension that's still being saved at the close doesn't let the solution out" {
   with_week((ann, bo, mystery) => {
     path = mystery + each("/solution", "/solution/timeline")
-    go_to_day(7)
-    move_clock(day - 1s)
-    scenarios.set_disk_fault(:slow(2s))
-    (extended, peeked) = tasks.all(
-      () => extend(ann, mystery, 9),
-      () => {
-        _ = tasks.sleep(1500ms)
-        bo.get(path)
-      },
-    )
+    expect during_late_extension(ann, mystery, bo.new_request("GET", path, "")).status() == 409
+  })
+}
 
-    expect extended.status() == 200 and peeked.status() == 409
+test "the briefing and the list say open while an extension is still being saved at the close" {
+  with_week((ann, bo, mystery) => {
+    (path, field) = each((mystery, "status"), (mystery.cut_last('/').0, "mysteries.0.status"))
+    told = during_late_extension(ann, mystery, bo.new_request("GET", path, ""))
+    expect told.text_at(field) == "open"
   })
 }
 
