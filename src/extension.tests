@@ -232,6 +232,47 @@ test "the briefing and the list say open while an extension is still being saved
   })
 }
 
+// It finds a new route by itself.
+fn readable_paths(mystery: Str) -> List<Text> {
+  ["", "clubs", club, "mysteries", id] =
+    mystery.split('/').list() else panic("it's a mystery's path")
+  patterns = scenarios.served_routes().filter(((method, _)) => method.contains("GET"))
+  patterns.map(((_, pattern)) => pattern.replace(":club", club).replace(":id", id))
+}
+
+test "while a late extension is being saved, each route replies as it did before or will after" {
+  with_week((ann, bo, mystery) => {
+    path = each(readable_paths(mystery))
+    go_to_day(7)
+    before = bo.get(path).body
+    during = during_late_extension(ann, mystery, bo.new_request("GET", path, "")).body
+    if during != before { expect during == bo.get(path).body }
+  })
+}
+
+test "while a failing disk leaves an extension in doubt, no reply calls its mystery closed" {
+  with_week((ann, bo, mystery) => {
+    go_to_day(7)
+    scenarios.set_disk_fault(:error)
+    expect extend(ann, mystery, 9).status() == 503
+    go_to_day(8)
+    moves = [
+      ask_fitz(bo, mystery, 0),
+      accuse(bo, mystery, "Fitz", ["1.1", "2.1"]),
+      extend(ann, mystery, 7),
+    ]
+    for reply in readable_paths(mystery).map(path => bo.get(path)) + moves {
+      expect not reply.body.contains(`"closed"`)
+    }
+
+    // The store may keep the extension or drop it, and then there's an answer again.
+    scenarios.set_disk_fault(:ok)
+    scenarios.wait(1m)
+    expect (bo.get(mystery).text_at("status"), bo.get("{mystery}/solution").status())
+      is ("open", 409) | ("closed", 200)
+  })
+}
+
 test "at the close, either the extension or the solution is refused" {
   with_week((ann, bo, mystery) => {
     path = mystery + each("/solution", "/solution/timeline")
