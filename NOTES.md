@@ -1,8 +1,7 @@
 # Notes
 
 ## Open questions
-- Should a mystery that has closed get more days? The ticket doesn't say. Any member may have read
-  its solution by then, so reopening it would break rules 5 and 9. For now, it gets 409 `closed`.
+None.
 
 ## Rules that must always hold
 1. An innocent character never tells me anything false, or leaves out something that I asked for.
@@ -13,7 +12,8 @@
    they do, I win. Denials and corridor statements count like any others.
 5. Nobody gets ahead unfairly: no extra questions, no early answers, and no look at the solution
    or at another player's notebook. Until the close, only my own answers and verdicts say anything
-   of who the thief is. A mystery that has closed never reopens.
+   of who the thief is. A mystery that has closed gets no more days, and one that anyone has been
+   told is closed never reopens, unless the clock is set back.
 6. Only a club's members see its mysteries, and only its director runs it.
 7. My notebook only grows, and lasts as long as its mystery and my account. A move that the rules
    allow is never refused. An id keeps its statement, and a verdict stands, even after an upgrade.
@@ -49,4 +49,5 @@
   mystery, `bad_days` and `closed`. The total that a mystery already has gets 200, even once it has closed.
 - The solution and the real evening wait for any change that's being saved, since it may be an
   extension. So they get 503 while a failing disk leaves one in doubt. A full disk doesn't stop them.
+- So does the first briefing or list to show a mystery as closed, and the first after a restart.
 - A member directs up to 10 clubs, each with up to 100 members and 100 mysteries.

@@ -247,7 +247,8 @@ Only tested:
   even once someone has caught the thief. That includes the standings and the list of mysteries.
 - A notebook that was saved before denials and corridor statements gains them, and keeps its ids and
   verdicts.
-- An extension that's still being saved at the close doesn't let the solution or the real evening out.
+- An extension that's still being saved at the close doesn't let the solution or the real evening out,
+  and no reply calls its mystery closed. Reading an open mystery doesn't wait for the disk.
 - Checking a setting takes time in proportion to its size.
 - The wording and the JSON, the ranking, and the lengths of a day and of each kind of question.
 - Notebooks and timelines stay private, and requests behave under races, crashes and a failing disk.

@@ -173,6 +173,17 @@ test "a mystery that has closed stays closed, and a repeated request is still ha
   })
 }
 
+test "an extension is accepted an hour before the close, and refused a second after it" {
+  with_week((ann, bo, mystery) => {
+    (offset, status, shown) = each((-1h, 200, "open"), (1s, 409, "closed"))
+    go_to_day(7)
+    move_clock(day + offset)
+    expect extend(ann, mystery, 9).status() == status
+    move_clock(2h)
+    expect bo.get(mystery).text_at("status") == shown
+  })
+}
+
 test "when extensions and questions come at once, the longest stands, and the allowance holds" {
   with_week((ann, bo, mystery) => {
     go_to_day(7)
@@ -268,8 +279,10 @@ test "while a failing disk leaves an extension in doubt, no reply calls its myst
     // The store may keep the extension or drop it, and then there's an answer again.
     scenarios.set_disk_fault(:ok)
     scenarios.wait(1m)
-    expect (bo.get(mystery).text_at("status"), bo.get("{mystery}/solution").status())
-      is ("open", 409) | ("closed", 200)
+    expect (bo.get(mystery).text_at("status"), bo.get("{mystery}/solution").status()) is (
+      "open",
+      409,
+    ) | ("closed", 200)
   })
 }
 
@@ -293,13 +306,52 @@ test "at the close, either the extension or the solution is refused" {
   })
 }
 
-test "the solution can be read while the disk is full" {
+test "at the close, either the extension is refused or nobody is told that the mystery is closed" {
+  with_week((ann, bo, mystery) => {
+    reads = [(mystery, "status"), (mystery.cut_last('/').0, "mysteries.0.status")]
+    go_to_day(7)
+    (extended, told) = simulate(
+      only: [],
+      () => tasks.all(
+        () => extend(ann, mystery, 9),
+        () => {
+          _ = bo.get(mystery)
+          move_clock(day)
+          tasks.map(reads, ((path, field)) => bo.get(path).text_at(field))
+        },
+      ),
+    )
+
+    expect (extended.status(), told) is (200, ["open", "open"]) | (409, ["closed", "closed"])
+  })
+}
+
+test "an open mystery, and one that's known to be closed, are read without waiting for the disk" {
+  with_week((ann, bo, closed) => {
+    club = closed.cut_text("/mysteries").0
+    go_to_day(8)
+    open = stage_mystery(ann, club)
+    expect bo.get(closed).text_at("status") == "closed"
+
+    path: Text = each(open, closed, "{club}/mysteries")
+    scenarios.set_disk_fault(:slow(2s))
+    _ = tasks.all(
+      () => extend(ann, open, 9),
+      () => {
+        _ = tasks.sleep(500ms)
+        expect bo.with_timeout(100ms).get(path).status() == 200
+      },
+    )
+  })
+}
+
+test "a closed mystery and its solution can be read while the disk is full" {
   with_week((ann, bo, mystery) => {
     go_to_day(7)
     scenarios.set_disk_fault(:full)
     expect extend(ann, mystery, 9).status() == 507
     go_to_day(8)
-    expect bo.get(mystery + each("/solution", "/solution/timeline")).status() == 200
+    expect bo.get(mystery + each("", "/solution", "/solution/timeline")).status() == 200
   })
 }
 

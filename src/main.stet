@@ -11,8 +11,8 @@
 // - A story changes. See `nobody_changes_their_story`, and `State.rules`, which keeps a saved
 //   plot as it is. Answers aren't saved, so upgrade.tests checks that old ids keep theirs.
 // - A mystery loses days, passes 14, or changes in any other way. See `DayCount` and `State.rules`.
-// - A mystery reopens once its solution is out. See `extending_harms_nobody`, `State.rules` and
-//   `settled_now`.
+// - A mystery reopens once anyone has been told that it's closed. See `extending_harms_nobody`,
+//   `State.rules`, `settled_now` and `closing.read`.
 // - A mystery couldn't have happened, or can't be solved. `Mystery.new` checks each one.
 // - Someone wins without a contradiction, or loses with one. See the claims on `Theater.new`,
 //   `find_clash` and `Mystery.judge`.
@@ -32,11 +32,13 @@ import system
 import server/auth
 import server/config
 import server/http
+import server/mailbox
 import server/members
 import server/private_rows
 import server/saved_state
 import ./access
 import ./accounts
+import ./closing
 import ./clubs
 import ./game
 import ./mysteries
@@ -73,6 +75,7 @@ fn add_routes(edit router: http.Router<Text>) {
   play.add_routes(edit router)
   results.add_routes(edit router)
   timelines.add_routes(edit router)
+  closing.add_task(edit router)
   router.health("/healthz", () => true)
 }
 
@@ -90,7 +93,9 @@ pub fn main() {
 
   // Check the settings first, since opening the data may upgrade it, and that can't be undone.
   http_config.validate(host)
-  with saved_state.Store = database.open() {
+  with saved_state.Store = database.open(),
+      closing.Settled = closing.SettledTime(),
+      closing.Settler = mailbox.new() {
     // Up to four cores serve requests. They share what's provided above, and each has its own
     // copy of anything that's created inside this call.
     cores.each(config.core_count(port), _ => {

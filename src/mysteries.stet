@@ -8,6 +8,7 @@ import server/private_rows { Private }
 import server/verbs { Verbs }
 import ./access { Viewer }
 import ./clock_time { ClockTime }
+import ./closing
 import ./game { Game }
 import ./mystery { Mystery }
 import ./refusals
@@ -79,19 +80,24 @@ fn create(caller: SignedIn<Text>, request: Request, club: Str, new: NewMystery) 
 data Mysteries is Json { mysteries: List<Summary> }
 
 fn list(caller: SignedIn<Text>, request: Request, club: Str) -> Mysteries {
-  now = Clock.now()
-  database.read(request, state => {
-    viewer = access.viewer_for(state, caller, club)
-    keys = state.games.all().under(club).reversed().keys()
-    Mysteries { mysteries: keys.map(((_, id)) => summary(id, access.game(state, viewer, id), now)) }
-  })
+  closing.read(
+    request,
+    (state, now) => read_list(state, access.viewer_for(state, caller, club), now),
+    listed => listed.mysteries.map(each => each.closes_at),
+  )
+}
+
+fn read_list(state: State, viewer: Viewer, now: Moment) -> Mysteries {
+  keys = state.games.all().under(viewer.club()).reversed().keys()
+  Mysteries { mysteries: keys.map(((_, id)) => summary(id, access.game(state, viewer, id), now)) }
 }
 
 fn show(caller: SignedIn<Text>, request: Request, club: Str, id: Str) -> Briefing {
-  now = Clock.now()
-  database.read(request, state => {
-    read_briefing(state, access.viewer_for(state, caller, club), id, now)
-  })
+  closing.read(
+    request,
+    (state, now) => read_briefing(state, access.viewer_for(state, caller, club), id, now),
+    told => [told.summary.value.closes_at],
+  )
 }
 
 pub fn read_briefing(state: State, viewer: Viewer, id: Str, now: Moment) -> Briefing {

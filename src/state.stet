@@ -1,5 +1,4 @@
 // The stored data, and the rules that every change to it follows.
-import server/http { SignedIn }
 import server/private_rows { Private }
 import server/saved_state { Tx }
 import server/store
@@ -56,7 +55,7 @@ pub const database = saved_state.Database<State>.new()
 // Returns the time, once every change that was made before it can be read. This saves nothing.
 // A plain read misses an extension that's still being synced, so it could unseal a mystery that's
 // about to have more days.
-pub fn settled_now(caller: SignedIn<Text>) -> Moment { database.change(caller, (_, tx) => tx.now) }
+pub fn settled_now(by: any saved_state.Author) -> Moment { database.change(by, (_, tx) => tx.now) }
 
 // Who the club's own row names, which is what the index has to agree with.
 pub spec fn State.director_of(self, club: Str) -> Text? {
