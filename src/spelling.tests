@@ -1,7 +1,11 @@
 // How names may be spelled, wherever a request has one. upgrade.tests has those that were saved.
 import json
-import server/scenarios { day, move_clock, Reply, TestClient }
+import random { Rng }
+import unicode
+import server/scenarios { day, move_clock }
+import ./fixtures { playhouse_draft }
 import ./scenes { accuse, ask, found_club, playhouse_request, sign_up, with_server }
+import ./setting { Draft, Name, Setting }
 
 with scenarios
 
@@ -61,6 +65,102 @@ test "a name that was pasted with a no-break space can be typed, and is shown as
     move_clock(day * 6)
     for timeline in ["timeline", "solution/timeline"] {
       expect ann.get("{mystery}/{timeline}?about=Sir%20Fitz").text_at("rows.0.name") == pasted
+    }
+  })
+}
+
+const spaces = " \u{a0}\u{1680}\u{2000}\u{2003}\u{2009}\u{200a}\u{202f}\u{205f}\u{3000}"
+
+const invisibles =
+  "\u{ad}\u{34f}\u{180e}\u{200b}\u{200d}\u{200e}\u{2060}\u{3164}\u{fe0f}\u{feff}\u{e0041}"
+
+// Up to two of these characters.
+fn any_run(edit rng: Rng, characters: Str, least: Int = 0) -> Text {
+  choices = characters.char_list()
+  List.filled_by(rng.between(least, 2), _ => "{choices[rng.below(choices.size)]}").join("")
+}
+
+// The same name, with other spacing, invisible characters, case and forms of its accents.
+fn respelled(edit rng: Rng, name: Str) -> Text {
+  var typed = any_run(edit rng, spaces + invisibles)
+  letters = if rng.chance(0.5) { unicode.nfd(name) } else { unicode.nfc(name) }
+  for letter in letters.chars {
+    typed += if letter == ' ' {
+      any_run(edit rng, spaces, least: 1) + any_run(edit rng, spaces + invisibles)
+    } else {
+      cased = if rng.chance(0.5) { unicode.upper_char(letter) } else { letter }
+      "{cased}{any_run(edit rng, invisibles)}"
+    }
+  }
+
+  typed + any_run(edit rng, spaces + invisibles)
+}
+
+test "no spelling gets a repeated or forbidden name into a setting" (seed: Int) {
+  var rng = random.new(seed)
+  Draft { characters, rooms, props, .. } = playhouse_draft()
+  taken = characters + rooms + props + [Name("whereabouts"), Name("everyone")]
+  name = taken[rng.below(taken.size)]
+  for (list, forbidden) in [
+    ("characters", name),
+    ("props", name),
+    ("props", "crown"),
+    ("props", "the crown"),
+    ("rooms", name),
+    ("rooms", "corridors"),
+    ("rooms", "the corridors"),
+  ] {
+    opening = "\"{list}\": ["
+    body =
+      playhouse_request().replace(opening, "{opening}{json.quote(respelled(edit rng, forbidden))},")
+    expect Setting(json.parse(body).at("setting").decode<Draft>()) fails :repeated_name(_)
+      | :reserved_name(_)
+      | :crown_as_prop
+      | :corridors_as_room
+  }
+}
+
+test "any spelling of a name means the same as any other, wherever it's sent" (seed: Int) {
+  var rng = random.new(seed)
+  (speaker, suspect, prop, room) = ("Dame Olga", "Zo\u{eb} Quill", "the prompt book", "the wings")
+
+  // Each mention in the setting is spelled its own way.
+  var body = renaming("Mrs. Quill", suspect)
+  for name in [speaker, suspect, prop, room, "the prop store"] {
+    parts = body.split_text(json.quote(name)).map(part => Text(part))
+    body = parts[0] + parts[1..].map(part => json.quote(respelled(edit rng, name)) + part).join("")
+  }
+
+  with_server(() => {
+    ann = sign_up("ann")
+    path = "{found_club(ann, [])}/mysteries"
+    staged = ann.post(path, body)
+    expect staged.status() == 201
+    mystery = "{path}/{staged.text_at("id")}"
+    sent = json.parse(body).at("setting").decode<Draft>()
+    for (about, words) in [
+      ("whereabouts", Text("where were you")),
+      ("everyone", "who could you see"),
+      (suspect, "what did you see of {sent.characters[4]}"),
+      (prop, "did you see anyone carrying {sent.props[3]}"),
+    ] {
+      asked = ask(ann, mystery, respelled(edit rng, speaker), respelled(edit rng, about), "20:00")
+      expect asked.text_at("text").starts_with("{sent.characters[0]}, {words} from")
+      move_clock(day)
+    }
+
+    accused = accuse(ann, mystery, respelled(edit rng, suspect), ["1.1", "2.1"])
+    expect accused.text_at("suspect") == sent.characters[4]
+    move_clock(day * 3)
+    for (name, shown) in [
+      (suspect, sent.characters[4]),
+      (prop, sent.props[3]),
+      (room, sent.rooms[1]),
+    ] {
+      for timeline in ["timeline", "solution/timeline"] {
+        drawn = ann.get("{mystery}/{timeline}?about={respelled(edit rng, name).percent_encode()}")
+        expect drawn.text_at("rows.0.name") == shown
+      }
     }
   })
 }
