@@ -26,6 +26,8 @@ None.
 12. Its length is the only thing about a saved mystery that can ever change.
 13. In a new mystery, the thief only claims to handle props in ways that innocents do. So nobody
     says that they went straight from one prop to another.
+14. Whatever was saved keeps its names, and a spelling that found a character, room or prop in a
+    saved mystery goes on finding that one.
 
 ## Other rules
 - A day lasts 24 hours from the mystery's opening, so `opens_at` sets the hour when answers come.
@@ -39,9 +41,12 @@ None.
 - The director may play, and learns the solution no sooner than anyone else.
 - A player who leaves a club and comes back has the same notebook.
 - A director can't leave their club. Deleting their account deletes it, with all of its mysteries.
-- No two characters, rooms or props share a name, whatever its case. None may be called
+- No two characters, rooms or props share a name, as README.md compares them. None may be called
   "whereabouts" or "everyone", no prop "the crown" or "crown", and no room "the corridors" or
   "corridors". A mystery that was saved with such a name keeps it.
+- Where an old mystery has names that are now the same, a spelling finds the one that it matches but
+  for case, accents' encoding and space at the ends. Failing that, it finds the first that it could
+  mean: a kind of question, then a character, a prop or a room, in the briefing's order.
 - A timeline is free, changes nothing, and can be read whenever the notebook can.
 - A timeline's refusals come in this order: a bad time, an outsider, the seal, `bad_span` and
   `unknown_topic`. An option that's sent empty is refused, and doesn't take its default.

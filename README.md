@@ -148,6 +148,12 @@ up to 40 props, and the crown isn't one of them. You can also set `opens_at` (no
 coming year), `days` (7, or 2 to 14) and `questions_per_day` (half the cast but at least 3, or 3 to
 20).
 
+Names of characters, rooms and props are the same if they differ only in case, in how an accent is
+encoded, in spacing, or in invisible characters (those that Unicode calls default ignorable). Any run of
+white space counts as one space, and as none at either end. That goes for the setting, and for names in
+questions, accusations and timelines. Replies keep your spelling. Letters of different alphabets stay
+different, however alike they look, such as a Latin "a" and a Cyrillic "а".
+
 Every mystery has three questions that win it, but finding them may take luck, and the allowance is
 yours to choose. Each player gets `questions_per_day` on every day but the last. This is roughly how
 many it takes to find a clash in the sample's building, by hearing every alibi and then asking who saw
@@ -249,6 +255,7 @@ Only tested:
   verdicts.
 - An extension that's still being saved at the close doesn't let the solution or the real evening out,
   and no reply calls its mystery closed. Reading an open mystery doesn't wait for the disk.
+- Names are compared as described above, and those in older mysteries are still found as they were.
 - Checking a setting takes time in proportion to its size.
 - The wording and the JSON, the ranking, and the lengths of a day and of each kind of question.
 - Notebooks and timelines stay private, and requests behave under races, crashes and a failing disk.

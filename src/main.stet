@@ -1,7 +1,7 @@
 // Who Took the Crown: a server of backstage mysteries for drama clubs.
 //
-// The game uses no ports. In the order to read them, its modules are theater, setting, evening,
-// testimony, contradiction, simulation, plot, mystery, schedule, game, snapshot and
+// The game uses no ports. In the order to read them, its modules are theater, spelling, setting,
+// evening, testimony, contradiction, simulation, plot, mystery, schedule, game, snapshot and
 // timeline. The routes are in accounts, clubs, mysteries, play, results and timelines.
 //
 // What must never happen, and what stops it:
@@ -23,6 +23,7 @@
 // - The real evening contradicts an innocent or the confession. See `Mystery.solution`.
 // - A reply or a refusal gives away the thief. See secrecy.stet.
 // - The thief claims to handle props as no innocent does. See the tests in plot.tests.
+// - Names that look the same are told apart, or a saved one stops being found. See spelling.stet.
 // - An outsider sees a club, or a player runs one. See the first claim below, and `State.rules`.
 // - One director's setting holds up everyone else's moves. See the last two claims below.
 

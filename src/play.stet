@@ -2,14 +2,14 @@
 part proofs/play
 
 import json { Json }
-import unicode
 import server/http { Accepted, Created, Reply, Request, Response, SignedIn }
 import server/verbs { Verbs }
 import ./access { Viewer }
 import ./clock_time { ClockTime }
 import ./game { Accusation, Asked, Citation, Game }
 import ./refusals
-import ./setting { Name, Person, Setting }
+import ./setting { Name, Person, Prop, Setting }
+import ./spelling
 import ./state { database, State }
 import ./testimony { Question, Topic }
 import ./views { statement_view, StatementView }
@@ -25,23 +25,26 @@ pub data NewQuestion is Json { ask: Name, about: Name, from: ClockTime }
 
 fn NewQuestion.resolve(self, setting: Setting) -> Question {
   speaker = character(setting, @ask)
-  about = unicode.name_key(@about)
-  topic: Topic = if about == "whereabouts" {
-    :whereabouts
-  } else if about == "everyone" {
-    :everyone
-  } else if setting.find_person(@about) is some(person) {
-    if person == speaker { :whereabouts } else { :person(person) }
-  } else if setting.find_prop(@about) is some(prop) {
-    :prop(prop)
-  } else {
-    fail refusals.unusable(
+  topics = [Topic.whereabouts, Topic.everyone]
+    + setting.cast().map(person => Topic.person(person))
+    + List.filled_by(setting.props.size, prop => Topic.prop(Prop(prop)))
+  at = spelling.find(topics.map(each => topic_name(setting, each)), @about)
+    else fail refusals.unusable(
       "unknown_topic",
       `Ask about "whereabouts", "everyone", a character or a prop.`,
     )
-  }
 
+  topic: Topic = if topics[at] == :person(speaker) { :whereabouts } else { topics[at] }
   Question { speaker, topic, from: @from.minute }
+}
+
+fn topic_name(setting: Setting, topic: Topic) -> Name {
+  match topic {
+    :whereabouts => "whereabouts"
+    :everyone => "everyone"
+    :person(person) => setting.characters[person]
+    :prop(prop) => setting.props[prop]
+  }
 }
 
 fn character(setting: Setting, name: Str) -> Person {

@@ -3,6 +3,7 @@
 import json { Json }
 import unicode
 import server/store
+import ./spelling
 import ./theater { max_rooms, max_walk, Passage, Room, SightLine, Theater, WalkMinutes }
 
 pub const max_characters = 20
@@ -67,7 +68,7 @@ pub fn Setting.new(draft: Draft) -> Setting {
   Draft { characters, rooms, props, .. } = draft
   var used = Set<Text>()
   for name in characters + rooms + props {
-    key = unicode.name_key(name)
+    key = spelling.key(name)
     if key is "whereabouts" | "everyone" { fail Flaw.reserved_name(name) }
     if not used.add(key) { fail Flaw.repeated_name(name) }
   }
@@ -85,7 +86,7 @@ pub fn Setting.new(draft: Draft) -> Setting {
 
 // Whether the name is this word, with or without "the".
 fn is_called(name: Str, word: Str) -> Bool {
-  unicode.name_key(name).words().list() is [last] | ["the", last] and last == word
+  spelling.key(name).words().list() is [last] | ["the", last] and last == word
 }
 
 fn Draft.theater(self, index: RoomIndex) -> Theater {
@@ -110,25 +111,18 @@ type RoomIndex { by_key: Map<Text, Room> }
 
 fn RoomIndex.new(rooms: Rooms) -> RoomIndex {
   var by_key = Map<Text, Room>()
-  for room, name in rooms { by_key[unicode.name_key(name)] = Room(room) }
+  for room, name in rooms { by_key[spelling.key(name)] = Room(room) }
   RoomIndex { by_key }
 }
 
 fn RoomIndex.room(self, name: Str) -> Room {
-  @by_key.get(unicode.name_key(name)) else fail Flaw.unknown_room(name)
-}
-
-fn find_name(names: [Name], wanted: Str) -> Int? {
-  key = unicode.name_key(wanted)
-  names.find_where(name => unicode.name_key(name) == key)
+  @by_key.get(spelling.key(name)) else fail Flaw.unknown_room(name)
 }
 
 pub fn Setting.cast(self) -> List<Person> {
   List.filled_by(@characters.size, person => Person(person))
 }
 
-pub fn Setting.find_person(self, name: Str) -> Person? { Person(try find_name(@characters, name)) }
-
-pub fn Setting.find_prop(self, name: Str) -> Prop? { Prop(try find_name(@props, name)) }
-
-pub fn Setting.find_room(self, name: Str) -> Room? { Room(try find_name(@rooms, name)) }
+pub fn Setting.find_person(self, name: Str) -> Person? {
+  Person(try spelling.find(@characters, name))
+}

@@ -4,7 +4,8 @@ import ./fixtures { any_draft, gallery, playhouse, playhouse_draft, stage, wings
 import ./model { Building }
 
 test "names are found whatever their case" {
-  expect playhouse().find_person(" FITZ") == 3 and playhouse().find_prop("The Skull") == 1
+  expect playhouse().find_person(" FITZ") == 3
+    and spelling.find(playhouse().props, "The Skull") == 1
   expect playhouse().find_person("the skull") is none
 }
 

@@ -7,8 +7,9 @@ import ./clock_time { ClockTime }
 import ./evening { evening_minutes, Span }
 import ./game { Citation }
 import ./refusals
-import ./setting { Name, Setting }
+import ./setting { Name, Prop, Setting }
 import ./snapshot { Source }
+import ./spelling
 import ./state { database, settled_now, State }
 import ./timeline { Snapshots, Stretch, Subject }
 import ./views { prop_name }
@@ -40,10 +41,15 @@ fn Choice.span(self) -> Span {
 
 fn Choice.subjects(self, setting: Setting) -> List<Subject> {
   name = @about else return setting.cast().map(person => Subject.person(person))
-  if setting.find_person(name) is some(person) { return [:person(person)] }
-  if setting.find_prop(name) is some(prop) { return [:prop(prop)] }
-  if setting.find_room(name) is some(room) { return [:room(room)] }
-  fail refusals.unusable("unknown_topic", "A timeline is about a character, a prop or a room.")
+  subjects = setting.cast().map(person => Subject.person(person))
+    + List.filled_by(setting.props.size, prop => Subject.prop(Prop(prop)))
+    + setting.theater.rooms.map(room => Subject.room(room))
+  at = spelling.find(subjects.map(each => subject_name(setting, each)), name)
+    else fail refusals.unusable(
+      "unknown_topic",
+      "A timeline is about a character, a prop or a room.",
+    )
+  [subjects[at]]
 }
 
 data Row { subject: Subject, stretches: List<Stretch> }
