@@ -194,6 +194,28 @@ test "a player who compares the statements catches the thief" {
   })
 }
 
+test "citing one statement twice costs nothing, and a repeat beside another changes nothing" {
+  with_server(() => {
+    ann = sign_up("ann")
+    club = found_club(ann, [])
+    Random.below.answer_next(1)
+    mystery = stage_mystery(ann, club)
+    (thief, cited) = scenes.ask_for_proof(ann, mystery, 1)
+    scenarios.move_clock(day)
+    repeats: List<List<Text>> = [["1.1"], ["1.1", "1.1"], ["1.1", "01.1"], List.filled(4, "1.1")]
+    for statements in repeats {
+      refused = scenes.accuse(ann, mystery, thief, statements)
+      expect refused.status() == 400 and refused.text_at("field") == "statements"
+    }
+
+    expect ann.get("{mystery}/notebook").int_at("accusations.size") == 0
+    expect ann.get("{mystery}/standings").int_at("standings.0.failed_accusations") == 0
+    var padded = copy cited
+    padded.insert(each(0..=2), cited[0])
+    expect scenes.accuse(ann, mystery, thief, padded).text_at("verdict") == "caught"
+  })
+}
+
 test "of several accusations made at once, only one is heard" {
   with_mystery((_, bo, mystery) => {
     for minute in 0..2 { _ = ask_fitz(bo, mystery, minute) }
