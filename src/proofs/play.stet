@@ -40,5 +40,12 @@ pub fn accusing_is_recorded(
       and played.schedule.phase(now) == :open(made.day)
   }
 
+  // Nobody uses it up on fewer than two different statements, which could never clash.
+  claim if succeeds {
+    any one in new.statements {
+      any other in new.statements { one != other }
+    }
+  }
+
   make_accusation(edit state, viewer, id, new, now)
 }
