@@ -35,6 +35,8 @@ None.
 - The last day is for accusations only, since an answer would come too late.
 - A question that's refused, or that the player has asked before, costs nothing. Nor does an
   accusation that's refused, as for citing a statement that they haven't heard.
+- Statements are different if their ids are, even where two answers have the same words. "01.1" is
+  the same id as "1.1". A repeat counts toward the limit of four.
 - A player who has won can't ask or accuse again, and the others play on.
 - Solvers are ranked by fewest failed accusations, then earliest day, then fewest questions. The
   rest follow by name, whatever its case. Only current members who have asked something are listed.

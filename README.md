@@ -74,8 +74,8 @@ of these laws:
 - A person carries one prop at most, and a prop has one carrier at a time.
 
 A clash shows that one of two speakers is lying, and a second witness shows which. Once a day you
-may accuse a suspect, citing two to four statements from your notebook. Accusing the innocent side of
-a real clash loses.
+may accuse a suspect, citing two to four statements from your notebook. Fewer than two different ids
+get 400, and cost nothing. Accusing the innocent side of a real clash loses.
 
 | Verdict | When |
 |-|-|
@@ -206,6 +206,7 @@ Proved:
   player has won, and within the day's allowance. A question must be new and come before the last day,
   and an accusation must cite only what the player has heard. An accepted move is saved under the day
   on which it was made, and changes nothing else in the notebook.
+- **An accusation is never spent on fewer than two different ids.**
 - **Nothing comes early.** The game gives no answer before its day ends, and no solution before the close.
 - **A timeline says what your statements say, and no more.** It's drawn from exactly the statements
   that you can cite. Each entry cites just the statements that say so, and true statements never give a

@@ -3,7 +3,7 @@ import tasks
 import time
 import server/scenarios { Call, day, move_clock, power_loss, Reply, start, TestClient }
 import ./scenes {
-  accuse, ask, ask_for_proof, extend, found_club, sign_up, stage_mystery, with_server,
+  accuse, ask, ask_for_proof, extend, found_club, mystery_from, sign_up, stage_mystery, with_server,
 }
 
 with scenarios
@@ -71,7 +71,10 @@ test "the last day becomes an ordinary one, even if it's today, and the new one 
     (notebook, timeline) = ("{mystery}/notebook", "{mystery}/timeline")
 
     go_to_day(7)
-    expect accuse(bo, mystery, thief, ["1.1", "1.1"]).text_at("verdict") == "alibi_stands"
+    invented = mystery_from(seed)
+    bystander =
+      invented.setting.characters[invented.solution().exposures[1].rebuttal.question.speaker]
+    expect accuse(bo, mystery, bystander, cited).text_at("verdict") == "alibi_stands"
     expect refusal(ask_fitz(bo, mystery, 0)) == "409 last_day"
     expect bo.get(notebook).int_at("questions_left_today") == 0
     expect extend(ann, mystery, 9).status() == 200

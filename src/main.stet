@@ -16,6 +16,7 @@
 // - A mystery couldn't have happened, or can't be solved. `Mystery.new` checks each one.
 // - Someone wins without a contradiction, or loses with one. See the claims on `Theater.new`,
 //   `find_clash` and `Mystery.judge`.
+// - A day's accusation is spent on one statement. See `Argument` and `accusing_is_recorded`.
 // - Someone gets extra questions or an early look. A Game keeps its mystery private, and its
 //   methods claim when they give anything out. `State.rules` only lets a notebook grow.
 // - A timeline says more or less than the notebook. See the claims on `Game.heard`,

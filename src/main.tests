@@ -25,6 +25,7 @@ fn set_up_customer(name: Str) -> Customer {
     expect ask(person, mystery, suspect, "whereabouts", "20:00").status() == 202
   }
 
+  expect ask(player, mystery, suspect, "whereabouts", "20:30").status() == 202
   short = director.post(
     "{club}/mysteries",
     playhouse_request(`"days":2,`).replace("the prop store", "{name} store"),
@@ -34,7 +35,7 @@ fn set_up_customer(name: Str) -> Customer {
   expect director.get(solution).status() == 200
   expect sign_up("{name}gone").call("DELETE", "/me", `{"password":"break a leg tonight"}`).status()
     == 204
-  expect accuse(player, mystery, suspect, ["1.1", "1.1"]).status() == 201
+  expect accuse(player, mystery, suspect, ["1.1", "2.1"]).status() == 201
   expect extend(director, mystery, 9).status() == 200
   span = "from=20:00&to=20:30"
   expect player.get("{mystery}/timeline?about={name}%20understudy&{span}").status() == 200
@@ -72,8 +73,11 @@ test "nobody else can tell what a player has asked" {
       () => ask(bo, mystery, "Tybalt", "everyone", "21:00"),
     )
 
-    expect ask(ann, mystery, "Barnaby", "whereabouts", "20:00").status() == 202
+    for from in ["20:00", "20:30"] {
+      expect ask(ann, mystery, "Barnaby", "whereabouts", from).status() == 202
+    }
+
     scenarios.wait(scenarios.day)
-    expect accuse(ann, mystery, "Fitz", ["1.1", "1.1"]).status() == 201
+    expect accuse(ann, mystery, "Fitz", ["1.1", "2.1"]).status() == 201
   })
 }

@@ -185,7 +185,7 @@ test "a player who compares the statements catches the thief" {
     expect scenes.accuse(ann, mystery, witness, statements).text_at("verdict") == "wrong_suspect"
     expect scenes.accuse(ann, mystery, suspect, statements).text_at("error") == "already_accused"
     wait(day)
-    hunch = scenes.accuse(ann, mystery, suspect, [statements[0], statements[0]])
+    hunch = scenes.accuse(ann, mystery, suspect, ["1.1", "2.1"])  // Both are Dame Olga's.
     expect hunch.text_at("verdict") == "alibi_stands"
     wait(day)
     expect scenes.accuse(ann, mystery, suspect, statements).text_at("verdict") == "caught"
@@ -289,13 +289,13 @@ test "a question, two accusations and a removal at once leave just the moves tha
   set_time_limit(120s)
   with_mystery((ann, bo, mystery) => {
     players = "{mystery.cut_text("/mysteries").0}/players"
-    expect ask_fitz(bo, mystery, 0).status() == 202
+    for minute in 0..2 { expect ask_fitz(bo, mystery, minute).status() == 202 }
     scenarios.move_clock(day)
     statuses = simulate(only: [], () => tasks.map_index(4, i => {
       reply = match i {
-        0 => scenes.accuse(bo, mystery, "Fitz", ["1.1", "1.1"])
-        1 => scenes.accuse(bo, mystery, "Tybalt", ["1.1", "1.1"])
-        2 => ask_fitz(bo, mystery, 1)
+        0 => scenes.accuse(bo, mystery, "Fitz", ["1.1", "2.1"])
+        1 => scenes.accuse(bo, mystery, "Tybalt", ["1.1", "2.1"])
+        2 => ask_fitz(bo, mystery, 2)
         else => ann.delete("{players}/bo")
       }
 
@@ -307,6 +307,6 @@ test "a question, two accusations and a removal at once leave just the moves tha
     expect ann.post(players, named("bo")).status() == 204
     saved = bo.get("{mystery}/notebook")
     expect saved.int_at("accusations.size") == statuses.count(status => status == 201)
-    expect saved.int_at("questions.size") == 1 + statuses.count(status => status == 202)
+    expect saved.int_at("questions.size") == 2 + statuses.count(status => status == 202)
   })
 }

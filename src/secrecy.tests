@@ -10,16 +10,15 @@ import ./testimony { Question }
 
 with scenarios
 
-// Finds two mysteries with different thieves, but the same window and the same answer from Olga.
+// Finds two mysteries with different thieves, but the same window and the same answers from Olga.
 fn find_twin_seeds() -> (Int, Int) {
-  question = Question { speaker: olga, topic: :whereabouts, from: 179 }
+  questions = [178, 179].map(from => Question { speaker: olga, topic: :whereabouts, from })
   var tried = List<Mystery>()
   loop {
     mystery = mystery_from(tried.size)
     twin = tried.find_where(other => {
       other.window() == mystery.window()
-        and other.answer(question) is [said]
-        and mystery.answer(question) == [said]
+        and questions.all(question => other.answer(question) == mystery.answer(question))
         and other.solution().thief != mystery.solution().thief
     })
 
@@ -54,8 +53,8 @@ test "nobody else can tell who the thief is, even once a player has caught them"
     )
 
     path = "{club}/mysteries/{staged.text_at("id")}"
-    for status in [202, 409] {
-      expect ask(bo, path, "Dame Olga", "whereabouts", "21:59").status() == status
+    for (from, status) in [("21:58", 202), ("21:59", 202), ("21:59", 409)] {
+      expect ask(bo, path, "Dame Olga", "whereabouts", from).status() == status
     }
 
     expect ask(bo, path, "Puck", "everyone", "20:00").text_at("error") == "unknown_character"
@@ -65,8 +64,8 @@ test "nobody else can tell who the thief is, even once a player has caught them"
     for name in playhouse().characters {
       move_clock(day)
       expect accuse(bo, path, name, ["1.1", "9.9"]).text_at("error") == "unknown_statement"
-      expect accuse(bo, path, name, ["1.1", "1.1"]).text_at("verdict") == "alibi_stands"
-      expect accuse(bo, path, name, ["1.1", "1.1"]).text_at("error") == "already_accused"
+      expect accuse(bo, path, name, ["1.1", "2.1"]).text_at("verdict") == "alibi_stands"
+      expect accuse(bo, path, name, ["1.1", "2.1"]).text_at("error") == "already_accused"
     }
 
     expect bo.get(path).int_at("day") == 8 and bo.get("{path}/solution").status() == 409

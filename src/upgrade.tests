@@ -63,9 +63,12 @@ test "a mystery that was saved with a room called the corridors still plays" {
     move_clock(1h)
     (bo, path) = (log_in("bo"), room_called_corridors)
     expect bo.get(path).text_at("rooms.6.name") == "the corridors"
-    expect ask(bo, path, "Fitz", "whereabouts", "20:00").status() == 202
+    for from in ["20:00", "20:30"] {
+      expect ask(bo, path, "Fitz", "whereabouts", from).status() == 202
+    }
+
     move_clock(day)
-    expect accuse(bo, path, "Fitz", ["1.1", "1.1"]).text_at("verdict") == "alibi_stands"
+    expect accuse(bo, path, "Fitz", ["1.1", "2.1"]).text_at("verdict") == "alibi_stands"
   })
 }
 
