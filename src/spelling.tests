@@ -2,9 +2,9 @@
 import json
 import random { Rng }
 import unicode
-import server/scenarios { day, move_clock }
+import server/scenarios { day, move_clock, Reply, TestClient }
 import ./fixtures { playhouse_draft }
-import ./scenes { accuse, ask, found_club, playhouse_request, sign_up, with_server }
+import ./scenes { accuse, ask, found_club, named, playhouse_request, sign_up, with_server }
 import ./setting { Draft, Name, Setting }
 
 with scenarios
@@ -161,6 +161,47 @@ test "any spelling of a name means the same as any other, wherever it's sent" (s
         drawn = ann.get("{mystery}/{timeline}?about={respelled(edit rng, name).percent_encode()}")
         expect drawn.text_at("rows.0.name") == shown
       }
+    }
+  })
+}
+
+// Sends the text as each kind of new name, and returns each field's path and reply.
+fn send_as_names(director: TestClient, club: Str, text: Str) -> List<(Text, Reply)> {
+  var replies: List<(Text, Reply)> = [("name", director.post("/clubs", named(text)))]
+  for (field, name) in [
+    ("title", "Dress Rehearsal at the Playhouse"),
+    ("setting.characters[3]", "Fitz"),
+    ("setting.rooms[6]", "the foyer"),
+    ("setting.props[1]", "the skull"),
+  ] {
+    replies.push((field, director.post("{club}/mysteries", renaming(name, text))))
+  }
+
+  replies
+}
+
+test "a blank or broken name is refused with its field and the reason, and nothing is saved" {
+  with_server(() => {
+    ann = sign_up("ann")
+    club = found_club(ann, [])
+    for (text, reason) in [
+      ("   ", "a visible character"),
+      ("\u{a0}", "a visible character"),
+      ("\u{200b}", "a visible character"),
+      ("Fi\ntz", "a control character"),
+      ("Fi\u{0}tz", "a control character"),
+      ("the\tcrown", "a control character"),
+    ] {
+      for (field, reply) in send_as_names(ann, club, text) {
+        expect reply.status() == 400
+        expect reply.text_at("message").starts_with(field) and reply.contains(reason)
+      }
+    }
+
+    expect ann.get("/clubs").int_at("clubs.size") == 1
+    expect ann.get("{club}/mysteries").int_at("mysteries.size") == 0
+    for name in ["Zo\u{eb}", "\u{639}\u{644}\u{6cc}\u{200c}\u{631}\u{636}\u{627}"] {
+      expect ann.post("{club}/mysteries", renaming("Fitz", name)).text_at("characters.3") == name
     }
   })
 }
