@@ -205,3 +205,40 @@ test "a blank or broken name is refused with its field and the reason, and nothi
     }
   })
 }
+
+const controls = "\u{0}\t\n\u{b}\r\u{1b}\u{1f}\u{7f}\u{85}\u{9f}\u{2028}\u{2029}"
+const visibles = "x7?\u{eb}\u{639}\u{4e2d}\u{1f451}"
+
+test "a new name is accepted just when it has something to see and no control character" (
+  seed: Int,
+) {
+  var rng = random.new(seed)
+  (seen, broken) = (any_run(edit rng, visibles), any_run(edit rng, controls))
+  var letters =
+    (seen + broken + any_run(edit rng, spaces) + any_run(edit rng, invisibles)).char_list()
+  rng.shuffle(edit letters)
+  text = letters.map(letter => "{letter}").join("")
+  with_server(() => {
+    ann = sign_up("ann")
+    for (field, reply) in send_as_names(ann, found_club(ann, []), text) {
+      if seen.is_empty() or not broken.is_empty() {
+        expect reply.status() == 400 and reply.text_at("field") == field
+      } else {
+        expect reply.status() == 201 and reply.contains(text)
+      }
+    }
+  })
+}
+
+test "every mention of a room is checked in that way too, before anything gets 422" {
+  with_server(() => {
+    ann = sign_up("ann")
+    path = "{found_club(ann, [])}/mysteries"
+    unplayable = renaming("Tybalt", "Fitz")
+    parts = unplayable.split_text(`: "the `).map(part => Text(part))
+    for at in 1..parts.size {
+      body = parts[..at].join(`: "the `) + `: "the\t` + parts[at..].join(`: "the `)
+      expect ann.post(path, body).status() == 400
+    }
+  })
+}
