@@ -1,7 +1,8 @@
 # Notes
 
 ## Open questions
-None.
+- Are the line and paragraph separators (U+2028 and U+2029) control characters? Unicode calls them
+  white space, but they break a line. For now, a new name that has one gets 400.
 
 ## Rules that must always hold
 1. An innocent character never tells me anything false, or leaves out something that I asked for.

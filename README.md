@@ -148,6 +148,10 @@ up to 40 props, and the crown isn't one of them. You can also set `opens_at` (no
 coming year), `days` (7, or 2 to 14) and `questions_per_day` (half the cast but at least 3, or 3 to
 20).
 
+A new title, club name or name in a setting gets 400 if it has nothing but white space and invisible
+characters, or has a control character, such as a tab or a line break. The message says which field is
+wrong, and why. This comes before any 422. Names that are already saved stay as they are.
+
 Names of characters, rooms and props are the same if they differ only in case, in how an accent is
 encoded, in spacing, or in invisible characters (those that Unicode calls default ignorable). Any run of
 white space counts as one space, and as none at either end. That goes for the setting, and for names in
@@ -256,7 +260,8 @@ Only tested:
   verdicts.
 - An extension that's still being saved at the close doesn't let the solution or the real evening out,
   and no reply calls its mystery closed. Reading an open mystery doesn't wait for the disk.
-- Names are compared as described above, and those in older mysteries are still found as they were.
+- Names are checked and compared as described above, and those in older mysteries are still found as
+  they were.
 - Checking a setting takes time in proportion to its size.
 - The wording and the JSON, the ranking, and the lengths of a day and of each kind of question.
 - Notebooks and timelines stay private, and requests behave under races, crashes and a failing disk.

@@ -5,7 +5,7 @@ import server/http { Created, Reply, Request, Response, SignedIn }
 import server/private_rows { Private }
 import server/verbs { Verbs }
 import ./access { Viewer }
-import ./state { Club, database, Seat, State, Title }
+import ./state { Club, database, NewTitle, Seat, State }
 
 pub fn add_routes(edit router: http.Router<Text>) {
   router.write("POST /clubs", create)
@@ -27,7 +27,7 @@ fn club_view(state: State, viewer: Viewer) -> ClubView {
   }
 }
 
-data NewClub is Json { name: Title }
+data NewClub is Json { name: NewTitle }
 
 fn create(caller: SignedIn<Text>, request: Request, new: NewClub) -> Response {
   database.write(request, caller, (state, tx) => {

@@ -4,7 +4,7 @@ import random
 import ./clock_time { ClockTime }
 import ./evening { Evening, evening_minutes, Minute, Span, Spot }
 import ./model { Building }
-import ./setting { Draft, Name, Person, Prop, Setting, SightLineDraft, WalkDraft }
+import ./setting { Draft, NewName, Person, Prop, Setting, SightLineDraft, WalkDraft }
 import ./theater { Room }
 
 pub const playhouse_json: [u8] = embed "../samples/playhouse.json"
@@ -58,17 +58,17 @@ pub fn any_valid_draft(edit rng: random.Rng) -> Draft {
   }
 }
 
-fn any_names(edit rng: random.Rng, kind: Str, least: Int, most: Int) -> List<Name> {
+fn any_names(edit rng: random.Rng, kind: Str, least: Int, most: Int) -> List<NewName> {
   count = [least, least + 1, rng.between(least, most), most][rng.below(4)]
-  List.filled_by(count, number => Name("{kind} {number}"))
+  List.filled_by(count, number => NewName("{kind} {number}"))
 }
 
-fn any_spelling(edit rng: random.Rng, name: Name) -> Name {
-  if rng.chance(0.1) { Name(name.upper_ascii()) } else { name }
+fn any_spelling(edit rng: random.Rng, name: NewName) -> NewName {
+  if rng.chance(0.1) { NewName(name.upper_ascii()) } else { name }
 }
 
 // A chain, a tree or a web of walks. It may have a gap, a repeat, or a walk from a room to itself.
-fn any_walks(edit rng: random.Rng, rooms: [Name]) -> List<WalkDraft> {
+fn any_walks(edit rng: random.Rng, rooms: [NewName]) -> List<WalkDraft> {
   (is_chain, density) = (rng.chance(0.3), [0.0, 0.0, 0.2, 1.0][rng.below(4)])
   var pairs = List<(Int, Int)>()
   for room in 1..rooms.size {

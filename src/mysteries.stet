@@ -14,7 +14,7 @@ import ./mystery { Mystery }
 import ./refusals
 import ./schedule { DailyQuestions, DayCount, Schedule }
 import ./setting { Draft, Name, Setting }
-import ./state { database, State, Title }
+import ./state { database, NewTitle, State }
 import ./theater { Room }
 import ./wording
 
@@ -31,7 +31,7 @@ pub fn add_routes(edit router: http.Router<Text>) {
 }
 
 data NewMystery is Json {
-  title: Title,
+  title: NewTitle,
   setting: Draft,
   opens_at: Moment? = none,
   days: DayCount = 7,

@@ -3,6 +3,7 @@ import server/scenarios { day, wait }
 import ./fixtures { any_valid_draft }
 import ./model { Building }
 import ./scenes { found_club, playhouse_request, sign_up, stage_mystery, with_server }
+import ./setting { NewName }
 
 with scenarios
 
@@ -27,7 +28,7 @@ test "the map in a briefing is the one that the director described" (seed: Int) 
   draft = any_valid_draft(edit rng)
   schedule = Schedule { opens_at: Moment.epoch(), days: 7, questions_per_day: 3 }
   told = briefing("id", Game("Test", schedule, Mystery(edit rng, Setting(draft))), Moment.epoch())
-  expect told.rooms.map(room => Name(room.name)) == draft.rooms
+  expect told.rooms.map(room => NewName(room.name)) == draft.rooms
     and told.crime.room == draft.crown_room
   building = Building(draft)
   for from, room in told.rooms {
@@ -89,7 +90,8 @@ test "no room may be called the corridors, though a name may come close" {
 test "a setting that fills the request is staged, however costly its names are to compare" {
   with_server(() => {
     ann = sign_up("ann")
-    rooms = List.filled_by(23, number => Name(number.zero_pad(2) + "ᾯ".repeat(78))) + [Name("z")]
+    rooms =
+      List.filled_by(23, number => NewName(number.zero_pad(2) + "ᾯ".repeat(78))) + [NewName("z")]
     draft = Draft {
       characters: ["Fitz", "Olga", "Puck"],
       crown_room: "z",

@@ -12,23 +12,26 @@ pub const max_props = 40
 pub type Person = Int where 0 <= it < max_characters
 pub type Prop = u8 where it < max_props
 
+// A saved name, or one that a player types to find it.
 pub type Name = Text
   where it.char_count() <= 80 and not unicode.trim(it).is_empty(), "must have 1 to 80 characters"
+
+pub type NewName = spelling.Legible where 1 <= it.char_count() <= 80
 
 // A mystery takes a thief and two witnesses, and two rooms besides the crown's.
 pub type Characters = List<Name> where 3 <= it.size <= max_characters
 pub type Rooms = List<Name> where 3 <= it.size <= max_rooms
 pub type Props = List<Name> where it.size <= max_props
 
-pub data WalkDraft { from: Name, to: Name, minutes: WalkMinutes }
-pub data SightLineDraft { from: Name, to: Name, one_way: Bool = false }
+pub data WalkDraft { from: NewName, to: NewName, minutes: WalkMinutes }
+pub data SightLineDraft { from: NewName, to: NewName, one_way: Bool = false }
 
 // A setting as the director writes it.
 pub data Draft is Json {
-  characters: Characters,
-  rooms: Rooms,
-  props: Props = [],
-  crown_room: Name,
+  characters: List<NewName> where 3 <= it.size <= max_characters,
+  rooms: List<NewName> where 3 <= it.size <= max_rooms,
+  props: List<NewName> where it.size <= max_props = [],
+  crown_room: NewName,
   walks: List<WalkDraft>,
   sight_lines: List<SightLineDraft> = [],
 }
@@ -81,8 +84,16 @@ pub fn Setting.new(draft: Draft) -> Setting {
   theater = draft.theater(index)
   crown_room = index.room(draft.crown_room)
   if theater.rooms_blind_to(crown_room).size < 2 { fail Flaw.crown_in_plain_sight }
-  Setting { characters, rooms, props, crown_room, theater }
+  Setting {
+    characters: as_saved(characters),
+    rooms: as_saved(rooms),
+    props: as_saved(props),
+    crown_room,
+    theater,
+  }
 }
+
+fn as_saved(names: [NewName]) -> List<Name> { names.map(name => Name(name)) }
 
 // Whether the name is this word, with or without "the".
 fn is_called(name: Str, word: Str) -> Bool {
@@ -109,7 +120,7 @@ fn Draft.theater(self, index: RoomIndex) -> Theater {
 // A name's key is slow to make, and a draft may refer to its rooms many thousands of times.
 type RoomIndex { by_key: Map<Text, Room> }
 
-fn RoomIndex.new(rooms: Rooms) -> RoomIndex {
+fn RoomIndex.new(rooms: [NewName]) -> RoomIndex {
   var by_key = Map<Text, Room>()
   for room, name in rooms { by_key[spelling.key(name)] = Room(room) }
   RoomIndex { by_key }

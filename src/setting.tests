@@ -63,7 +63,8 @@ test "any building is accepted or refused as the model says, and has the model's
 test "the work of checking a setting is in proportion to its size" (seed: Int) {
   var rng = random.new(seed), draft = playhouse_draft()
   filler = ["a", "👑", "ᾯ", "쀍"][rng.below(4)]
-  draft.rooms = List.filled_by(23, number => Name("{number}{filler.repeat(78)}")) + [Name("z")]
+  draft.rooms =
+    List.filled_by(23, number => NewName("{number}{filler.repeat(78)}")) + [NewName("z")]
   rng.shuffle(edit draft.rooms)
   draft.crown_room = "z"
   draft.walks = draft.rooms.map(from => WalkDraft { from, to: "z", minutes: 1 })
@@ -99,10 +100,10 @@ test "a prop is refused only if it reads as the crown itself, however it's typed
   }
 
   var draft = playhouse_draft()
-  draft.props.insert(rng.below(5), Name(typed))
+  draft.props.insert(rng.below(5), NewName(typed))
   if is_the_crown {
     expect Setting(draft) fails Flaw.crown_as_prop
   } else {
-    expect Setting(draft).props.has(Name(typed))
+    expect Setting(draft).props.has(NewName(typed))
   }
 }

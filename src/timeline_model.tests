@@ -4,7 +4,7 @@ import json { Json }
 import ./clock_time { ClockTime }
 import ./evening { Evening, Minute }
 import ./model { Building }
-import ./setting { Draft, Name }
+import ./setting { Draft, Name, NewName }
 import ./views { StatementView }
 
 pub data Cited { id: Text, speaker: Name }
@@ -82,7 +82,9 @@ pub fn Sketchbook.of_evening(draft: Draft, evening: Evening) -> Sketchbook {
   book
 }
 
-fn position(names: [Name], name: Name) -> Int { names.find(name) else panic("it's in the draft") }
+fn position(names: [NewName], name: Name) -> Int {
+  names.find(name) else panic("it's in the draft")
+}
 
 fn Sketchbook.looks_into(self, from: Name?, to: Name?) -> Bool {
   (some(here), some(there)) = (from, to) else return false
@@ -124,7 +126,9 @@ fn Sketchbook.witnesses(self, name: Name, minute: Minute) -> List<Name> {
   watchers = @minutes[minute].placed
     .filter(each => watched.any(room => @looks_into(each.room, room)))
     .map(each => each.character)
-  @draft.characters.filter(character => character != name and watchers.has(character))
+  @draft.characters
+    .filter(character => character != name and watchers.has(character))
+    .map(character => Name(character))
 }
 
 pub fn Sketchbook.row(self, name: Name, first: Minute, last: Minute) -> DrawnRow {

@@ -2,7 +2,7 @@ import random
 import server/scenarios { day, move_clock, TestClient }
 import ./saved_club { cressidas_theft, log_in, room_called_corridors, with_saved_club }
 import ./scenes { accuse, ask, found_club, sign_up, with_server }
-import ./setting { Draft, SightLineDraft, WalkDraft }
+import ./setting { Draft, NewName, SightLineDraft, WalkDraft }
 import ./testimony { Question }
 import ./timeline_model { Drawing, DrawnRow, DrawnStretch, Sketchbook }
 import ./play { NotebookView }
@@ -324,11 +324,13 @@ test "any notebook's timeline, and any real evening's, is the one that the model
   })
 }
 
-// Its names are the longest that JSON can have. Its long walks keep most of the cast out of sight,
-// and all of its rooms but one see each other, so each denial rules out 23 of them.
+// No character of a new name takes more than these do in JSON.
+fn longest_name(number: Size) -> NewName { "🎭".repeat(number) + "👑".repeat(80 - number) }
+
+// Its long walks keep most of the cast out of sight, and all of its rooms but one see each other,
+// so each denial rules out 23 of them.
 fn wordiest_draft() -> Draft {
-  padding = "\u{1}".repeat(77)
-  rooms = List.filled_by(24, number => Name("r{number.zero_pad(2)}{padding}"))
+  rooms = List.filled_by(24, number => longest_name(number))
   var walks = List<WalkDraft>(), sight_lines = List<SightLineDraft>()
   for at, from in rooms {
     for to in rooms[at + 1..] {
@@ -337,7 +339,7 @@ fn wordiest_draft() -> Draft {
     }
   }
 
-  characters = List.filled_by(20, number => Name("c{number.zero_pad(2)}{padding}"))
+  characters = List.filled_by(20, number => longest_name(rooms.size + number))
   Draft { characters, crown_room: rooms[0], rooms, walks, sight_lines }
 }
 
