@@ -57,5 +57,6 @@
   mystery, `bad_days` and `closed`. The total that a mystery already has gets 200, even once it has closed.
 - The solution and the real evening wait for any change that's being saved, since it may be an
   extension. So they get 503 while a failing disk leaves one in doubt. A full disk doesn't stop them.
-- So does the first briefing or list to show a mystery as closed, and the first after a restart.
+- A briefing or a list waits in the same way, and can get that 503, if it's the first since the server
+  started to show one of its mysteries as closed.
 - A member directs up to 10 clubs, each with up to 100 members and 100 mysteries.
