@@ -1,33 +1,28 @@
 # Notes
 
-## Open questions
-- Are the line and paragraph separators (U+2028 and U+2029) control characters? Unicode calls them
-  white space, but they break a line. For now, a new name that has one gets 400.
-
 ## Rules that must always hold
 1. An innocent character never tells me anything false, or leaves out something that I asked for.
-   That includes not having seen a prop, and having spent all of the time in the corridors.
+   That includes not having seen a prop, and having spent all of the time in the corridors. The real
+   evening agrees with all that they say, and with the confession.
 2. Nobody changes their story: whoever asks, and whenever, a question gets the same answer.
 3. Every mystery can be solved, with the questions that I'm allowed.
-4. I win only if the statements that I cite can't all be true, and break the thief's alibi. If
-   they do, I win. Denials and corridor statements count like any others.
-5. Nobody gets ahead unfairly: no extra questions, no early answers, and no look at the solution
-   or at another player's notebook. Until the close, only my own answers and verdicts say anything
-   of who the thief is. A mystery that has closed gets no more days, and one that anyone has been
-   told is closed never reopens, unless the clock is set back.
+4. I win exactly when the statements that I cite can't all be true, and break the thief's alibi.
+5. Nobody gets ahead unfairly: no extra questions, no early answers, and no look at another player's
+   notebook. Until the close, the solution and the real evening are sealed, and only my own answers
+   and verdicts say anything of who the thief is, or more of the evening than the briefing does.
 6. Only a club's members see its mysteries, and only its director runs it.
 7. My notebook only grows, and lasts as long as its mystery and my account. A move that the rules
    allow is never refused. An id keeps its statement, and a verdict stands, even after an upgrade.
-8. My timeline says all that my statements say of its rows and minutes, and no more. Each id is one
-   that I can cite, and says its entry of every minute in the stretch.
-9. My timeline depends only on the briefing and the answers that I've received. Until the close,
-   neither timeline tells me anything else about the thief, the evening or another player's notebook.
-10. The real evening agrees with every innocent statement, and with the confession.
-11. A mystery's days never go down or pass 14, and only its director can add to them.
-12. Its length is the only thing about a saved mystery that can ever change.
-13. In a new mystery, the thief only claims to handle props in ways that innocents do. So nobody
+8. My timeline depends only on the briefing and the answers that I've received. It says all that they
+   say of its rows and minutes, and no more. Each id is one that I can cite, and says its entry of
+   every minute in the stretch.
+9. Only a saved mystery's length can change, and only its director can add to it. Its days never go
+   down or pass 14.
+10. A mystery that has closed gets no more days, and one that anyone has been told is closed never
+    reopens, unless the clock is set back.
+11. In a new mystery, the thief only claims to handle props in ways that innocents do. So nobody
     says that they went straight from one prop to another.
-14. Whatever was saved keeps its names, and a spelling that found a character, room or prop in a
+12. Whatever was saved keeps its names, and a spelling that found a character, room or prop in a
     saved mystery goes on finding that one.
 
 ## Other rules
@@ -46,11 +41,13 @@
 - A director can't leave their club. Deleting their account deletes it, with all of its mysteries.
 - No two characters, rooms or props share a name, as README.md compares them. None may be called
   "whereabouts" or "everyone", no prop "the crown" or "crown", and no room "the corridors" or
-  "corridors". A mystery that was saved with such a name keeps it.
+  "corridors".
+- The line and paragraph separators (U+2028 and U+2029) are line breaks, so a new name that has one
+  gets 400.
 - Where an old mystery has names that are now the same, a spelling finds the one that it matches but
   for case, accents' encoding and space at the ends. Failing that, it finds the first that it could
   mean: a kind of question, then a character, a prop or a room, in the briefing's order.
-- A timeline is free, changes nothing, and can be read whenever the notebook can.
+- A timeline can be read whenever the notebook can.
 - A timeline's refusals come in this order: a bad time, an outsider, the seal, `bad_span` and
   `unknown_topic`. An option that's sent empty is refused, and doesn't take its default.
 - An extension's refusals come in this order: a bad total (400), an outsider, a player, an unknown
