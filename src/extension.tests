@@ -1,42 +1,18 @@
 // A director gives a mystery more days. upgrade.tests does the same to ones that were saved before.
 import tasks
-import time
 import server/scenarios { Call, day, move_clock, power_loss, Reply, start, TestClient }
+import ./fixtures { mystery_from }
 import ./scenes {
-  accuse, ask, ask_for_proof, extend, found_club, mystery_from, sign_up, stage_mystery, with_server,
+  accuse, ask_fitz, ask_for_proof, club_of, extend, go_to_day, refusal, sign_up, stage_mystery,
+  with_mystery,
 }
 
 with scenarios
 
-const opens_at = "2027-02-01T18:00:00.000Z"
-const opening = time.parse(opens_at) else panic("it's a time")
 const seed = 1
 
-// Sets the clock to 18:00 on this day of February, when the mystery's day of that number begins.
-fn go_to_day(number: Int) {
-  now = Moment.from_ms(Clock.now().ms())  // It only moves by whole milliseconds.
-  move_clock(opening + day * (number - 1) - now)
-}
-
-// Runs a scene with Ann, Bo and her mystery, on the day before it opens for a week.
-fn with_week(scene: fn(TestClient, TestClient, Str)) {
-  with_server(() => {
-    go_to_day(0)
-    (ann, bo) = (sign_up("ann"), sign_up("bo"))
-    club = found_club(ann, ["bo"])
-    Random.below.answer_next(seed)
-    scene(ann, bo, stage_mystery(ann, club, `"opens_at":"` + opens_at + `",`))
-  })
-}
-
-fn ask_fitz(player: TestClient, mystery: Str, minute: Int) -> Reply {
-  ask(player, mystery, "Fitz", "whereabouts", "20:{minute.zero_pad(2)}")
-}
-
-fn refusal(reply: Reply) -> Text { "{reply.status()} {reply.text_at("error")}" }
-
 test "only the days and the close change, and they outlast a restart" {
-  with_week((ann, bo, mystery) => {
+  with_mystery((ann, bo, mystery) => {
     for number in 1..=3 {
       go_to_day(number)
       for i in 0..3 { expect ask_fitz(bo, mystery, number * 3 + i).status() == 202 }
@@ -55,7 +31,7 @@ test "only the days and the close change, and they outlast a restart" {
     }
 
     expect bo.get(mystery).body == extended.body
-    listed = bo.get(mystery.cut_last('/').0)
+    listed = bo.get("{club_of(mystery)}/mysteries")
     expect listed.int_at("mysteries.0.days") == 9
     expect listed.text_at("mysteries.0.closes_at") == "2027-02-10T18:00:00.000Z"
     expect bo.get("{mystery}/notebook").body == notebook
@@ -65,8 +41,7 @@ test "only the days and the close change, and they outlast a restart" {
 }
 
 test "the last day becomes an ordinary one, even if it's today, and the new one takes its place" {
-  with_week((ann, bo, mystery) => {
-    go_to_day(1)
+  with_mystery(seed: seed, (ann, bo, mystery) => {
     (thief, cited) = ask_for_proof(bo, mystery, seed)
     (notebook, timeline) = ("{mystery}/notebook", "{mystery}/timeline")
 
@@ -96,8 +71,7 @@ test "the last day becomes an ordinary one, even if it's today, and the new one 
 }
 
 test "the solution and the real evening stay sealed until the new close" {
-  with_week((ann, bo, mystery) => {
-    go_to_day(7)
+  with_mystery(on_day: 7, (ann, bo, mystery) => {
     expect extend(ann, mystery, 9).status() == 200
     path = mystery + each("/solution", "/solution/timeline")
     for number in 8..=9 {
@@ -113,8 +87,7 @@ test "the solution and the real evening stay sealed until the new close" {
 }
 
 test "a player who has won has still won" {
-  with_week((ann, bo, mystery) => {
-    go_to_day(1)
+  with_mystery(seed: seed, (ann, bo, mystery) => {
     (thief, cited) = ask_for_proof(bo, mystery, seed)
     go_to_day(4)
     expect accuse(bo, mystery, thief, cited).text_at("verdict") == "caught"
@@ -129,19 +102,18 @@ test "a player who has won has still won" {
 }
 
 test "a mystery can gain days before it opens, and more than once" {
-  with_week((ann, _, mystery) => {
+  with_mystery(on_day: 0, (ann, _, mystery) => {
     for (days, date) in [(9, 10), (9, 10), (14, 15)] {
       extended = extend(ann, mystery, days)
       expect extended.status() == 200 and extended.text_at("status") == "upcoming"
-      expect extended.text_at("opens_at") == opens_at
+      expect extended.text_at("opens_at") == "2027-02-01T18:00:00.000Z"
       expect extended.text_at("closes_at") == "2027-02-{date}T18:00:00.000Z"
     }
   })
 }
 
 test "a bad total is refused, and so is anyone but the director" {
-  with_week((ann, bo, mystery) => {
-    go_to_day(2)
+  with_mystery(on_day: 2, (ann, bo, mystery) => {
     for body in [
       `{}`,
       `{"days":1}`,
@@ -165,8 +137,7 @@ test "a bad total is refused, and so is anyone but the director" {
 }
 
 test "a mystery that has closed stays closed, and a repeated request is still harmless" {
-  with_week((ann, bo, mystery) => {
-    go_to_day(8)
+  with_mystery(on_day: 8, (ann, bo, mystery) => {
     expect refusal(extend(ann, mystery, 9)) == "409 closed"
     expect refusal(extend(ann, mystery, 6)) == "422 bad_days"
     repeated = extend(ann, mystery, 7)
@@ -177,9 +148,8 @@ test "a mystery that has closed stays closed, and a repeated request is still ha
 }
 
 test "an extension is accepted an hour before the close, and refused a second after it" {
-  with_week((ann, bo, mystery) => {
+  with_mystery(on_day: 7, (ann, bo, mystery) => {
     (offset, status, shown) = each((-1h, 200, "open"), (1s, 409, "closed"))
-    go_to_day(7)
     move_clock(day + offset)
     expect extend(ann, mystery, 9).status() == status
     move_clock(2h)
@@ -188,8 +158,7 @@ test "an extension is accepted an hour before the close, and refused a second af
 }
 
 test "when extensions and questions come at once, the longest stands, and the allowance holds" {
-  with_week((ann, bo, mystery) => {
-    go_to_day(7)
+  with_mystery(on_day: 7, (ann, bo, mystery) => {
     statuses = simulate(only: [], () => tasks.map_index(6, i => {
       reply = if i < 2 { extend(ann, mystery, 9 + i) } else { ask_fitz(bo, mystery, i) }
       reply.status()
@@ -204,7 +173,7 @@ test "when extensions and questions come at once, the longest stands, and the al
 }
 
 test "an extension doesn't bring back a mystery that's being deleted" {
-  with_week((ann, _, mystery) => {
+  with_mystery(on_day: 0, (ann, _, mystery) => {
     statuses = simulate(only: [], () => tasks.map_index(2, i => {
       reply = if i == 0 { extend(ann, mystery, 9) } else { ann.delete(mystery) }
       reply.status()
@@ -232,15 +201,16 @@ fn during_late_extension(director: TestClient, mystery: Str, request: Call) -> R
 }
 
 test "an extension that's still being saved at the close doesn't let the solution out" {
-  with_week((ann, bo, mystery) => {
+  with_mystery((ann, bo, mystery) => {
     path = mystery + each("/solution", "/solution/timeline")
     expect during_late_extension(ann, mystery, bo.new_request("GET", path, "")).status() == 409
   })
 }
 
 test "the briefing and the list say open while an extension is still being saved at the close" {
-  with_week((ann, bo, mystery) => {
-    (path, field) = each((mystery, "status"), (mystery.cut_last('/').0, "mysteries.0.status"))
+  with_mystery((ann, bo, mystery) => {
+    (path, field) =
+      each((Text(mystery), "status"), ("{club_of(mystery)}/mysteries", "mysteries.0.status"))
     told = during_late_extension(ann, mystery, bo.new_request("GET", path, ""))
     expect told.text_at(field) == "open"
   })
@@ -248,16 +218,15 @@ test "the briefing and the list say open while an extension is still being saved
 
 // It finds a new route by itself.
 fn readable_paths(mystery: Str) -> List<Text> {
-  ["", "clubs", club, "mysteries", id] =
-    mystery.split('/').list() else panic("it's a mystery's path")
   patterns = scenarios.served_routes().filter(((method, _)) => method.contains("GET"))
-  patterns.map(((_, pattern)) => pattern.replace(":club", club).replace(":id", id))
+  patterns.map(((_, pattern)) => {
+    pattern.replace("/clubs/:club/mysteries/:id", mystery).replace("/clubs/:club", club_of(mystery))
+  })
 }
 
 test "while a late extension is being saved, each route replies as it did before or will after" {
-  with_week((ann, bo, mystery) => {
+  with_mystery(on_day: 7, (ann, bo, mystery) => {
     path = each(readable_paths(mystery))
-    go_to_day(7)
     before = bo.get(path).body
     during = during_late_extension(ann, mystery, bo.new_request("GET", path, "")).body
     if during != before { expect during == bo.get(path).body }
@@ -265,8 +234,7 @@ test "while a late extension is being saved, each route replies as it did before
 }
 
 test "while a failing disk leaves an extension in doubt, no reply calls its mystery closed" {
-  with_week((ann, bo, mystery) => {
-    go_to_day(7)
+  with_mystery(on_day: 7, (ann, bo, mystery) => {
     scenarios.set_disk_fault(:error)
     expect extend(ann, mystery, 9).status() == 503
     go_to_day(8)
@@ -290,9 +258,8 @@ test "while a failing disk leaves an extension in doubt, no reply calls its myst
 }
 
 test "at the close, either the extension or the solution is refused" {
-  with_week((ann, bo, mystery) => {
+  with_mystery(on_day: 7, (ann, bo, mystery) => {
     path = mystery + each("/solution", "/solution/timeline")
-    go_to_day(7)
     (extended, peeked) = simulate(
       only: [],
       () => tasks.all(
@@ -310,9 +277,11 @@ test "at the close, either the extension or the solution is refused" {
 }
 
 test "at the close, either the extension is refused or nobody is told that the mystery is closed" {
-  with_week((ann, bo, mystery) => {
-    reads = [(mystery, "status"), (mystery.cut_last('/').0, "mysteries.0.status")]
-    go_to_day(7)
+  with_mystery(on_day: 7, (ann, bo, mystery) => {
+    reads: List<(Text, Text)> = [
+      (mystery, "status"),
+      ("{club_of(mystery)}/mysteries", "mysteries.0.status"),
+    ]
     (extended, told) = simulate(
       only: [],
       () => tasks.all(
@@ -330,9 +299,8 @@ test "at the close, either the extension is refused or nobody is told that the m
 }
 
 test "an open mystery, and one that's known to be closed, are read without waiting for the disk" {
-  with_week((ann, bo, closed) => {
-    club = closed.cut_text("/mysteries").0
-    go_to_day(8)
+  with_mystery(on_day: 8, (ann, bo, closed) => {
+    club = club_of(closed)
     open = stage_mystery(ann, club)
     expect bo.get(closed).text_at("status") == "closed"
 
@@ -349,8 +317,7 @@ test "an open mystery, and one that's known to be closed, are read without waiti
 }
 
 test "a closed mystery and its solution can be read while the disk is full" {
-  with_week((ann, bo, mystery) => {
-    go_to_day(7)
+  with_mystery(on_day: 7, (ann, bo, mystery) => {
     scenarios.set_disk_fault(:full)
     expect extend(ann, mystery, 9).status() == 507
     go_to_day(8)
@@ -359,8 +326,7 @@ test "a closed mystery and its solution can be read while the disk is full" {
 }
 
 test "whatever fails, an accepted extension is kept, and a mystery whose solution is out stays closed" {
-  with_week((ann, bo, mystery) => {
-    go_to_day(7)
+  with_mystery(on_day: 7, (ann, bo, mystery) => {
     (extended, peeked) = simulate(() => {
       reply = extend(ann, mystery, 9)
       move_clock(day + 12h)

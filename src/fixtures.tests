@@ -1,9 +1,10 @@
-// Settings and evenings that several modules' tests share.
+// Settings, mysteries and evenings that several modules' tests share.
 import json
 import random
 import ./clock_time { ClockTime }
 import ./evening { Evening, evening_minutes, Minute, Span, Spot }
 import ./model { Building }
+import ./mystery { Mystery }
 import ./setting { Draft, NewName, Person, Prop, Setting, SightLineDraft, WalkDraft }
 import ./theater { Room }
 
@@ -12,6 +13,12 @@ pub const playhouse_json: [u8] = embed "../samples/playhouse.json"
 pub fn playhouse_draft() -> Draft { json.parse(playhouse_json).at("setting").decode<Draft>() }
 
 pub fn playhouse() -> Setting { Setting(playhouse_draft()) }
+
+// The mystery that the server invents from this seed.
+pub fn mystery_from(seed: Int, setting: Setting = playhouse()) -> Mystery {
+  var rng = random.new(seed)
+  Mystery(edit rng, setting)
+}
 
 // Positions in the playhouse's lists.
 pub const olga = 0

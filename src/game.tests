@@ -1,13 +1,12 @@
 import random
 import ./evening { Minute }
-import ./fixtures { olga, playhouse }
+import ./fixtures { mystery_from, olga }
 
 const opening = Moment.from_seconds(1_800_000_000)
 
 fn three_day_game() -> Game {
-  var rng = random.new(1)
   schedule = Schedule { opens_at: opening, days: 3, questions_per_day: 3 }
-  Game("Test", schedule, Mystery(edit rng, playhouse()))
+  Game("Test", schedule, mystery_from(1))
 }
 
 fn question_at(from: Minute) -> Question { Question { speaker: olga, topic: :whereabouts, from } }

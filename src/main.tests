@@ -4,7 +4,7 @@ import server/request_search
 import server/scenarios
 import server/two_worlds
 import ./scenes {
-  accuse, ask, extend, found_club, playhouse_request, sign_up, stage_mystery, with_server,
+  accuse, ask, extend, found_club, playhouse_request, renaming, sign_up, stage_mystery, with_server,
 }
 
 with scenarios
@@ -14,24 +14,17 @@ fn set_up_customer(name: Str) -> Customer {
   (director, player, spare) = (sign_up(name), sign_up("{name}player"), sign_up("{name}spare"))
   club = found_club(director, ["{name}player", "{name}spare"], "{name} club")
   suspect = "{name} understudy"
-  staged = director.post("{club}/mysteries", playhouse_request().replace("Tybalt", suspect))
-  mystery = "{club}/mysteries/{staged.text_at("id")}"
-  _ = stage_mystery(
-    director,
-    club,
-    `"opens_at":"2027-12-01T09:00:00Z","days":2,"questions_per_day":3,`,
-  )
+  mystery = stage_mystery(director, club, renaming("Tybalt", suspect))
+  every_option = `"opens_at":"2027-12-01T09:00:00Z","days":2,"questions_per_day":3,`
+  _ = stage_mystery(director, club, playhouse_request(every_option))
   for person in [director, player] {
     expect ask(person, mystery, suspect, "whereabouts", "20:00").status() == 202
   }
 
   expect ask(player, mystery, suspect, "whereabouts", "20:30").status() == 202
-  short = director.post(
-    "{club}/mysteries",
-    playhouse_request(`"days":2,`).replace("the prop store", "{name} store"),
-  )
+  short = playhouse_request(`"days":2,`).replace("the prop store", "{name} store")
+  solution = "{stage_mystery(director, club, short)}/solution"
   scenarios.move_clock(scenarios.day * 2)
-  solution = "{club}/mysteries/{short.text_at("id")}/solution"
   expect director.get(solution).status() == 200
   expect sign_up("{name}gone").call("DELETE", "/me", `{"password":"break a leg tonight"}`).status()
     == 204

@@ -2,7 +2,10 @@ import tasks
 import server/scenarios { day, wait }
 import ./fixtures { any_valid_draft }
 import ./model { Building }
-import ./scenes { found_club, playhouse_request, sign_up, stage_mystery, with_server }
+import ./scenes {
+  found_club, playhouse_request, refusal, renaming, sign_up, stage_mystery, try_staging,
+  with_server,
+}
 import ./setting { NewName }
 
 with scenarios
@@ -17,7 +20,7 @@ test "players are told the crime and the map, and only the director stages or de
     expect told.json_at("rooms.0.sees") == `["the wings"]`
     expect told.int_at("rooms.0.minutes_to.the wardrobe") == 5
 
-    expect bo.post("{club}/mysteries", playhouse_request()).status() == 403
+    expect try_staging(bo, club, playhouse_request()).status() == 403
     expect bo.delete(mystery).status() == 403
     expect ann.delete(mystery).status() == 204 and bo.get(mystery).status() == 404
   })
@@ -45,7 +48,7 @@ test "next week's mystery can be staged ahead of time" {
     ann = sign_up("ann")
     club = found_club(ann, [])
     _ = stage_mystery(ann, club)
-    next = stage_mystery(ann, club, `"opens_at":"2027-03-08T09:00:00Z",`)
+    next = stage_mystery(ann, club, playhouse_request(`"opens_at":"2027-03-08T09:00:00Z",`))
     expect ann.get(next).text_at("status") == "upcoming"
     wait(day * 7)
     listed = ann.get("{club}/mysteries")
@@ -57,15 +60,15 @@ test "next week's mystery can be staged ahead of time" {
 test "a mystery that couldn't be played is refused, with the reason" {
   with_server(() => {
     ann = sign_up("ann")
-    path = "{found_club(ann, [])}/mysteries"
-    refused = ann.post(path, playhouse_request().replace("Tybalt", "Fitz"))
+    club = found_club(ann, [])
+    refused = try_staging(ann, club, renaming("Tybalt", "Fitz"))
     expect refused.status() == 422 and refused.text_at("message") == "The name Fitz is used twice."
     for fields in [`"opens_at":"2027-02-28T09:00:00Z",`, `"opens_at":"9999-12-31T09:00:00Z",`] {
-      expect ann.post(path, playhouse_request(fields)).text_at("error") == "bad_opening"
+      expect try_staging(ann, club, playhouse_request(fields)).text_at("error") == "bad_opening"
     }
 
     for fields in [`"days":1,`, `"questions_per_day":2,`] {
-      expect ann.post(path, playhouse_request(fields)).status() == 400
+      expect try_staging(ann, club, playhouse_request(fields)).status() == 400
     }
   })
 }
@@ -73,17 +76,17 @@ test "a mystery that couldn't be played is refused, with the reason" {
 test "no room may be called the corridors, though a name may come close" {
   with_server(() => {
     ann = sign_up("ann")
-    path = "{found_club(ann, [])}/mysteries"
+    club = found_club(ann, [])
     for name in ["The Corridors", "corridors", " CORRIDORS "] {
-      refused = ann.post(path, playhouse_request().replace("the foyer", name))
-      expect refused.status() == 422 and refused.text_at("error") == "bad_setting"
+      refused = try_staging(ann, club, renaming("the foyer", name))
+      expect refusal(refused) == "422 bad_setting"
     }
 
     for name in ["the east corridor", "the corridor", "the east corridors"] {
-      expect ann.post(path, playhouse_request().replace("the foyer", name)).status() == 201
+      expect try_staging(ann, club, renaming("the foyer", name)).status() == 201
     }
 
-    expect ann.post(path, playhouse_request().replace("the skull", "the corridors")).status() == 201
+    expect try_staging(ann, club, renaming("the skull", "the corridors")).status() == 201
   })
 }
 
@@ -102,7 +105,7 @@ test "a setting that fills the request is staged, however costly its names are t
 
     body =
       json.encode(NewMystery { title: "Echoes", setting: draft }).replace(`,"one_way":false`, "")
-    expect ann.post("{found_club(ann, [])}/mysteries", body).status() == 201
+    expect try_staging(ann, found_club(ann, []), body).status() == 201
   })
 }
 
@@ -111,11 +114,7 @@ test "a club may be deleted while a mystery is being staged in it" {
     ann = sign_up("ann")
     club = found_club(ann, [])
     statuses = simulate(only: [], () => tasks.map_index(2, i => {
-      reply = if i == 0 {
-        ann.post("{club}/mysteries", playhouse_request())
-      } else {
-        ann.delete(club)
-      }
+      reply = if i == 0 { try_staging(ann, club, playhouse_request()) } else { ann.delete(club) }
 
       reply.status()
     }))

@@ -1,24 +1,13 @@
-import random
 import tasks
-import server/scenarios { day, power_loss, start, TestClient, wait }
+import server/scenarios { day, power_loss, start, wait }
 import ./detective { find_lead, question_everyone }
-import ./scenes { found_club, named, sign_up, stage_mystery, with_server }
 import ./fixtures
-import ./mystery { Mystery }
+import ./scenes {
+  answers_heard, ask_fitz, club_of, found_club, named, notebook_of, sign_up, stage_mystery,
+  with_mystery, with_server,
+}
 
 with scenarios
-
-// Runs a scene with Ann, who directs, Bo, and the path of a mystery that has just opened.
-fn with_mystery(scene: fn(TestClient, TestClient, Str)) {
-  with_server(() => {
-    (ann, bo) = (sign_up("ann"), sign_up("bo"))
-    scene(ann, bo, stage_mystery(ann, found_club(ann, ["bo"])))
-  })
-}
-
-fn ask_fitz(player: TestClient, mystery: Str, minute: Int) -> scenarios.Reply {
-  scenes.ask(player, mystery, "Fitz", "whereabouts", "20:{minute.zero_pad(2)}")
-}
 
 test "an answer comes the next day, and is the same for a later player after a restart" {
   with_mystery((ann, bo, mystery) => {
@@ -48,8 +37,7 @@ const long_corridors = `{"title":"Corridors","questions_per_day":20,"setting":{`
 test "a character says that they were in the corridors only if they were in no room" {
   with_server(() => {
     ann = sign_up("ann")
-    club = found_club(ann, [])
-    mystery = "{club}/mysteries/{ann.post("{club}/mysteries", long_corridors).text_at("id")}"
+    mystery = stage_mystery(ann, found_club(ann, []), long_corridors)
     for minute in [0, 30] { expect ask_fitz(ann, mystery, minute).status() == 202 }
     for from in 60..120 by 5 {
       reply = scenes.ask(ann, mystery, "Fitz", "everyone", "{ClockTime(from)}")
@@ -57,10 +45,9 @@ test "a character says that they were in the corridors only if they were in no r
     }
 
     wait(day)
-    notebook = ann.get("{mystery}/notebook").body
-    expect not notebook.contains("note")
-    answers = json.decode<NotebookView>(notebook).questions
-      .map(question => question.statements else panic("it's due"))
+    expect not ann.get("{mystery}/notebook").body.contains("note")
+    answers = answers_heard(ann, mystery)
+    expect answers.size == 14
     in_rooms = answers[0] + answers[1]
     for at, answer in answers[2..] {
       from = 60 + at * 5
@@ -83,8 +70,7 @@ data CorridorLie { seed: Int, alibi: Question, rebuttal: Question }
 // Finds a thief who claims the corridors, and a witness whose first statement has them in a room.
 fn find_corridor_lie() -> CorridorLie {
   for seed in 0..100 {
-    var rng = random.new(seed)
-    invented = Mystery(edit rng, fixtures.playhouse())
+    invented = fixtures.mystery_from(seed)
     thief = invented.solution().thief
     for from in invented.window().first..=invented.window().last {
       alibi = Question { speaker: thief, topic: :everyone, from }
@@ -105,11 +91,7 @@ test "a corridor statement is cited by its id, and its verdict outlasts a restar
   CorridorLie { seed, alibi, rebuttal } = find_corridor_lie()
   names = fixtures.playhouse_draft().characters
   (thief, witness, from) = (names[alibi.speaker], names[rebuttal.speaker], ClockTime(alibi.from))
-  with_server(() => {
-    ann = sign_up("ann")
-    club = found_club(ann, [])
-    Random.below.answer_next(seed)
-    mystery = stage_mystery(ann, club)
+  with_mystery(seed: seed, (ann, _, mystery) => {
     expect scenes.ask(ann, mystery, thief, "everyone", "{from}").status() == 202
     expect scenes.ask(ann, mystery, witness, thief, "{from}").status() == 202
     scenarios.move_clock(day)
@@ -149,7 +131,7 @@ test "players who ask all at once get three questions each" {
 test "leaving the club and coming back gains no questions" {
   with_mystery((ann, bo, mystery) => {
     for minute in 0..3 { expect ask_fitz(bo, mystery, minute).status() == 202 }
-    players = "{mystery.cut_text("/mysteries").0}/players"
+    players = "{club_of(mystery)}/players"
     expect bo.delete("{players}/bo").status() == 204
     expect ann.post(players, named("bo")).status() == 204
     expect ask_fitz(bo, mystery, 3).text_at("error") == "out_of_questions"
@@ -170,9 +152,7 @@ test "whatever fails, an accepted question is kept, and a retry isn't counted tw
 }
 
 test "a player who compares the statements catches the thief" {
-  with_server(() => {
-    ann = sign_up("ann")
-    mystery = stage_mystery(ann, found_club(ann, []), `"questions_per_day":18,`)
+  with_mystery(`"questions_per_day":18,`, (ann, _, mystery) => {
     question_everyone([ann], mystery)
     detective.Lead { suspect, witness, statements } = find_lead(ann, mystery)
 
@@ -195,11 +175,7 @@ test "a player who compares the statements catches the thief" {
 }
 
 test "citing one statement twice costs nothing, and a repeat beside another changes nothing" {
-  with_server(() => {
-    ann = sign_up("ann")
-    club = found_club(ann, [])
-    Random.below.answer_next(1)
-    mystery = stage_mystery(ann, club)
+  with_mystery(seed: 1, (ann, _, mystery) => {
     (thief, cited) = scenes.ask_for_proof(ann, mystery, 1)
     scenarios.move_clock(day)
     repeats: List<List<Text>> = [["1.1"], ["1.1", "1.1"], ["1.1", "01.1"], List.filled(4, "1.1")]
@@ -239,7 +215,7 @@ test "the fullest notebook can be read" {
     extras = List.filled_by(15, number => number.zero_pad(2) + "👑".repeat(78))
     body = scenes.playhouse_request(`"days":14,"questions_per_day":20,`)
       .replace("Tybalt", extras.join(`","`))
-    mystery = "{club}/mysteries/{ann.post("{club}/mysteries", body).text_at("id")}"
+    mystery = stage_mystery(ann, club, body)
     for speaker in extras[..13] {
       for minute in 10..30 {
         expect scenes.ask(ann, mystery, speaker, "everyone", "20:{minute}").status() == 202
@@ -253,9 +229,7 @@ test "the fullest notebook can be read" {
 }
 
 test "the question that's saved is the one that the player typed" {
-  with_server(() => {
-    ann = sign_up("ann")
-    mystery = stage_mystery(ann, found_club(ann, []), `"questions_per_day":20,`)
+  with_mystery(`"questions_per_day":20,`, (ann, _, mystery) => {
     draft = fixtures.playhouse_draft()
     var meant = List<Text>()
     for speaker in draft.characters {
@@ -280,7 +254,7 @@ test "the question that's saved is the one that the player typed" {
       scenarios.move_clock(day)
     }
 
-    saved = json.decode<NotebookView>(ann.get("{mystery}/notebook").body).questions
+    saved = notebook_of(ann, mystery).questions
     expect saved.map(question => question.text) == meant
   })
 }
@@ -288,7 +262,7 @@ test "the question that's saved is the one that the player typed" {
 test "a question, two accusations and a removal at once leave just the moves that were accepted" {
   set_time_limit(120s)
   with_mystery((ann, bo, mystery) => {
-    players = "{mystery.cut_text("/mysteries").0}/players"
+    players = "{club_of(mystery)}/players"
     for minute in 0..2 { expect ask_fitz(bo, mystery, minute).status() == 202 }
     scenarios.move_clock(day)
     statuses = simulate(only: [], () => tasks.map_index(4, i => {

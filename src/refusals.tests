@@ -1,5 +1,5 @@
 import server/scenarios { anonymous }
-import ./scenes { found_club, sign_up, stage_mystery, with_server }
+import ./scenes { club_of, with_mystery, with_server }
 
 with scenarios
 
@@ -22,10 +22,8 @@ fn wrong_bodies() -> List<Text> {
 }
 
 test "whoever refuses a request, the reply has a code and a whole sentence" {
-  with_server(() => {
-    ann = sign_up("ann")
-    club = found_club(ann, [])
-    mystery = stage_mystery(ann, club)
+  with_mystery((ann, _, mystery) => {
+    club = club_of(mystery)
     paths: List<Text> = [
       "/join",
       "/login",

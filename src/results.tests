@@ -1,13 +1,14 @@
 import server/scenarios { day, wait }
 import ./detective { find_lead, Lead, question_everyone }
-import ./scenes { accuse, found_club, sign_up, stage_mystery, with_server }
+import ./scenes { accuse, found_club, playhouse_request, sign_up, stage_mystery, with_server }
 
 with scenarios
 
 test "a careful solver outranks a quick guesser, and the solution waits for the end" {
   with_server(() => {
     (ann, bo, cy) = (sign_up("ann"), sign_up("bo"), sign_up("cy"))
-    mystery = stage_mystery(ann, found_club(ann, ["bo", "cy"]), `"questions_per_day":18,`)
+    club = found_club(ann, ["bo", "cy"])
+    mystery = stage_mystery(ann, club, playhouse_request(`"questions_per_day":18,`))
     question_everyone([ann, bo, cy], mystery)
     Lead { suspect, witness, statements } = find_lead(bo, mystery)
     for (player, accused) in [(bo, witness), (bo, suspect), (cy, suspect)] {

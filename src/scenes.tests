@@ -1,11 +1,15 @@
 // Helpers for the tests that run the real server on a simulated network, disk and clock.
+//
+// Start a scene by `with_mystery` if it plays the sample, and otherwise by `with_server`.
 import json
-import random
-import server/scenarios { Reply, TestClient, anonymous, as_user }
+import time
+import server/scenarios { Reply, TestClient, anonymous, as_user, day, move_clock }
 import ./clock_time { ClockTime }
 import ./fixtures
 import ./main
-import ./mystery { Clue, Mystery, Solution }
+import ./mystery { Clue, Solution }
+import ./play { NotebookView }
+import ./views { StatementView }
 
 pub fn with_server(scene: fn()) { scenarios.run(main.main, scene) }
 
@@ -31,10 +35,58 @@ pub fn playhouse_request(fields: Str = "") -> Text {
   fixtures.playhouse_json.utf8_lossy().replace(`"title"`, fields + `"title"`)
 }
 
-// Returns the path of a new mystery.
-pub fn stage_mystery(director: TestClient, club: Str, fields: Str = "") -> Text {
-  id = director.post("{club}/mysteries", playhouse_request(fields)).text_at("id")
-  "{club}/mysteries/{id}"
+// The sample mystery's request, with one name changed throughout.
+pub fn renaming(name: Str, to: Str) -> Text {
+  playhouse_request().replace(json.quote(name), json.quote(to))
+}
+
+// Returns the path of a new mystery. With a seed, it's the one that `fixtures.mystery_from` gives.
+pub fn stage_mystery(
+  director: TestClient,
+  club: Str,
+  request: Text = playhouse_request(),
+  seed: Int? = none,
+) -> Text {
+  mystery_path(club, try_staging(director, club, request, seed))
+}
+
+// The same, for a test that needs the reply, which may be a refusal.
+pub fn try_staging(director: TestClient, club: Str, request: Str, seed: Int? = none) -> Reply {
+  if seed is some(chosen) { Random.below.answer_next(chosen) }
+  director.post("{club}/mysteries", request)
+}
+
+pub fn mystery_path(club: Str, staged: Reply) -> Text {
+  expect staged.status() == 201
+  "{club}/mysteries/{staged.text_at("id")}"
+}
+
+pub fn club_of(mystery: Str) -> Text { mystery.cut_text("/mysteries").0 }
+
+const opening = time.parse("2027-02-01T18:00:00Z") else panic("it's a time")
+
+// Runs a scene with Ann, who directs, Bo, and the path of a sample mystery that opens on 1
+// February. The scene starts as `on_day` begins, and day 0 is the one before the opening.
+pub fn with_mystery(
+  fields: Str = "",
+  seed: Int? = none,
+  on_day: Int = 1,
+  scene: fn(TestClient, TestClient, Str),
+) {
+  with_server(() => {
+    go_to_day(0)
+    (ann, bo) = (sign_up("ann"), sign_up("bo"))
+    request = playhouse_request("\"opens_at\":\"{opening}\",{fields}")
+    mystery = stage_mystery(ann, found_club(ann, ["bo"]), request, seed)
+    if on_day > 0 { go_to_day(on_day) }
+    scene(ann, bo, mystery)
+  })
+}
+
+// Sets the clock to 18:00 on this day of February, when that mystery's day of this number begins.
+pub fn go_to_day(number: Int) {
+  now = Moment.from_ms(Clock.now().ms())  // It only moves by whole milliseconds.
+  move_clock(opening + day * (number - 1) - now)
 }
 
 pub fn extend(director: TestClient, mystery: Str, days: Int) -> Reply {
@@ -46,20 +98,19 @@ pub fn ask(player: TestClient, mystery: Str, speaker: Str, about: Str, from: Str
   player.post("{mystery}/questions", body)
 }
 
+// Each minute makes a different question, for a test that doesn't care what's asked.
+pub fn ask_fitz(player: TestClient, mystery: Str, minute: Int) -> Reply {
+  ask(player, mystery, "Fitz", "whereabouts", "20:{minute.zero_pad(2)}")
+}
+
 pub fn accuse(player: TestClient, mystery: Str, suspect: Str, statements: List<Text>) -> Reply {
   body = json.object().put("suspect", suspect).put("statements", statements).finish()
   player.post("{mystery}/accusations", body)
 }
 
-// What the sample becomes, if it's staged after `Random.below.answer_next(seed)`.
-pub fn mystery_from(seed: Int) -> Mystery {
-  var rng = random.new(seed)
-  Mystery(edit rng, fixtures.playhouse())
-}
-
 // Asks the two questions that win the seed's mystery. Returns its thief, and the ids to cite.
 pub fn ask_for_proof(solver: TestClient, path: Str, seed: Int) -> (Text, List<Text>) {
-  mystery = mystery_from(seed)
+  mystery = fixtures.mystery_from(seed)
   Solution { thief, exposures, .. } = mystery.solution()
   names = mystery.setting.characters
   var cited = List<Text>()
@@ -71,3 +122,15 @@ pub fn ask_for_proof(solver: TestClient, path: Str, seed: Int) -> (Text, List<Te
 
   (Text(names[thief]), cited)
 }
+
+pub fn notebook_of(player: TestClient, mystery: Str) -> NotebookView {
+  json.decode<NotebookView>(player.get("{mystery}/notebook").body)
+}
+
+// The statements of each answer that has come, in the notebook's order.
+pub fn answers_heard(player: TestClient, mystery: Str) -> List<List<StatementView>> {
+  notebook_of(player, mystery).questions.filter_map(question => question.statements)
+}
+
+// A reply's status and error code, as in "409 closed".
+pub fn refusal(reply: Reply) -> Text { "{reply.status()} {reply.text_at("error")}" }

@@ -1,10 +1,11 @@
 // The proofs stop at the handlers, so this tries the whole server, and finds new routes by itself.
 import server/scenarios { day, move_clock, Reply, TestClient }
 import server/two_worlds
-import ./fixtures { olga, playhouse }
+import ./fixtures { mystery_from, olga, playhouse }
 import ./mystery { Mystery }
 import ./scenes {
-  accuse, ask, ask_for_proof, found_club, mystery_from, playhouse_request, sign_up, with_server,
+  accuse, ask, ask_for_proof, found_club, mystery_path, playhouse_request, sign_up, try_staging,
+  with_server,
 }
 import ./testimony { Question }
 
@@ -29,10 +30,8 @@ fn find_twin_seeds() -> (Int, Int) {
 
 // Stages the seed's mystery, and has the solver catch its thief on the second day.
 fn stage_and_solve(director: TestClient, solver: TestClient, club: Str, seed: Int) -> Reply {
-  Random.below.answer_next(seed)
-  staged = director.post("{club}/mysteries", playhouse_request(`"days":8,`))
-  path = "{club}/mysteries/{staged.text_at("id")}"
-
+  staged = try_staging(director, club, playhouse_request(`"days":8,`), seed)
+  path = mystery_path(club, staged)
   (thief, cited) = ask_for_proof(solver, path, seed)
   move_clock(day)
   expect accuse(solver, path, thief, cited).text_at("verdict") == "caught"
@@ -52,7 +51,7 @@ test "nobody else can tell who the thief is, even once a player has caught them"
       () => stage_and_solve(ann, cy, club, twin_seed),
     )
 
-    path = "{club}/mysteries/{staged.text_at("id")}"
+    path = mystery_path(club, staged)
     for (from, status) in [("21:58", 202), ("21:59", 202), ("21:59", 409)] {
       expect ask(bo, path, "Dame Olga", "whereabouts", from).status() == status
     }

@@ -4,20 +4,18 @@ import random { Rng }
 import unicode
 import server/scenarios { day, move_clock, Reply, TestClient }
 import ./fixtures { playhouse_draft }
-import ./scenes { accuse, ask, found_club, named, playhouse_request, sign_up, with_server }
+import ./scenes {
+  accuse, ask, found_club, mystery_path, named, playhouse_request, refusal, renaming, sign_up,
+  stage_mystery, try_staging, with_server,
+}
 import ./setting { Draft, Name, Setting }
 
 with scenarios
 
-// The sample's request, with one name changed throughout.
-fn renaming(name: Str, to: Str) -> Text {
-  playhouse_request().replace(json.quote(name), json.quote(to))
-}
-
 test "a repeated or forbidden name is refused, whatever its spaces and invisible characters" {
   with_server(() => {
     ann = sign_up("ann")
-    path = "{found_club(ann, [])}/mysteries"
+    club = found_club(ann, [])
     for (name, to) in [
       ("the skull", "the\u{a0}crown"),
       ("the skull", "The\u{202f}Crown"),
@@ -28,8 +26,8 @@ test "a repeated or forbidden name is refused, whatever its spaces and invisible
       ("Fitz", "Tybalt\u{200b}"),
       ("Fitz", "every\u{2060}one"),
     ] {
-      refused = ann.post(path, renaming(name, to))
-      expect refused.status() == 422 and refused.text_at("error") == "bad_setting"
+      refused = try_staging(ann, club, renaming(name, to))
+      expect refusal(refused) == "422 bad_setting"
     }
 
     // The last has a Cyrillic "a".
@@ -38,7 +36,7 @@ test "a repeated or forbidden name is refused, whatever its spaces and invisible
       ("the skull", "the crown jewels"),
       ("Fitz", "Tyb\u{430}lt"),
     ] {
-      expect ann.post(path, renaming(name, to)).status() == 201
+      expect try_staging(ann, club, renaming(name, to)).status() == 201
     }
   })
 }
@@ -46,13 +44,13 @@ test "a repeated or forbidden name is refused, whatever its spaces and invisible
 test "a name that was pasted with a no-break space can be typed, and is shown as it was pasted" {
   with_server(() => {
     (ann, pasted) = (sign_up("ann"), "Sir\u{a0}Fitz")
-    path = "{found_club(ann, [])}/mysteries"
+    club = found_club(ann, [])
     body = renaming("Fitz", pasted).replace(`"crown_room": "the `, `"crown_room": "the\u00a0`)
-    staged = ann.post(path, body)
+    staged = try_staging(ann, club, body)
     expect staged.status() == 201 and staged.text_at("characters.3") == pasted
     expect staged.text_at("crime.room") == "the prop store"
 
-    mystery = "{path}/{staged.text_at("id")}"
+    mystery = mystery_path(club, staged)
     expect ask(ann, mystery, "sir fitz", "whereabouts", "20:00").status() == 202
     for (name, code) in [(" Sir  Fitz ", "already_asked"), ("SirFitz", "unknown_character")] {
       expect ask(ann, mystery, name, "whereabouts", "20:00").text_at("error") == code
@@ -133,10 +131,7 @@ test "any spelling of a name means the same as any other, wherever it's sent" (s
 
   with_server(() => {
     ann = sign_up("ann")
-    path = "{found_club(ann, [])}/mysteries"
-    staged = ann.post(path, body)
-    expect staged.status() == 201
-    mystery = "{path}/{staged.text_at("id")}"
+    mystery = stage_mystery(ann, found_club(ann, []), body)
     sent = json.parse(body).at("setting").decode<Draft>()
     for (about, words) in [
       ("whereabouts", Text("where were you")),
@@ -174,7 +169,7 @@ fn send_as_names(director: TestClient, club: Str, text: Str) -> List<(Text, Repl
     ("setting.rooms[6]", "the foyer"),
     ("setting.props[1]", "the skull"),
   ] {
-    replies.push((field, director.post("{club}/mysteries", renaming(name, text))))
+    replies.push((field, try_staging(director, club, renaming(name, text))))
   }
 
   replies
@@ -201,7 +196,7 @@ test "a blank or broken name is refused with its field and the reason, and nothi
     expect ann.get("/clubs").int_at("clubs.size") == 1
     expect ann.get("{club}/mysteries").int_at("mysteries.size") == 0
     for name in ["Zo\u{eb}", "\u{639}\u{644}\u{6cc}\u{200c}\u{631}\u{636}\u{627}"] {
-      expect ann.post("{club}/mysteries", renaming("Fitz", name)).text_at("characters.3") == name
+      expect try_staging(ann, club, renaming("Fitz", name)).text_at("characters.3") == name
     }
   })
 }
@@ -233,12 +228,12 @@ test "a new name is accepted just when it has something to see and no control ch
 test "every mention of a room is checked in that way too, before anything gets 422" {
   with_server(() => {
     ann = sign_up("ann")
-    path = "{found_club(ann, [])}/mysteries"
+    club = found_club(ann, [])
     unplayable = renaming("Tybalt", "Fitz")
     parts = unplayable.split_text(`: "the `).map(part => Text(part))
     for at in 1..parts.size {
       body = parts[..at].join(`: "the `) + `: "the\t` + parts[at..].join(`: "the `)
-      expect ann.post(path, body).status() == 400
+      expect try_staging(ann, club, body).status() == 400
     }
   })
 }

@@ -1,10 +1,8 @@
 // These tests break each rule in `State.rules` on purpose. The routes never do, so nothing else
 // would notice if a rule were weakened.
-import random
 import server/members
 import ./evening { Minute }
-import ./fixtures { playhouse }
-import ./mystery { Mystery }
+import ./fixtures { mystery_from }
 import ./schedule { Schedule }
 import ./setting { Person }
 import ./testimony { Question }
@@ -34,8 +32,7 @@ const week = Schedule { opens_at: Moment.epoch(), days: 7, questions_per_day: 3 
 const nine_days = Schedule { ..week, days: 9 }
 
 fn sample_game(seed: Int = 0, schedule: Schedule = week, title: Str = "Test") -> Game {
-  var rng = random.new(seed)
-  Game(title, schedule, Mystery(edit rng, playhouse()))
+  Game(title, schedule, mystery_from(seed))
 }
 
 fn put_game(edit state: State, id: Str, seed: Int = 1) {

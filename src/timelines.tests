@@ -1,12 +1,12 @@
 import random
 import server/scenarios { day, move_clock, TestClient }
 import ./saved_club { cressidas_theft, log_in, room_called_corridors, with_saved_club }
-import ./scenes { accuse, ask, found_club, sign_up, with_server }
+import ./scenes {
+  accuse, answers_heard, ask, found_club, refusal, sign_up, stage_mystery, with_server,
+}
 import ./setting { Draft, NewName, SightLineDraft, WalkDraft }
 import ./testimony { Question }
 import ./timeline_model { Drawing, DrawnRow, DrawnStretch, Sketchbook }
-import ./play { NotebookView }
-import ./views { StatementView }
 import ./mystery { Mystery, Solution }
 import ./fixtures
 
@@ -155,10 +155,10 @@ fn expect_refusals(member: TestClient, path: Str) {
   }
 
   backward = member.get("{path}?from=20:10&to=20:09")
-  expect backward.status() == 422 and backward.text_at("error") == "bad_span"
+  expect refusal(backward) == "422 bad_span"
   for about in ["everyone", "whereabouts", "the%20crown", "the%20corridors", "", "x".repeat(81)] {
     unknown = member.get("{path}?about={about}")
-    expect unknown.status() == 422 and unknown.text_at("error") == "unknown_topic"
+    expect refusal(unknown) == "422 unknown_topic"
   }
 
   outsider = sign_up("dee")
@@ -182,7 +182,7 @@ test "the real evening is sealed exactly as the solution is, even for a winner a
     for member in members {
       for query in ["", "?about=Cressida", "?about=everyone"] {
         sealed = member.get("{real}{query}")
-        expect sealed.status() == 409 and sealed.text_at("error") == "not_closed_yet"
+        expect refusal(sealed) == "409 not_closed_yet"
         expect sealed.body == member.get("{cressidas_theft}/solution").body
       }
     }
@@ -242,14 +242,10 @@ test "a room that was saved as the corridors has a row like any other" {
   })
 }
 
-// Stages the draft with the most days and questions, and returns its path and its secret.
-fn stage(director: TestClient, draft: Draft, seed: Int) -> (Text, Mystery) {
-  mysteries = "{found_club(director, [])}/mysteries"
-  body = json.object().put("title", "Test").put("days", 14).put("questions_per_day", 20)
-  Random.below.answer_next(seed)
-  id = director.post(mysteries, body.put("setting", draft).finish()).text_at("id")
-  var rng = random.new(seed)
-  ("{mysteries}/{id}", Mystery(edit rng, Setting(draft)))
+// A request to stage the draft with the most days and questions.
+fn longest_request(draft: Draft) -> Text {
+  request = json.object().put("title", "Test").put("days", 14).put("questions_per_day", 20)
+  request.put("setting", draft).finish()
 }
 
 // Spends a day's questions near the theft, where accounts disagree, with many of them to the thief.
@@ -269,11 +265,6 @@ fn ask_around(edit rng: random.Rng, player: TestClient, path: Str, secret: Myste
       ask(player, path, characters[speaker], topics[rng.below(topics.size)], "{ClockTime(from)}")
     expect asked.status() == 202 or asked.text_at("error") == "already_asked"
   }
-}
-
-fn statements_heard(player: TestClient, path: Str) -> List<StatementView> {
-  json.decode<NotebookView>(player.get("{path}/notebook").body).questions
-    .flat_map(question => question.statements else [])
 }
 
 // Tries the whole cast, and then some rows of each kind over any minutes.
@@ -308,14 +299,15 @@ test "any notebook's timeline, and any real evening's, is the one that the model
 
   with_server(() => {
     ann = sign_up("ann")
-    (path, secret) = stage(ann, draft, seed)
+    path = stage_mystery(ann, found_club(ann, []), longest_request(draft), seed)
+    secret = fixtures.mystery_from(seed, Setting(draft))
     for _ in 0..rng.between(1, 2) {
       ask_around(edit rng, ann, path, secret)
       move_clock(day)
     }
 
     ask_around(edit rng, ann, path, secret)  // These have no answers yet.
-    model = Sketchbook.of_statements(draft, statements_heard(ann, path))
+    model = Sketchbook.of_statements(draft, answers_heard(ann, path).join([]))
     expect_as_modeled(edit rng, ann, "{path}/timeline", draft, model)
 
     move_clock(day * 13)
@@ -364,7 +356,8 @@ test "the fullest notebook's timeline can be read" {
   set_time_limit(120s)
   with_server(() => {
     (ann, draft) = (sign_up("ann"), wordiest_draft())
-    (path, secret) = stage(ann, draft, 1)
+    path = stage_mystery(ann, found_club(ann, []), longest_request(draft), seed: 1)
+    secret = fixtures.mystery_from(1, Setting(draft))
     for daily in most_denied(secret).chunks(20) {
       for Question { speaker, from, .. } in daily {
         expect ask(ann, path, draft.characters[speaker], "everyone", "{ClockTime(from)}").status()

@@ -2,9 +2,8 @@
 import json
 import server/scenarios { anonymous, as_user, day, move_clock, power_loss, start }
 import ./main
-import ./play { NotebookView }
 import ./saved_club { cressidas_theft, log_in, room_called_corridors, with_saved_club }
-import ./scenes { accuse, ask, extend }
+import ./scenes { accuse, answers_heard, ask, extend, notebook_of }
 
 with scenarios
 
@@ -21,8 +20,7 @@ test "an old notebook keeps its ids and verdicts, and gains the new evidence" {
 
     // The old server sent these same lines, except for the denials and the last.
     denial = " I saw nobody carrying the rapier."
-    notebook = json.decode<NotebookView>(ann.get("{mystery}/notebook").body)
-    heard = notebook.questions.flat_map(question => question.statements else panic("it's due"))
+    heard = answers_heard(ann, mystery).join([])
     expect heard.map(said => "{said.id else panic("it can be cited")} {said.text}") == [
       "1.1 I was on the stage from 19:59 to 20:08, carrying the rapier.",
       "2.1 I was in the wings from 20:02 to 20:05, carrying the skull." + denial,
@@ -41,7 +39,7 @@ test "an old notebook keeps its ids and verdicts, and gains the new evidence" {
       == ["Cressida", "Barnaby", "Barnaby", "Barnaby", "Barnaby", "Dame Olga", "Dame Olga", "Fitz"]
 
     // The first cited 1.1 and 2.1, which now win.
-    expect notebook.accusations.map(made => "{made.verdict}: {made.text}") == [
+    expect notebook_of(ann, mystery).accusations.map(made => "{made.verdict}: {made.text}") == [
       "alibi_stands: Nothing that you cite contradicts a cited statement by Cressida.",
       "wrong_suspect: Dame Olga, in the fly gallery, would have seen Cressida on the stage. "
         + "Someone is lying, but it isn't Dame Olga.",
@@ -186,8 +184,7 @@ test "a saved thief still goes from one prop to another, and a lost accusation s
     expect ask(cy, olgas_theft, "Dame Olga", "whereabouts", "19:34").status() == 202
     move_clock(day)
     for player in [bo, cy] {
-      notebook = json.decode<NotebookView>(player.get("{olgas_theft}/notebook").body)
-      expect (notebook.questions[0].statements else panic("it's due")).map(said => said.text) == [
+      expect answers_heard(player, olgas_theft)[0].map(said => said.text) == [
         "I was in the wardrobe from 19:34 to 19:49, carrying the prompt book.",
         "I was in the foyer from 19:57 to 20:03, carrying the rapier.",
       ]
