@@ -1,6 +1,7 @@
 // Helpers for the tests that run the real server on a simulated network, disk and clock.
 //
-// Start a scene by `with_mystery` if it plays the sample, and otherwise by `with_server`.
+// Start a scene by `with_server` for an empty server, by `with_mystery` for one where the sample is
+// ready to play, or by `old_stores.with_old_store` for data that an earlier release saved.
 import json
 import time
 import server/scenarios { Reply, TestClient, anonymous, as_user, day, move_clock }
@@ -13,9 +14,13 @@ import ./views { StatementView }
 
 pub fn with_server(scene: fn()) { scenarios.run(main.main, scene) }
 
-pub fn sign_up(name: Str) -> TestClient {
+pub fn sign_up(name: Str) -> TestClient { start_session("/join", name) }
+
+pub fn log_in(name: Str) -> TestClient { start_session("/login", name) }
+
+fn start_session(path: Str, name: Str) -> TestClient {
   as_user(name)
-    .with_login(anonymous().post("/join", "name={name}&password=break+a+leg+tonight", :form))
+    .with_login(anonymous().post(path, "name={name}&password=break+a+leg+tonight", :form))
 }
 
 pub fn named(name: Str) -> Text { json.object().put("name", name).finish() }

@@ -1,8 +1,8 @@
 import random
 import server/scenarios { day, move_clock, TestClient }
-import ./saved_club { cressidas_theft, log_in, room_called_corridors, with_saved_club }
+import ./old_stores { before_timelines, cressidas_theft, room_called_corridors, with_old_store }
 import ./scenes {
-  accuse, answers_heard, ask, found_club, refusal, sign_up, stage_mystery, with_server,
+  accuse, answers_heard, ask, found_club, log_in, refusal, sign_up, stage_mystery, with_server,
 }
 import ./setting { Draft, NewName, SightLineDraft, WalkDraft }
 import ./testimony { Question }
@@ -17,7 +17,7 @@ const real = cressidas_theft + "/solution/timeline"
 
 // Runs a scene on the second day, with Bo, whose notebook is the one in timeline.tests.
 fn with_notebook(scene: fn(TestClient)) {
-  with_saved_club(() => {
+  with_old_store(before_timelines, () => {
     move_clock(1h)
     bo = log_in("bo")
     expect ask(bo, cressidas_theft, "Cressida", "whereabouts", "20:00").status() == 202
@@ -126,7 +126,7 @@ test "an answer reaches the timeline when its day ends" {
 }
 
 test "a timeline is empty before the mystery opens" {
-  with_saved_club(() => expect_empty_timeline(log_in("bo")))
+  with_old_store(before_timelines, () => expect_empty_timeline(log_in("bo")))
 }
 
 test "a member who has asked nothing has an empty timeline, and reading it isn't a move" {
@@ -168,7 +168,7 @@ fn expect_refusals(member: TestClient, path: Str) {
 }
 
 test "a timeline is refused for a bad time, span or name, and to an outsider" {
-  with_saved_club(() => {
+  with_old_store(before_timelines, () => {
     move_clock(each(day, day * 8))
     expect_refusals(log_in("bo"), mine)
   })
@@ -223,14 +223,14 @@ test "the real evening places everyone in every minute, and cites nothing" {
 }
 
 test "the real evening is refused for a bad time, span or name, and to an outsider" {
-  with_saved_club(() => {
+  with_old_store(before_timelines, () => {
     move_clock(day * 8)
     expect_refusals(log_in("bo"), real)
   })
 }
 
 test "a room that was saved as the corridors has a row like any other" {
-  with_saved_club(() => {
+  with_old_store(before_timelines, () => {
     move_clock(day * 8)
     (bo, query) = (log_in("bo"), "timeline?about=The%20Corridors")
     expect rows(bo, "{room_called_corridors}/{query}") is [row] and row.name == "the corridors"

@@ -1,26 +1,21 @@
 // Starts the server on stores that earlier releases wrote.
 import json
-import server/scenarios { anonymous, as_user, day, move_clock, power_loss, start }
-import ./main
-import ./saved_club { cressidas_theft, log_in, room_called_corridors, with_saved_club }
-import ./scenes { accuse, answers_heard, ask, extend, notebook_of }
+import server/scenarios { day, move_clock, power_loss, start }
+import ./old_stores { before_denials, before_name_rules, before_timelines, with_old_store }
+import ./old_stores { anns_game, blank_club, cressidas_theft, olgas_theft, room_called_corridors }
+import ./old_stores { odd_cast, odd_names, odd_props }
+import ./scenes { accuse, answers_heard, ask, extend, log_in, notebook_of }
 
 with scenarios
 
-// From before denials and corridor statements were added. Cressida is the thief of its one mystery,
-// in which Ann has played for three days.
-const old_store: [u8] = embed "golden/before_denials.store"
-const mystery = "/clubs/0668a13e0934b02cb031cac548cdff98/mysteries/0668a13e0953f0273c0a363c33ec1904"
-
 test "an old notebook keeps its ids and verdicts, and gains the new evidence" {
-  scenarios.run(main.main, files: [("data/state.1", old_store)], () => {
+  with_old_store(before_denials, () => {
     move_clock(day * 3 + 1h)
-    login = anonymous().post("/login", "name=ann&password=break+a+leg+tonight", :form)
-    ann = as_user("ann").with_login(login)
+    ann = log_in("ann")
 
     // The old server sent these same lines, except for the denials and the last.
     denial = " I saw nobody carrying the rapier."
-    heard = answers_heard(ann, mystery).join([])
+    heard = answers_heard(ann, anns_game).join([])
     expect heard.map(said => "{said.id else panic("it can be cited")} {said.text}") == [
       "1.1 I was on the stage from 19:59 to 20:08, carrying the rapier.",
       "2.1 I was in the wings from 20:02 to 20:05, carrying the skull." + denial,
@@ -39,25 +34,25 @@ test "an old notebook keeps its ids and verdicts, and gains the new evidence" {
       == ["Cressida", "Barnaby", "Barnaby", "Barnaby", "Barnaby", "Dame Olga", "Dame Olga", "Fitz"]
 
     // The first cited 1.1 and 2.1, which now win.
-    expect notebook_of(ann, mystery).accusations.map(made => "{made.verdict}: {made.text}") == [
+    expect notebook_of(ann, anns_game).accusations.map(made => "{made.verdict}: {made.text}") == [
       "alibi_stands: Nothing that you cite contradicts a cited statement by Cressida.",
       "wrong_suspect: Dame Olga, in the fly gallery, would have seen Cressida on the stage. "
         + "Someone is lying, but it isn't Dame Olga.",
     ]
 
-    won = accuse(ann, mystery, "Cressida", ["1.1", "2.1"])
+    won = accuse(ann, anns_game, "Cressida", ["1.1", "2.1"])
     expect won.text_at("verdict") == "caught"
 
     power_loss()
     start([])
-    expect ann.get("{mystery}/notebook").text_at("accusations.2.text") == won.text_at("text")
-    expect ann.get("{mystery}/standings").json_at("standings")
+    expect ann.get("{anns_game}/notebook").text_at("accusations.2.text") == won.text_at("text")
+    expect ann.get("{anns_game}/standings").json_at("standings")
       == `[{"player":"ann","solved_on_day":4,"failed_accusations":2,"questions":4}]`
   })
 }
 
 test "a mystery that was saved with a room called the corridors still plays" {
-  with_saved_club(() => {
+  with_old_store(before_timelines, () => {
     move_clock(1h)
     (bo, path) = (log_in("bo"), room_called_corridors)
     expect bo.get(path).text_at("rooms.6.name") == "the corridors"
@@ -71,25 +66,25 @@ test "a mystery that was saved with a room called the corridors still plays" {
 }
 
 test "an old mystery can be given more days, and its notebook stays as it was" {
-  scenarios.run(main.main, files: [("data/state.1", old_store)], () => {
+  with_old_store(before_denials, () => {
     move_clock(day * 5 + 1h)
     ann = log_in("ann")
-    notebook = ann.get("{mystery}/notebook")
+    notebook = ann.get("{anns_game}/notebook")
     expect notebook.int_at("questions.size") == 4 and notebook.int_at("accusations.size") == 2
 
-    extended = extend(ann, mystery, 8)
+    extended = extend(ann, anns_game, 8)
     expect extended.int_at("day") == 6 and extended.int_at("days") == 8
     expect extended.text_at("closes_at") == extended.text_at("opens_at").replace("03-01", "03-09")
 
     power_loss()
     start([])
-    expect ann.get(mystery).body == extended.body
-    expect ann.get("{mystery}/notebook").body == notebook.body
+    expect ann.get(anns_game).body == extended.body
+    expect ann.get("{anns_game}/notebook").body == notebook.body
   })
 }
 
 test "when an old mystery is given more days, the club's others keep their own" {
-  with_saved_club(() => {
+  with_old_store(before_timelines, () => {
     move_clock(day * 5 + 1h)
     ann = log_in("ann")
     other = ann.get(room_called_corridors)
@@ -98,38 +93,9 @@ test "when an old mystery is given more days, the club's others keep their own" 
   })
 }
 
-// From when a name could be blank, broken or just like another. Ann directs its club, Bo and Cy
-// play, and both of its mysteries are on their second day.
-const lax_store: [u8] = embed "golden/before_name_rules.store"
-const blank_club = "/clubs/0668a13e096f4809c3f93988436f2229"
-const olgas_theft = blank_club + "/mysteries/0668a13e09c92073ac600f638f4c7d7d"
-const odd_names = blank_club + "/mysteries/0668a13e09e478bc02a5ab9b695c5894"
-
-const odd_cast: List<Text> = [
-  "Dame Olga",
-  "Dame\u{a0}Olga",
-  "\u{200b}",
-  "Fi\ntz",
-  "every\u{2060}one",
-]
-
-const odd_props: List<Text> = [
-  "the\u{a0}crown",
-  "Dame  Olga",
-  "the\u{a0}foyer",
-  "the skull",
-  "the\u{a0}skull",
-]
-
-fn with_lax_store(scene: fn()) {
-  scenarios.run(main.main, files: [("data/state.1", lax_store)], () => {
-    move_clock(day + 1h)
-    scene()
-  })
-}
-
 test "names that were saved blank, broken or alike are shown as they were" {
-  with_lax_store(() => {
+  with_old_store(before_name_rules, () => {
+    move_clock(day + 1h)
     ann = log_in("ann")
     expect ann.get(blank_club).text_at("name") == "   "
     expect extend(ann, odd_names, 8).status() == 200
@@ -144,7 +110,8 @@ test "names that were saved blank, broken or alike are shown as they were" {
 }
 
 test "each character with such a name can be asked, asked about and accused by it" {
-  with_lax_store(() => {
+  with_old_store(before_name_rules, () => {
+    move_clock(day + 1h)
     bo = log_in("bo")
     for at, name in odd_cast {
       other = odd_cast[(at + 1) % odd_cast.size]
@@ -163,8 +130,8 @@ test "each character with such a name can be asked, asked about and accused by i
 }
 
 test "both timelines tell apart the characters, props and rooms whose saved names are alike" {
-  with_lax_store(() => {
-    move_clock(day * 6)
+  with_old_store(before_name_rules, () => {
+    move_clock(day * 7 + 1h)
     bo = log_in("bo")
     for path in ["{odd_names}/timeline", "{odd_names}/solution/timeline"] {
       for name in odd_cast + odd_props + ["the foyer"] {
@@ -179,7 +146,8 @@ test "both timelines tell apart the characters, props and rooms whose saved name
 }
 
 test "a saved thief still goes from one prop to another, and a lost accusation stays lost" {
-  with_lax_store(() => {
+  with_old_store(before_name_rules, () => {
+    move_clock(day + 1h)
     (bo, cy) = (log_in("bo"), log_in("cy"))
     expect ask(cy, olgas_theft, "Dame Olga", "whereabouts", "19:34").status() == 202
     move_clock(day)
