@@ -24,6 +24,25 @@ test "a player sees a club from when they're added until they leave" {
   })
 }
 
+test "a player's clubs are listed 50 at a time" {
+  count = each(50, 51)
+  with_server(() => {
+    bo = sign_up("bo")
+    directors = List.filled_by(6, number => sign_up("director{number}"))  // Each may direct 10.
+    clubs = List.filled_by(count, at => found_club(directors[at / 10], ["bo"]))
+
+    var pages: List<ClubPage> = [json.decode<ClubPage>(bo.get("/clubs").body)]
+    if pages[0].next is some(next) {
+      pages.push(json.decode<ClubPage>(bo.get("/clubs?from={next.percent_encode()}").body))
+    }
+
+    sizes = pages.map(page => (page.clubs.size, page.next is not none))
+    expect if count == 50 { sizes is [(50, false)] } else { sizes is [(50, true), (1, false)] }
+    listed = pages.flat_map(page => page.clubs).map(club => "/clubs/{club.id}")
+    expect listed.sorted() == clubs.sorted()
+  })
+}
+
 test "only the director runs a club" {
   with_server(() => {
     (ann, bo, cy) = (sign_up("ann"), sign_up("bo"), sign_up("cy"))

@@ -26,6 +26,21 @@ test "players are told the crime and the map, and only the director stages or de
   })
 }
 
+test "the crown is on a platform, and in any other room, going by the name's last word" {
+  (room, preposition) = each(
+    ("the Balcony", "on"),
+    ("the back stairs", "on"),
+    ("the stage door", "in"),
+    ("the\u{a0}roof", "in"),
+  )
+
+  with_server(() => {
+    ann = sign_up("ann")
+    mystery = stage_mystery(ann, found_club(ann, []), renaming("the prop store", room))
+    expect ann.get(mystery).text_at("crime.text").ends_with(" {preposition} {room}.")
+  })
+}
+
 test "the map in a briefing is the one that the director described" (seed: Int) {
   var rng = random.new(seed)
   draft = any_valid_draft(edit rng)
@@ -69,6 +84,59 @@ test "a mystery that couldn't be played is refused, with the reason" {
 
     for fields in [`"days":1,`, `"questions_per_day":2,`] {
       expect try_staging(ann, club, playhouse_request(fields)).status() == 400
+    }
+  })
+}
+
+fn opening_in(notice: Duration) -> Text {
+  playhouse_request("\"opens_at\":\"{Clock.now() + notice}\",")
+}
+
+test "a mystery opens within a year, and a bad setting is refused before a bad opening" {
+  with_server(() => {
+    ann = sign_up("ann")
+    club = found_club(ann, [])
+    too_late = opening_in(day * 367)
+    staged = try_staging(ann, club, opening_in(day * 365))
+    expect staged.status() == 201 and staged.text_at("status") == "upcoming"
+    expect refusal(try_staging(ann, club, too_late)) == "422 bad_opening"
+    expect refusal(try_staging(ann, club, too_late.replace("the skull", "Fitz")))
+      == "422 bad_setting"
+  })
+}
+
+// The sample's request, with one of its lists of names cut short or filled out to this size.
+fn resizing(list: Str, size: Size) -> Text {
+  names = json.parse(playhouse_request()).at("setting").at(list).decode<List<Text>>()
+  resized = List.filled_by(size, at => if at < names.size { names[at] } else { "extra {at}" })
+  playhouse_request().replace(names.join(`", "`), resized.join(`", "`))
+}
+
+test "by default, a day's questions are half the cast, and at least three" {
+  (cast, allowance) = each((3, 3), (7, 4), (19, 10), (20, 10))
+  with_server(() => {
+    ann = sign_up("ann")
+    staged = try_staging(ann, found_club(ann, []), resizing("characters", cast))
+    expect staged.int_at("characters.size") == cast
+    expect staged.int_at("questions_per_day") == allowance
+  })
+}
+
+test "a setting has 3 to 20 characters, 3 to 24 rooms and at most 40 props" {
+  with_server(() => {
+    ann = sign_up("ann")
+    club = found_club(ann, [])
+    expect try_staging(ann, club, resizing("props", 40)).status() == 201
+    for (list, size, limits) in [
+      ("characters", 2, "3 to 20"),
+      ("characters", 21, "3 to 20"),
+      ("rooms", 2, "3 to 24"),
+      ("rooms", 25, "3 to 24"),
+      ("props", 41, "at most 40"),
+    ] {
+      refused = try_staging(ann, club, resizing(list, size))
+      expect refused.status() == 400
+      expect refused.text_at("message") == "setting.{list}: must have {limits} items"
     }
   })
 }

@@ -3,7 +3,7 @@ import server/scenarios { day, power_loss, start, wait }
 import ./detective { find_lead, question_everyone }
 import ./fixtures
 import ./scenes {
-  answers_heard, ask_fitz, club_of, found_club, named, notebook_of, sign_up, stage_mystery,
+  answers_heard, ask_fitz, club_of, found_club, named, notebook_of, refusal, sign_up, stage_mystery,
   with_mystery, with_server,
 }
 
@@ -115,6 +115,19 @@ test "a question that makes no sense, or was asked before, costs nothing" {
       == "unknown_topic"
     expect scenes.ask(bo, mystery, "Fitz", "everyone", "23:00").status() == 400
     expect bo.get("{mystery}/notebook").int_at("questions_left_today") == 2
+  })
+}
+
+test "even after the close, an unknown speaker is refused first, and then an unknown topic" {
+  with_mystery(on_day: 8, (_, bo, mystery) => {
+    for (speaker, about, expected) in [
+      ("Puck", "the weather", "422 unknown_character"),
+      ("the skull", "everyone", "422 unknown_character"),
+      ("Fitz", "the foyer", "422 unknown_topic"),
+      ("Fitz", "the skull", "409 closed"),
+    ] {
+      expect refusal(scenes.ask(bo, mystery, speaker, about, "20:00")) == expected
+    }
   })
 }
 

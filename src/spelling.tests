@@ -201,6 +201,22 @@ test "a blank or broken name is refused with its field and the reason, and nothi
   })
 }
 
+test "a name has up to 80 characters, and a title or a club's name 120, whatever their bytes" {
+  size = each(80, 81, 120, 121)
+  with_server(() => {
+    ann = sign_up("ann")
+    for (field, reply) in send_as_names(ann, found_club(ann, []), "\u{e9}".repeat(size)) {
+      limit = if field is "name" | "title" { 120 } else { 80 }
+      if size <= limit {
+        expect reply.status() == 201
+      } else {
+        expect reply.status() == 400
+        expect reply.text_at("message") == "{field}: must have 1 to {limit} characters"
+      }
+    }
+  })
+}
+
 const controls = "\u{0}\t\n\u{b}\r\u{1b}\u{1f}\u{7f}\u{85}\u{9f}\u{2028}\u{2029}"
 const visibles = "x7?\u{eb}\u{639}\u{4e2d}\u{1f451}"
 

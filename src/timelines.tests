@@ -154,8 +154,10 @@ fn expect_refusals(member: TestClient, path: Str) {
     expect member.get("{path}?{query}").status() == 400
   }
 
-  backward = member.get("{path}?from=20:10&to=20:09")
-  expect refusal(backward) == "422 bad_span"
+  for query in ["from=20:10&to=20:09", "about=Puck&from=20:10&to=20:09"] {
+    expect refusal(member.get("{path}?{query}")) == "422 bad_span"
+  }
+
   for about in ["everyone", "whereabouts", "the%20crown", "the%20corridors", "", "x".repeat(81)] {
     unknown = member.get("{path}?about={about}")
     expect refusal(unknown) == "422 unknown_topic"

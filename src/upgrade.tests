@@ -145,6 +145,27 @@ test "both timelines tell apart the characters, props and rooms whose saved name
   })
 }
 
+test "a spelling that matches no saved name exactly finds the first that it could mean" {
+  with_old_store(before_name_rules, () => {
+    move_clock(day + 1h)
+    bo = log_in("bo")
+    expect ask(bo, odd_names, "Dame Olga", "every\u{200b}one", "20:00").text_at("text")
+      == "Dame Olga, who could you see from 20:00 to 20:04?"
+
+    move_clock(day * 6)
+    for path in ["{odd_names}/timeline", "{odd_names}/solution/timeline"] {
+      for (typed, found) in [
+        ("Dame   Olga", "Dame Olga"),
+        ("the  skull", "the skull"),
+        ("the  foyer", "the\u{a0}foyer"),  // It's a prop, and those come before the rooms.
+        ("every\u{200b}one", "every\u{2060}one"),
+      ] {
+        expect bo.get("{path}?about={typed.percent_encode()}").text_at("rows.0.name") == found
+      }
+    }
+  })
+}
+
 test "a saved thief still goes from one prop to another, and a lost accusation stays lost" {
   with_old_store(before_name_rules, () => {
     move_clock(day + 1h)
