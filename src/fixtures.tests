@@ -70,7 +70,7 @@ fn any_names(edit rng: random.Rng, kind: Str, least: Int, most: Int) -> List<New
   List.filled_by(count, number => NewName("{kind} {number}"))
 }
 
-fn any_spelling(edit rng: random.Rng, name: NewName) -> NewName {
+fn in_either_case(edit rng: random.Rng, name: NewName) -> NewName {
   if rng.chance(0.1) { NewName(name.upper_ascii()) } else { name }
 }
 
@@ -92,8 +92,8 @@ fn any_walks(edit rng: random.Rng, rooms: [NewName]) -> List<WalkDraft> {
   shortest = [1, 1, 6, 15][rng.below(4)]
   longest = if rng.chance(0.3) { shortest } else { rng.between(shortest, 15) }
   pairs.map(((from, to)) => WalkDraft {
-    from: any_spelling(edit rng, rooms[from]),
-    to: any_spelling(edit rng, rooms[to]),
+    from: in_either_case(edit rng, rooms[from]),
+    to: in_either_case(edit rng, rooms[to]),
     minutes: rng.between(shortest, longest),
   })
 }
@@ -107,7 +107,7 @@ pub fn any_draft(edit rng: random.Rng) -> Draft {
   for room in rooms {
     for other in rooms {
       if not rng.chance(openness) { continue }
-      (from, to) = (any_spelling(edit rng, room), any_spelling(edit rng, other))
+      (from, to) = (in_either_case(edit rng, room), in_either_case(edit rng, other))
       sight_lines.push(SightLineDraft { from, to, one_way: rng.chance(one_way_share) })
     }
   }

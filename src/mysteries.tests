@@ -141,23 +141,6 @@ test "a setting has 3 to 20 characters, 3 to 24 rooms and at most 40 props" {
   })
 }
 
-test "no room may be called the corridors, though a name may come close" {
-  with_server(() => {
-    ann = sign_up("ann")
-    club = found_club(ann, [])
-    for name in ["The Corridors", "corridors", " CORRIDORS "] {
-      refused = try_staging(ann, club, renaming("the foyer", name))
-      expect refusal(refused) == "422 bad_setting"
-    }
-
-    for name in ["the east corridor", "the corridor", "the east corridors"] {
-      expect try_staging(ann, club, renaming("the foyer", name)).status() == 201
-    }
-
-    expect try_staging(ann, club, renaming("the skull", "the corridors")).status() == 201
-  })
-}
-
 test "a setting that fills the request is staged, however costly its names are to compare" {
   with_server(() => {
     ann = sign_up("ann")

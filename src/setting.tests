@@ -15,12 +15,6 @@ test "a sight line goes both ways, unless it says not" {
   expect theater.sees(gallery, stage) and not theater.sees(stage, gallery)
 }
 
-test "a name can't stand for two things" {
-  draft = Draft { ..playhouse_draft(), props: ["fitz"] }
-  expect Setting(draft) fails Flaw.repeated_name("fitz")
-  expect Setting(Draft { ..draft, props: ["Everyone"] }) fails Flaw.reserved_name("Everyone")
-}
-
 test "every room has to exist and be within reach" {
   expect Setting(Draft { ..playhouse_draft(), crown_room: "attic" }) fails Flaw.unknown_room(
     "attic"
@@ -72,38 +66,4 @@ test "the work of checking a setting is in proportion to its size" (seed: Int) {
   draft.sight_lines = List.filled(rng.below(2_000), SightLineDraft { from: "Z", to: "z" })
   expect tasks.isolated(limits: tasks.Limits { cpu: :total(50ms) }, () => Setting(draft)).rooms
     == draft.rooms
-}
-
-test "the crown can't also be a prop" {
-  expect Setting(Draft {
-    ..playhouse_draft(),
-    props: ["the skull", "the crown"],
-  }) fails Flaw.crown_as_prop
-}
-
-test "a prop is refused only if it reads as the crown itself, however it's typed" (seed: Int) {
-  var rng = random.new(seed), typed = " ".repeat(rng.below(2))
-  (name, is_the_crown) = each(
-    ("crown", true),
-    ("the crown", true),
-    ("the paper crown", false),
-    ("the crown jewels", false),
-  )
-  for letter in name.chars {
-    spellings: [Text; 2] = if letter == ' ' {
-      [" ", "  "]
-    } else {
-      ["{letter}", "{letter}".upper_ascii()]
-    }
-
-    typed += spellings[rng.below(2)]
-  }
-
-  var draft = playhouse_draft()
-  draft.props.insert(rng.below(5), NewName(typed))
-  if is_the_crown {
-    expect Setting(draft) fails Flaw.crown_as_prop
-  } else {
-    expect Setting(draft).props.has(NewName(typed))
-  }
 }

@@ -1,4 +1,5 @@
-// How names may be spelled, wherever a request has one. upgrade.tests has those that were saved.
+// Which names are allowed and how they may be spelled, wherever a request has one. upgrade.tests
+// has those that were saved.
 import json
 import random { Rng }
 import unicode
@@ -8,7 +9,7 @@ import ./scenes {
   accuse, ask, found_club, mystery_path, named, playhouse_request, refusal, renaming, sign_up,
   stage_mystery, try_staging, with_server,
 }
-import ./setting { Draft, Name, Setting }
+import ./setting { Draft, Flaw, NewName, Setting }
 
 with scenarios
 
@@ -17,24 +18,34 @@ test "a repeated or forbidden name is refused, whatever its spaces and invisible
     ann = sign_up("ann")
     club = found_club(ann, [])
     for (name, to) in [
+      ("the skull", "the crown"),
+      ("the skull", " tHe  CROWN"),
       ("the skull", "the\u{a0}crown"),
       ("the skull", "The\u{202f}Crown"),
       ("the skull", "the cro\u{ad}wn"),
+      ("the foyer", "The Corridors"),
+      ("the foyer", "corridors"),
+      ("the foyer", " CORRIDORS "),
       ("the foyer", "the\u{a0}corridors"),
+      ("the skull", "fitz"),
       ("Fitz", "Dame\u{a0}Olga"),
       ("Fitz", "Dame  Olga"),
       ("Fitz", "Tybalt\u{200b}"),
+      ("the skull", "Everyone"),
       ("Fitz", "every\u{2060}one"),
     ] {
-      refused = try_staging(ann, club, renaming(name, to))
-      expect refusal(refused) == "422 bad_setting"
+      expect refusal(try_staging(ann, club, renaming(name, to))) == "422 bad_setting"
     }
 
-    // The last has a Cyrillic "a".
+    // These only come close.
     for (name, to) in [
-      ("Fitz", "DameOlga"),
       ("the skull", "the crown jewels"),
-      ("Fitz", "Tyb\u{430}lt"),
+      ("the skull", "the corridors"),
+      ("the foyer", "the corridor"),
+      ("the foyer", "the east corridor"),
+      ("the foyer", "the east corridors"),
+      ("Fitz", "DameOlga"),
+      ("Fitz", "Tyb\u{430}lt"),  // It has a Cyrillic "a".
     ] {
       expect try_staging(ann, club, renaming(name, to)).status() == 201
     }
@@ -94,28 +105,57 @@ fn respelled(edit rng: Rng, name: Str) -> Text {
   typed + any_run(edit rng, spaces + invisibles)
 }
 
+type NameList = characters | rooms | props
+
+// Checks the sample's setting with one more name, anywhere in one of its lists.
+fn setting_with(edit rng: Rng, list: NameList, name: NewName) -> Setting {
+  var draft = playhouse_draft()
+  match list {
+    :characters => draft.characters.insert(rng.between(0, draft.characters.size), name)
+    :rooms => draft.rooms.insert(rng.between(0, draft.rooms.size), name)
+    :props => draft.props.insert(rng.between(0, draft.props.size), name)
+  }
+
+  Setting(draft)
+}
+
+fn flaw_with(edit rng: Rng, list: NameList, name: NewName) -> Flaw? {
+  _ = setting_with(edit rng, list, name) catch Flaw(flaw) { return flaw }
+  none
+}
+
 test "no spelling gets a repeated or forbidden name into a setting" (seed: Int) {
   var rng = random.new(seed)
   Draft { characters, rooms, props, .. } = playhouse_draft()
-  taken = characters + rooms + props + [Name("whereabouts"), Name("everyone")]
-  name = taken[rng.below(taken.size)]
-  for (list, forbidden) in [
-    ("characters", name),
-    ("props", name),
-    ("props", "crown"),
-    ("props", "the crown"),
-    ("rooms", name),
-    ("rooms", "corridors"),
-    ("rooms", "the corridors"),
-  ] {
-    opening = "\"{list}\": ["
-    body =
-      playhouse_request().replace(opening, "{opening}{json.quote(respelled(edit rng, forbidden))},")
-    expect Setting(json.parse(body).at("setting").decode<Draft>()) fails :repeated_name(_)
-      | :reserved_name(_)
-      | :crown_as_prop
-      | :corridors_as_room
+  taken = characters + rooms + props
+  for list in NameList.all {
+    original = taken[rng.below(taken.size)]
+    repeated = respelled(edit rng, original)
+    expect flaw_with(edit rng, list, repeated) is some(:repeated_name(shown))
+      and (shown == repeated or shown == original)
+
+    for name in ["whereabouts", "everyone"] {
+      reserved = respelled(edit rng, name)
+      expect flaw_with(edit rng, list, reserved) == :reserved_name(reserved)
+    }
   }
+
+  for article in ["", "the "] {
+    crown = respelled(edit rng, "{article}crown")
+    expect flaw_with(edit rng, :props, crown) == :crown_as_prop
+    corridors = respelled(edit rng, "{article}corridors")
+    expect flaw_with(edit rng, :rooms, corridors) == :corridors_as_room
+  }
+}
+
+test "a repeated name is reported as it's spelled the second time" {
+  expect Setting(Draft { ..playhouse_draft(), props: ["fitz"] }) fails Flaw.repeated_name("fitz")
+}
+
+test "a prop whose name only mentions the crown is kept, however it's spelled" (seed: Int) {
+  var rng = random.new(seed)
+  typed = respelled(edit rng, each("the paper crown", "the crown jewels"))
+  expect setting_with(edit rng, :props, typed).props.has(typed)
 }
 
 test "any spelling of a name means the same as any other, wherever it's sent" (seed: Int) {
