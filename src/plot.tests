@@ -33,24 +33,15 @@ test "the cover story changes only the thief's own evening, and denies the theft
   }
 }
 
-test "anyone may be the thief, and some thieves lie about a prop" {
-  var rng = random.new(7)
+fn sample_plots(seed: Int, count: Size) -> List<Plot> {
+  var rng = random.new(seed)
   setting = playhouse()
-  plots = List.filled_by(300, _ => invent(edit rng, setting))
-  for person in setting.cast() { expect 25 < plots.count(plot => plot.thief == person) < 75 }
-  false_props = plots.count(plot => {
-    plot.truth.spot(plot.thief, plot.theft.first)?.prop
-      != plot.cover.spot(plot.thief, plot.theft.first)?.prop
-  })
-
-  expect 20 < false_props < 120
+  List.filled_by(count, _ => invent(edit rng, setting))
 }
 
-// What a character says that they carried, in each statement of their whereabouts in the window.
-fn Plot.claimed_props(self, setting: Setting, speaker: Person) -> List<Prop?> {
-  story = if speaker == @thief { @cover } else { @truth }
-  answer = testify(setting, story, Question { speaker, topic: :whereabouts, from: @window.first })
-  answer.filter_map(said => said.scene).map(scene => scene.spot.prop)
+test "anyone may be the thief" {
+  plots = sample_plots(seed: 7, count: 300)
+  for person in playhouse().cast() { expect 25 < plots.count(plot => plot.thief == person) < 75 }
 }
 
 // Whether the thief claims a prop for a minute when they were really in a room without it.
@@ -63,25 +54,31 @@ fn Plot.has_false_prop(self) -> Bool {
   false
 }
 
-test "going straight from one prop to another doesn't mark the thief, who still lies about props" {
-  var rng = random.new(1), swappers = 0, thieves = 0
+test "some thieves lie about a prop, and the lie covers the theft" {
+  liars = sample_plots(seed: 1, count: 1_000).filter(plot => plot.has_false_prop())
+  expect 120 <= liars.size <= 200
+  for Plot { thief, theft, truth, cover, .. } in liars {
+    expect cover.spot(thief, theft.first)?.prop != truth.spot(thief, theft.first)?.prop
+  }
+}
+
+// What a character says that they carried, in each statement of their whereabouts in the window.
+fn Plot.claimed_props(self, setting: Setting, speaker: Person) -> List<Prop?> {
+  story = if speaker == @thief { @cover } else { @truth }
+  answer = testify(setting, story, Question { speaker, topic: :whereabouts, from: @window.first })
+  answer.filter_map(said => said.scene).map(scene => scene.spot.prop)
+}
+
+test "nobody says that they went straight from one prop to another" {
   setting = playhouse()
-  plots = List.filled_by(1_000, _ => invent(edit rng, setting))
-  for plot in plots {
+  for plot in sample_plots(seed: 1, count: 1_000) {
     for speaker in setting.cast() {
       props = plot.claimed_props(setting, speaker)
       for at in 1..props.size {
-        if (props[at - 1], props[at]) is (some(one), some(next)) and one != next {
-          swappers += 1
-          if speaker == plot.thief { thieves += 1 }
-          break
-        }
+        if (props[at - 1], props[at]) is (some(one), some(next)) { expect one == next }
       }
     }
   }
-
-  expect thieves * 3 <= swappers
-  expect 120 <= plots.count(plot => plot.has_false_prop()) <= 200
 }
 
 // What's carried in each run of three stays. "1-2" is a prop, then nothing, and then another prop.
@@ -104,16 +101,14 @@ fn habits(track: Track) -> List<Text> {
 }
 
 test "in any setting, a thief only claims to handle props in ways that innocents do" (seed: Int) {
-  var rng = random.new(1), innocent_habits = Set<Text>()
-  sample = playhouse()
-  for _ in 0..100 {
-    Plot { thief, truth, .. } = invent(edit rng, sample)
+  var innocent_habits = Set<Text>()
+  for Plot { thief, truth, .. } in sample_plots(seed: 1, count: 100) {
     for person, track in truth.tracks {
       if person != thief { innocent_habits.extend(habits(track)) }
     }
   }
 
-  rng = random.new(seed)
+  var rng = random.new(seed)
   setting = Setting(any_valid_draft(edit rng))
   for _ in 0..50 {
     Plot { thief, cover, .. } = invent(edit rng, setting)
