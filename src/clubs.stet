@@ -5,7 +5,8 @@ import server/http { Created, Reply, Request, Response, SignedIn }
 import server/private_rows { Private }
 import server/verbs { Verbs }
 import ./access { Viewer }
-import ./state { Club, database, NewTitle, Seat, State }
+import ./spelling { NewTitle }
+import ./state { Club, database, Seat, State }
 
 pub fn add_routes(edit router: http.Router<Text>) {
   router.write("POST /clubs", create)

@@ -5,7 +5,8 @@ import ./clock_time { ClockTime }
 import ./evening { Evening, evening_minutes, Minute, Span, Spot }
 import ./model { Building }
 import ./mystery { Mystery }
-import ./setting { Draft, NewName, Person, Prop, Setting, SightLineDraft, WalkDraft }
+import ./setting { Draft, Person, Prop, Setting, SightLineDraft, WalkDraft }
+import ./spelling { NewName }
 import ./theater { Room }
 
 pub const playhouse_json: [u8] = embed "../samples/playhouse.json"

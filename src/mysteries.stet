@@ -13,8 +13,9 @@ import ./game { Game }
 import ./mystery { Mystery }
 import ./refusals
 import ./schedule { DailyQuestions, DayCount, Schedule }
-import ./setting { Draft, Name, Setting }
-import ./state { database, NewTitle, State }
+import ./setting { Draft, Setting }
+import ./spelling { Name, NewTitle }
+import ./state { database, State }
 import ./theater { Room }
 import ./wording
 

@@ -6,7 +6,7 @@ import ./scenes {
   found_club, playhouse_request, refusal, renaming, sign_up, stage_mystery, try_staging,
   with_server,
 }
-import ./setting { NewName }
+import ./spelling { NewName }
 
 with scenarios
 

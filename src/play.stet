@@ -8,8 +8,8 @@ import ./access { Viewer }
 import ./clock_time { ClockTime }
 import ./game { Accusation, Asked, Citation, Game }
 import ./refusals
-import ./setting { Name, Person, Prop, Setting }
-import ./spelling
+import ./setting { Person, Prop, Setting }
+import ./spelling { Name }
 import ./state { database, State }
 import ./testimony { Question, Topic }
 import ./views { statement_view, StatementView }

@@ -7,7 +7,8 @@ import ./clock_time { ClockTime }
 import ./game { Standing }
 import ./mystery { Clue, Solution }
 import ./refusals
-import ./setting { Name, Setting }
+import ./setting { Setting }
+import ./spelling { Name }
 import ./state { database, settled_now, State }
 import ./views { statement_view, StatementView }
 import ./wording

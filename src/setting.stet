@@ -1,9 +1,8 @@
 // Checks the characters, rooms and props that a director supplies. From here on, each is known by
 // its position in the director's list.
 import json { Json }
-import unicode
 import server/store
-import ./spelling
+import ./spelling { Name, NewName }
 import ./theater { max_rooms, max_walk, Passage, Room, SightLine, Theater, WalkMinutes }
 
 pub const max_characters = 20
@@ -12,34 +11,28 @@ pub const max_props = 40
 pub type Person = Int where 0 <= it < max_characters
 pub type Prop = u8 where it < max_props
 
-// A saved name, or one that a player types to find it.
-pub type Name = Text
-  where it.char_count() <= 80 and not unicode.trim(it).is_empty(), "must have 1 to 80 characters"
-
-pub type NewName = spelling.Legible where 1 <= it.char_count() <= 80
-
 // A mystery takes a thief and two witnesses, and two rooms besides the crown's.
-pub type Characters = List<Name> where 3 <= it.size <= max_characters
-pub type Rooms = List<Name> where 3 <= it.size <= max_rooms
-pub type Props = List<Name> where it.size <= max_props
+pub type Characters<N> = List<N> where 3 <= it.size <= max_characters
+pub type Rooms<N> = List<N> where 3 <= it.size <= max_rooms
+pub type Props<N> = List<N> where it.size <= max_props
 
 pub data WalkDraft { from: NewName, to: NewName, minutes: WalkMinutes }
 pub data SightLineDraft { from: NewName, to: NewName, one_way: Bool = false }
 
 // A setting as the director writes it.
 pub data Draft is Json {
-  characters: List<NewName> where 3 <= it.size <= max_characters,
-  rooms: List<NewName> where 3 <= it.size <= max_rooms,
-  props: List<NewName> where it.size <= max_props = [],
+  characters: Characters<NewName>,
+  rooms: Rooms<NewName>,
+  props: Props<NewName> = [],
   crown_room: NewName,
   walks: List<WalkDraft>,
   sight_lines: List<SightLineDraft> = [],
 }
 
 pub type Setting {
-  pub readonly characters: Characters,
-  pub readonly rooms: Rooms,
-  pub readonly props: Props,
+  pub readonly characters: Characters<Name>,
+  pub readonly rooms: Rooms<Name>,
+  pub readonly props: Props<Name>,
   pub readonly crown_room: Room,
   pub readonly theater: Theater,
 }

@@ -9,7 +9,7 @@ import ./scenes {
   accuse, ask, found_club, mystery_path, named, playhouse_request, refusal, renaming, sign_up,
   stage_mystery, try_staging, with_server,
 }
-import ./setting { Draft, Flaw, NewName, Setting }
+import ./setting { Draft, Flaw, Setting }
 
 with scenarios
 
@@ -223,6 +223,7 @@ test "a blank or broken name is refused with its field and the reason, and nothi
       ("   ", "a visible character"),
       ("\u{a0}", "a visible character"),
       ("\u{200b}", "a visible character"),
+      ("\t", "a control character"),
       ("Fi\ntz", "a control character"),
       ("Fi\u{0}tz", "a control character"),
       ("the\tcrown", "a control character"),

@@ -3,14 +3,11 @@ import server/private_rows { Private }
 import server/saved_state { Tx }
 import server/store
 import ./game { Game, Notebook }
-import ./spelling
+import ./spelling { Title }
 
 const max_clubs_directed = 10
 const max_players = 100
 const max_games = 100
-
-pub type Title = Text where 1 <= it.char_count() <= 120
-pub type NewTitle = spelling.Legible where 1 <= it.char_count() <= 120
 
 pub data Club { name: Title, director: Text }
 

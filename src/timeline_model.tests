@@ -4,7 +4,8 @@ import json { Json }
 import ./clock_time { ClockTime }
 import ./evening { Evening, Minute }
 import ./model { Building }
-import ./setting { Draft, Name, NewName }
+import ./setting { Draft }
+import ./spelling { Name, NewName }
 import ./views { StatementView }
 
 pub data Cited { id: Text, speaker: Name }

@@ -7,9 +7,9 @@ import ./clock_time { ClockTime }
 import ./evening { evening_minutes, Span }
 import ./game { Citation }
 import ./refusals
-import ./setting { Name, Prop, Setting }
+import ./setting { Prop, Setting }
 import ./snapshot { Source }
-import ./spelling
+import ./spelling { Name }
 import ./state { database, settled_now, State }
 import ./timeline { Snapshots, Stretch, Subject }
 import ./views { prop_name }

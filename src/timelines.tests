@@ -4,7 +4,8 @@ import ./old_stores { before_timelines, cressidas_theft, room_called_corridors, 
 import ./scenes {
   accuse, answers_heard, ask, found_club, log_in, refusal, sign_up, stage_mystery, with_server,
 }
-import ./setting { Draft, NewName, SightLineDraft, WalkDraft }
+import ./setting { Draft, SightLineDraft, WalkDraft }
+import ./spelling { NewName }
 import ./testimony { Question }
 import ./timeline_model { Drawing, DrawnRow, DrawnStretch, Sketchbook }
 import ./mystery { Mystery, Solution }

@@ -3,7 +3,8 @@ import json { Json }
 import ./clock_time { ClockTime }
 import ./evening { Spot }
 import ./game { Citation }
-import ./setting { Name, Setting }
+import ./setting { Setting }
+import ./spelling { Name }
 import ./testimony { Statement }
 import ./wording
 

@@ -3,7 +3,8 @@ import ./clock_time { ClockTime }
 import ./contradiction { Clash, Traveler }
 import ./evening { Span, Spot }
 import ./mystery { Verdict }
-import ./setting { Name, Person, Setting }
+import ./setting { Person, Setting }
+import ./spelling { Name }
 import ./testimony { Question, Sighting, Statement }
 import ./theater { Room }
 
