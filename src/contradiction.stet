@@ -6,12 +6,9 @@
 part proofs/contradiction
 
 import ./evening { Evening, evening_minutes, Minute, Span, Spot, Track }
-import ./setting { max_characters, Person, Prop }
+import ./setting { max_characters, Person, Prop, Traveler }
 import ./testimony { Sighting, Statement }
 import ./theater { Room, Theater }
-
-// What can't get from one room to another in the minutes between two statements.
-pub type Traveler = person(Person) | prop(Prop)
 
 pub type Clash =
   | too_far(traveler: Traveler, from: Room, to: Room, minutes: Int)

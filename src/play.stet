@@ -7,6 +7,7 @@ import server/verbs { Verbs }
 import ./access { Viewer }
 import ./clock_time { ClockTime }
 import ./game { Accusation, Asked, Citation, Game }
+import ./names
 import ./refusals
 import ./setting { Person, Prop, Setting }
 import ./spelling { Name }
@@ -25,30 +26,17 @@ pub data NewQuestion is Json { ask: Name, about: Name, from: ClockTime }
 
 fn NewQuestion.resolve(self, setting: Setting) -> Question {
   speaker = character(setting, @ask)
-  topics = [Topic.whereabouts, Topic.everyone]
-    + setting.cast().map(person => Topic.person(person))
-    + List.filled_by(setting.props.size, prop => Topic.prop(Prop(prop)))
-  at = spelling.find(topics.map(each => topic_name(setting, each)), @about)
-    else fail refusals.unusable(
-      "unknown_topic",
-      `Ask about "whereabouts", "everyone", a character or a prop.`,
-    )
+  named = names.find_topic(setting, @about) else fail refusals.unusable(
+    "unknown_topic",
+    `Ask about "whereabouts", "everyone", a character or a prop.`,
+  )
 
-  topic: Topic = if topics[at] == :person(speaker) { :whereabouts } else { topics[at] }
+  topic: Topic = if named == :person(speaker) { :whereabouts } else { named }
   Question { speaker, topic, from: @from.minute }
 }
 
-fn topic_name(setting: Setting, topic: Topic) -> Name {
-  match topic {
-    :whereabouts => "whereabouts"
-    :everyone => "everyone"
-    :person(person) => setting.characters[person]
-    :prop(prop) => setting.props[prop]
-  }
-}
-
 fn character(setting: Setting, name: Str) -> Person {
-  setting.find_person(name)
+  names.find_person(setting, name)
     else fail refusals.unusable("unknown_character", "{name} isn't in the cast.")
 }
 

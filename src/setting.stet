@@ -11,6 +11,9 @@ pub const max_props = 40
 pub type Person = Int where 0 <= it < max_characters
 pub type Prop = u8 where it < max_props
 
+// A character or a prop, which is whatever a statement can put in a room or rule out of one.
+pub type Traveler = person(Person) | prop(Prop)
+
 // A mystery takes a thief and two witnesses, and two rooms besides the crown's.
 pub type Characters<N> = List<N> where 3 <= it.size <= max_characters
 pub type Rooms<N> = List<N> where 3 <= it.size <= max_rooms
@@ -127,6 +130,17 @@ pub fn Setting.cast(self) -> List<Person> {
   List.filled_by(@characters.size, person => Person(person))
 }
 
-pub fn Setting.find_person(self, name: Str) -> Person? {
-  Person(try spelling.find(@characters, name))
+pub spec fn Setting.lists(self, traveler: Traveler) -> Bool {
+  match traveler {
+    :person(person) => person < @characters.size
+    :prop(prop) => prop < @props.size
+  }
+}
+
+// The cast and then the props, in the briefing's order.
+pub fn Setting.travelers(self) -> List<Traveler> {
+  claim every traveler: Traveler { result.has(traveler) == @lists(traveler) }
+
+  List.filled_by(@characters.size, person => Traveler.person(Person(person)))
+    + List.filled_by(@props.size, prop => Traveler.prop(Prop(prop)))
 }

@@ -3,12 +3,6 @@ import tasks
 import ./fixtures { any_draft, gallery, playhouse, playhouse_draft, stage, wings }
 import ./model { Building }
 
-test "names are found whatever their case" {
-  expect playhouse().find_person(" FITZ") == 3
-    and spelling.find(playhouse().props, "The Skull") == 1
-  expect playhouse().find_person("the skull") is none
-}
-
 test "a sight line goes both ways, unless it says not" {
   theater = playhouse().theater
   expect theater.sees(wings, stage) and theater.sees(stage, wings)

@@ -2,10 +2,9 @@
 // what it's told: it doesn't judge between accounts, or infer anything from walking times.
 part proofs/snapshot
 
-import ./contradiction { Traveler }
 import ./evening { Evening, Minute, Spot }
 import ./game { Citation, Heard }
-import ./setting { Person, Prop, Setting }
+import ./setting { Person, Prop, Setting, Traveler }
 import ./testimony { Sighting, Statement }
 import ./theater { max_rooms, Room, Theater }
 
@@ -146,15 +145,8 @@ fn ruled_out_by(setting: Setting, heard: [Heard]) -> List<Entry<Absence>> {
 fn absences(setting: Setting) -> List<Absence> {
   claim every fact: Absence { result.has(fact) == fact.is_in(setting) }
 
-  travelers(setting)
+  setting.travelers()
     .flat_map(traveler => setting.theater.rooms.map(room => Absence { traveler, room }))
-}
-
-fn travelers(setting: Setting) -> List<Traveler> {
-  claim every traveler: Traveler { result.has(traveler) == is_listed(setting, traveler) }
-
-  List.filled_by(setting.characters.size, person => Traveler.person(Person(person)))
-    + List.filled_by(setting.props.size, prop => Traveler.prop(Prop(prop)))
 }
 
 fn rules_out(theater: Theater, said: Statement, fact: Absence) -> Bool {

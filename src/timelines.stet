@@ -6,6 +6,7 @@ import ./access { Viewer }
 import ./clock_time { ClockTime }
 import ./evening { evening_minutes, Span }
 import ./game { Citation }
+import ./names
 import ./refusals
 import ./setting { Prop, Setting }
 import ./snapshot { Source }
@@ -13,7 +14,6 @@ import ./spelling { Name }
 import ./state { database, settled_now, State }
 import ./timeline { Snapshots, Stretch, Subject }
 import ./views { prop_name }
-import ./wording
 
 pub fn add_routes(edit router: http.Router<Text>) {
   router.stream("GET /clubs/:club/mysteries/:id/timeline", show_timeline)
@@ -41,15 +41,11 @@ fn Choice.span(self) -> Span {
 
 fn Choice.subjects(self, setting: Setting) -> List<Subject> {
   name = @about else return setting.cast().map(person => Subject.person(person))
-  subjects = setting.cast().map(person => Subject.person(person))
-    + List.filled_by(setting.props.size, prop => Subject.prop(Prop(prop)))
-    + setting.theater.rooms.map(room => Subject.room(room))
-  at = spelling.find(subjects.map(each => subject_name(setting, each)), name)
-    else fail refusals.unusable(
-      "unknown_topic",
-      "A timeline is about a character, a prop or a room.",
-    )
-  [subjects[at]]
+  subject = names.find_subject(setting, name) else fail refusals.unusable(
+    "unknown_topic",
+    "A timeline is about a character, a prop or a room.",
+  )
+  [subject]
 }
 
 data Row { subject: Subject, stretches: List<Stretch> }
@@ -155,7 +151,7 @@ fn Timeline.send(self, edit out: http.Stream) {
     for row in @rows {
       body.open_object()
       body.add_name("name")
-      body.add_text(subject_name(@setting, row.subject))
+      body.add_text(names.of_subject(@setting, row.subject))
       body.add_name("stretches")
       body.open_list()
       for stretch in row.stretches {
@@ -173,14 +169,6 @@ fn Timeline.send(self, edit out: http.Stream) {
   })
 }
 
-fn subject_name(setting: Setting, subject: Subject) -> Name {
-  match subject {
-    :person(person) => setting.characters[person]
-    :prop(prop) => setting.props[prop]
-    :room(room) => setting.rooms[room]
-  }
-}
-
 fn stretch_view(setting: Setting, stretch: Stretch) -> StretchView {
   Stretch { span, picture } = stretch
   StretchView {
@@ -193,7 +181,7 @@ fn stretch_view(setting: Setting, stretch: Stretch) -> StretchView {
       statements: source_views(setting, entry.sources),
     }),
     absent: picture.absent.map(entry => AbsentView {
-      name: wording.traveler_name(setting, entry.fact.traveler),
+      name: names.of_traveler(setting, entry.fact.traveler),
       room: setting.rooms[entry.fact.room],
       statements: source_views(setting, entry.sources),
     }),

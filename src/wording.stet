@@ -1,10 +1,10 @@
 // Puts questions, statements and verdicts into English, with the director's names.
 import ./clock_time { ClockTime }
-import ./contradiction { Clash, Traveler }
+import ./contradiction { Clash }
 import ./evening { Span, Spot }
 import ./mystery { Verdict }
-import ./setting { Person, Setting }
-import ./spelling { Name }
+import ./names
+import ./setting { Person, Setting, Traveler }
 import ./testimony { Question, Sighting, Statement }
 import ./theater { Room }
 
@@ -54,7 +54,7 @@ pub fn clash(setting: Setting, found: Clash) -> Text {
   Setting { characters, props, theater, .. } = setting
   match found {
     :too_far(traveler, from, to, minutes) => {
-      name = traveler_name(setting, traveler)
+      name = names.of_traveler(setting, traveler)
       both = "The statements put {name} {location(setting, from)} and {location(setting, to)}"
       if minutes == 0 { return "{both} at the same time." }
       "{both} only {minutes.with_noun("minute", "minutes")} apart, and the walk takes {theater.walk(from, to)}."
@@ -74,13 +74,6 @@ pub fn clash(setting: Setting, found: Clash) -> Text {
   }
 }
 
-pub fn traveler_name(setting: Setting, traveler: Traveler) -> Name {
-  match traveler {
-    :person(person) => setting.characters[person]
-    :prop(prop) => setting.props[prop]
-  }
-}
-
 fn would_have_seen(setting: Setting, watcher: Person, from: Room, name: Str, room: Room) -> Text {
   place = if room == from { "there" } else { location(setting, room) }
   "{setting.characters[watcher]}, {location(setting, from)}, would have seen {name} {place}."
@@ -89,6 +82,9 @@ fn would_have_seen(setting: Setting, watcher: Person, from: Room, name: Str, roo
 const platforms = ["stage", "balcony", "catwalk", "roof", "stairs"]
 
 // People are "in the wings", but "on the stage".
+//
+// A saved mystery's statements are put into words each time that they're read, so any change here
+// would reword them. That's why this only splits at ASCII spaces, and doesn't use `spelling.key`.
 pub fn location(setting: Setting, room: Room) -> Text {
   name = setting.rooms[room]
   is_platform = name.lower_ascii().words().last() is some(word) and platforms.has(word)

@@ -36,7 +36,7 @@ pub fn accusing_is_recorded(
     after.accusations.size == before.accusations.size + 1
       and after.accusations.last() is some(made)
       and result == accusation_view(played.setting(), made)
-      and made.suspect == played.setting().find_person(new.suspect)
+      and made.suspect == names.find_person(played.setting(), new.suspect)
       and played.schedule.phase(now) == :open(made.day)
   }
 

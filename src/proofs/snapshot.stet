@@ -36,14 +36,7 @@ spec fn Absence.is_given_by(self, theater: Theater, said: Statement) -> Bool {
 }
 
 spec fn Absence.is_in(self, setting: Setting) -> Bool {
-  setting.theater.rooms.has(@room) and is_listed(setting, @traveler)
-}
-
-spec fn is_listed(setting: Setting, traveler: Traveler) -> Bool {
-  match traveler {
-    :person(person) => person < setting.characters.size
-    :prop(prop) => prop < setting.props.size
-  }
+  setting.theater.rooms.has(@room) and setting.lists(@traveler)
 }
 
 spec fn Source.cites(self, heard: Heard) -> Bool {
