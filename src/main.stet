@@ -12,7 +12,7 @@
 //   plot as it is. Answers aren't saved, so upgrade.tests checks that old ids keep theirs.
 // - A mystery loses days, passes 14, or changes in any other way. See `DayCount` and `State.rules`.
 // - A mystery reopens once anyone has been told that it's closed. See `extending_harms_nobody`,
-//   `State.rules`, `settled_now` and `closing.read`.
+//   `State.rules` and closing.stet.
 // - A mystery couldn't have happened, or can't be solved. `Mystery.new` checks each one.
 // - Someone wins without a contradiction, or loses with one. See the claims on `Theater.new`,
 //   `find_clash` and `Mystery.judge`.

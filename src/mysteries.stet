@@ -81,7 +81,7 @@ fn create(caller: SignedIn<Text>, request: Request, club: Str, new: NewMystery) 
 data Mysteries is Json { mysteries: List<Summary> }
 
 fn list(caller: SignedIn<Text>, request: Request, club: Str) -> Mysteries {
-  closing.read(
+  closing.read_status(
     request,
     (state, now) => read_list(state, access.viewer_for(state, caller, club), now),
     listed => listed.mysteries.map(each => each.closes_at),
@@ -94,7 +94,7 @@ fn read_list(state: State, viewer: Viewer, now: Moment) -> Mysteries {
 }
 
 fn show(caller: SignedIn<Text>, request: Request, club: Str, id: Str) -> Briefing {
-  closing.read(
+  closing.read_status(
     request,
     (state, now) => read_briefing(state, access.viewer_for(state, caller, club), id, now),
     told => [told.summary.value.closes_at],

@@ -4,19 +4,20 @@ import server/http { Request, SignedIn }
 import server/verbs { Verbs }
 import ./access { Viewer }
 import ./clock_time { ClockTime }
+import ./closing
 import ./game { Standing }
 import ./mystery { Clue, Solution }
 import ./refusals
 import ./setting { Setting }
 import ./spelling { Name }
-import ./state { database, settled_now, State }
+import ./state { database, State }
 import ./views { statement_view, StatementView }
 import ./wording
 
 pub fn add_routes(edit router: http.Router<Text>) {
   router.read("GET /clubs/:club/mysteries/:id/standings", show_standings)
 
-  // It saves nothing, but only a write may call `settled_now`.
+  // It saves nothing, and closing.stet says why it's a write.
   router.write("GET HEAD /clubs/:club/mysteries/:id/solution", show_solution)
 }
 
@@ -41,8 +42,7 @@ pub data SolutionView is Json {
 }
 
 fn show_solution(caller: SignedIn<Text>, request: Request, club: Str, id: Str) -> SolutionView {
-  now = settled_now(caller)
-  database.read(request, state => {
+  closing.unseal(caller, request, (state, now) => {
     read_solution(state, access.viewer_for(state, caller, club), id, now)
   })
 }

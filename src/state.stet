@@ -51,11 +51,6 @@ pub State is store.Tables
 
 pub const database = saved_state.Database<State>.new()
 
-// Returns the time, once every change that was made before it can be read. This saves nothing.
-// A plain read misses an extension that's still being synced, so it could unseal a mystery that's
-// about to have more days.
-pub fn settled_now(by: any saved_state.Author) -> Moment { database.change(by, (_, tx) => tx.now) }
-
 // Who the club's own row names, which is what the index has to agree with.
 pub spec fn State.director_of(self, club: Str) -> Text? {
   stored = try @clubs.row(club)

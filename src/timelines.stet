@@ -4,6 +4,7 @@ import server/http { Request, SignedIn }
 import server/verbs { Verbs }
 import ./access { Viewer }
 import ./clock_time { ClockTime }
+import ./closing
 import ./evening { evening_minutes, Span }
 import ./game { Citation }
 import ./names
@@ -11,14 +12,14 @@ import ./refusals
 import ./setting { Prop, Setting }
 import ./snapshot { Source }
 import ./spelling { Name }
-import ./state { database, settled_now, State }
+import ./state { database, State }
 import ./timeline { Snapshots, Stretch, Subject }
 import ./views { prop_name }
 
 pub fn add_routes(edit router: http.Router<Text>) {
   router.stream("GET /clubs/:club/mysteries/:id/timeline", show_timeline)
 
-  // It saves nothing, but only a write may call `settled_now`.
+  // It saves nothing, and closing.stet says why it's a write.
   router.write_stream("GET HEAD /clubs/:club/mysteries/:id/solution/timeline", show_real_evening)
 }
 
@@ -102,8 +103,7 @@ fn show_real_evening(
   id: Str,
   choice: Choice,
 ) {
-  now = settled_now(caller)
-  drawn = database.read(request, state => {
+  drawn = closing.unseal(caller, request, (state, now) => {
     read_real_evening(state, access.viewer_for(state, caller, club), id, choice, now)
   })
 
