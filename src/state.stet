@@ -111,91 +111,126 @@ pub fn State.remove_member(edit self, edit tx: Tx, _member_id: Str) {
 pub State is saved_state.Stored {
   keeps_members = true
 
+  // To prove a rule of every route, keep its `proved require` here and make its function inline.
   fn rules(before: State, after: State, edit tx: Tx) {
     // A new table won't compile until it's listed here.
-    State { clubs, seats, games, notebooks } = after
+    State { clubs: _, seats: _, games: _, notebooks: _ } = after
     user = copy tx.user_id
     directed = before.clubs_directed_by(user) + after.clubs_directed_by(user)
 
-    own_clubs = clubs.all_changes(before.clubs, (club, old_row, new_row) => {
-      directed.has(club) and (old_row is none or new_row is none)
-    })
+    own_clubs = tx.keeps_rule(
+      "a club is only founded or deleted, and by its director",
+      only_own_clubs(before, after, directed),
+    )
+    proved require own_clubs
 
-    kept_own_clubs =
-      tx.keeps_rule("a club is only founded or deleted, and by its director", own_clubs)
-    proved require kept_own_clubs
+    own_seats = tx.keeps_rule(
+      "only the director changes a club's players, unless one leaves",
+      only_own_seats(before, after, user, directed),
+    )
+    proved require own_seats
 
-    own_seats = seats.all_changes(before.seats, ((club, member), _, new_row) => {
-      directed.has(club) or (member == user and new_row is none)
-    })
+    own_games = tx.keeps_rule(
+      "only the director changes a club's mysteries",
+      only_own_games(before, after, directed),
+    )
+    proved require own_games
 
-    kept_own_seats =
-      tx.keeps_rule("only the director changes a club's players, unless one leaves", own_seats)
-    proved require kept_own_seats
+    games_lengthen = tx.keeps_rule(
+      "a saved mystery only gains days, and only until it closes",
+      only_adds_days(before, after, tx.now),
+    )
+    proved require games_lengthen
 
-    own_games = games.all_changes(before.games, ((club, _), _, _) => directed.has(club))
-    kept_own_games = tx.keeps_rule("only the director changes a club's mysteries", own_games)
-    proved require kept_own_games
+    own_notebooks = tx.keeps_rule(
+      "only its player changes a notebook, until its mystery goes",
+      only_own_notebooks(before, after, user),
+    )
+    proved require own_notebooks
 
-    games_lengthen = games.all_changes(before.games, (_, old_row, new_row) => {
-      (some(was), some(now)) = (old_row, new_row) else return true
-      reader = private_rows.read_as(was.owner)
-      was.read(reader) is some(earlier)
-        and now.read(reader) is some(later)
-        and later.is_same_but_for_days(earlier)
-        and later.schedule.days >= earlier.schedule.days
-        and (later.schedule.days == earlier.schedule.days or tx.now < earlier.schedule.closes_at())
-    })
-
-    kept_games_lengthen =
-      tx.keeps_rule("a saved mystery only gains days, and only until it closes", games_lengthen)
-    proved require kept_games_lengthen
-
-    own_notebooks = notebooks.all_changes(before.notebooks, ((club, id, member), _, new_row) => {
-      if games.has((club, id)) { member == user } else { new_row is none }
-    })
-
-    kept_own_notebooks =
-      tx.keeps_rule("only its player changes a notebook, until its mystery goes", own_notebooks)
-    proved require kept_own_notebooks
-
-    // A player who lost part of their notebook would get back questions, or lose failed
-    // accusations.
-    notebooks_grow = notebooks.all_changes(before.notebooks, (_, old_row, new_row) => {
-      (some(was), some(now)) = (old_row, new_row) else return true
-      was.read(private_rows.read_as(was.owner)) is some(earlier)
-        and now.read(private_rows.read_as(now.owner)) is some(later)
-        and later.continues(earlier)
-    })
-
-    kept_notebooks_grow = tx.keeps_rule("a notebook only grows", notebooks_grow)
-    proved require kept_notebooks_grow
-
-    notebooks_last = notebooks.all_changes(before.notebooks, ((club, id, member), _, new_row) => {
-      new_row is not none or not games.has((club, id)) or tx.members.get(member) is none
-    })
+    notebooks_grow = tx.keeps_rule("a notebook only grows", only_adds_moves(before, after))
+    proved require notebooks_grow
 
     tx.guard_rule(
       "a notebook lasts as long as its mystery and its player's account",
-      notebooks_last,
+      keeps_notebooks(before, after, tx),
     )
 
-    tx.guard_rule(
-      "a member directs a limited number of clubs",
-      clubs.count_by(it => it.director, user) <= max_clubs_directed,
-      message: "You direct too many clubs.",
-    )
-
-    tx.guard_rule(
-      "a club has a limited number of players",
-      directed.all(club => seats.count_under(club) <= max_players),
-      message: "This club is full.",
-    )
-
-    tx.guard_rule(
-      "a club has a limited number of mysteries",
-      directed.all(club => games.count_under(club) <= max_games),
-      message: "This club has too many mysteries. Delete an old one.",
-    )
+    guard_limits(after, user, directed, edit tx)
   }
 }
+
+inline fn only_own_clubs(before: State, after: State, directed: List<Text>) -> Bool {
+  after.clubs.all_changes(before.clubs, (club, old_row, new_row) => {
+    directed.has(club) and (old_row is none or new_row is none)
+  })
+}
+
+inline fn only_own_seats(before: State, after: State, user: Text, directed: List<Text>) -> Bool {
+  after.seats.all_changes(before.seats, ((club, member), _, new_row) => {
+    directed.has(club) or (member == user and new_row is none)
+  })
+}
+
+inline fn only_own_games(before: State, after: State, directed: List<Text>) -> Bool {
+  after.games.all_changes(before.games, ((club, _), _, _) => directed.has(club))
+}
+
+// The owners are compared too, since nothing but a game's days may change.
+inline fn only_adds_days(before: State, after: State, now: Moment) -> Bool {
+  after.games.all_changes(before.games, (_, old_row, new_row) => {
+    (some(old_game), some(new_game)) = (old_row, new_row) else return true
+    new_game.owner == old_game.owner
+      and contents(old_game) is some(earlier)
+      and contents(new_game) is some(later)
+      and later.is_same_but_for_days(earlier)
+      and later.schedule.days >= earlier.schedule.days
+      and (later.schedule.days == earlier.schedule.days or now < earlier.schedule.closes_at())
+  })
+}
+
+inline fn only_own_notebooks(before: State, after: State, user: Text) -> Bool {
+  after.notebooks.all_changes(before.notebooks, ((club, id, member), _, new_row) => {
+    if after.games.has((club, id)) { member == user } else { new_row is none }
+  })
+}
+
+// A player who lost part of their notebook would get back questions, or lose failed accusations.
+inline fn only_adds_moves(before: State, after: State) -> Bool {
+  after.notebooks.all_changes(before.notebooks, (_, old_row, new_row) => {
+    (some(old_notebook), some(new_notebook)) = (old_row, new_row) else return true
+    contents(old_notebook) is some(earlier)
+      and contents(new_notebook) is some(later)
+      and later.continues(earlier)
+  })
+}
+
+fn keeps_notebooks(before: State, after: State, tx: Tx) -> Bool {
+  after.notebooks.all_changes(before.notebooks, ((club, id, member), _, new_row) => {
+    new_row is not none or not after.games.has((club, id)) or tx.members.get(member) is none
+  })
+}
+
+// An honest request can break these, so each has a message for its 409.
+fn guard_limits(after: State, user: Text, directed: List<Text>, edit tx: Tx) {
+  tx.guard_rule(
+    "a member directs a limited number of clubs",
+    after.clubs.count_by(it => it.director, user) <= max_clubs_directed,
+    message: "You direct too many clubs.",
+  )
+
+  tx.guard_rule(
+    "a club has a limited number of players",
+    directed.all(club => after.seats.count_under(club) <= max_players),
+    message: "This club is full.",
+  )
+
+  tx.guard_rule(
+    "a club has a limited number of mysteries",
+    directed.all(club => after.games.count_under(club) <= max_games),
+    message: "This club has too many mysteries. Delete an old one.",
+  )
+}
+
+// Opens a row as its own club, so that a rule can compare it with what it was.
+fn contents<T>(stored: Private<T>) -> read T? { stored.read(private_rows.read_as(stored.owner)) }
