@@ -5,7 +5,8 @@ import unicode
 import server/http { SignedIn }
 import server/private_rows { Private, Reader }
 import server/saved_state { Tx }
-import ./game { Game, Notebook, Standing }
+import ./game { Game, Notebook }
+import ./ranking { Standing }
 import ./state { Club, State }
 
 // A member of one club. The fields are private, so that handlers can't read a row themselves.
@@ -79,6 +80,6 @@ pub fn standings(state: State, viewer: Viewer, id: Str) -> List<Standing> {
   if not state.games.has((viewer.club(), id)) { fail error.not_found() }
   state.seats.all().under(viewer.club()).to_list().filter_map((((_, member), seat)) => {
     stored = try state.notebooks.get((viewer.club(), id, member))
-    viewer.open(stored).standing(viewer.open(seat).name)
+    Standing(viewer.open(seat).name, viewer.open(stored))
   })
 }

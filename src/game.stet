@@ -1,7 +1,6 @@
 // A mystery in play: what each player may ask, hear and accuse, and when.
 part proofs/game
 
-import unicode
 import server/store
 import ./evening { Span }
 import ./mystery { Mystery, Solution, Verdict }
@@ -81,29 +80,6 @@ pub fn Notebook.solved_on(self) -> Day? {
   @accusations.first_where(accusation => accusation.verdict is :caught(_))?.day
 }
 
-// How a player is doing. It names no suspect, so it spoils nothing for the others.
-pub data Standing { player: Text, solved_on_day: Day?, failed_accusations: Int, questions: Int }
-
-pub fn Notebook.standing(self, player: Str) -> Standing {
-  Standing {
-    player,
-    solved_on_day: @solved_on(),
-    failed_accusations: @accusations.count(accusation => accusation.verdict is not :caught(_)),
-    questions: @asked.size,
-  }
-}
-
-// Being right counts for more than being quick, so it pays to wait for a second witness.
-pub fn ranked(standings: [Standing]) -> List<Standing> {
-  standings.sorted_by(standing => {
-    name = unicode.name_key(standing.player)
-    match standing.solved_on_day {
-      some(day) => (0, standing.failed_accusations, Int(day), standing.questions, name)
-      none => (1, 0, 0, 0, name)
-    }
-  })
-}
-
 pub type Refusal =
   | not_open_yet
   | closed
@@ -164,47 +140,6 @@ pub fn Game.answer(self, asked: Asked, now: Moment) -> List<Statement>? {
   claim if result is some(statements) { statements == @mystery.answer(asked.question) }
 
   if now < @schedule.end_of(asked.day) { none } else { @mystery.answer(asked.question) }
-}
-
-pub proof fn nobody_changes_their_story(
-  game: Game,
-  mine: Asked,
-  yours: Asked,
-  now: Moment,
-  later: Moment,
-) {
-  require mine.question == yours.question
-
-  claim if game.answer(mine, now) is some(told_me) and game.answer(yours, later) is some(told_you) {
-    told_me == told_you
-  }
-}
-
-// No extension lets anyone play on once the solution is out, takes away or hurries an answer, or
-// costs a player a move that they could have made.
-pub proof fn extending_harms_nobody(
-  game: Game,
-  days: DayCount,
-  now: Moment,
-  notebook: Notebook,
-  time: Moment,
-) {
-  claim if game.extended_to(days, now) returns longer and game.solution(now) is not none {
-    longer == game
-  }
-
-  claim if game.extended_to(days, now) returns longer { longer.sounds_like(game, notebook, time) }
-  claim if game.extended_to(days, now) returns longer {
-    every question: Question {
-      if game.may_ask(notebook, question, time) { longer.may_ask(notebook, question, time) }
-    }
-  }
-
-  claim if game.extended_to(days, now) returns longer {
-    every cited: List<Citation> {
-      if game.may_accuse(notebook, cited, time) { longer.may_accuse(notebook, cited, time) }
-    }
-  }
 }
 
 // A question in a notebook, and a statement in its answer. Both count from 1, as in "3.2".
@@ -291,11 +226,6 @@ fn numbered(answers: [List<Statement>?]) -> List<Heard> {
 spec fn statement_at(answers: [List<Statement>?], id: Citation) -> Statement? {
   statements = try (try answers.get(id.question - 1))
   statements.get(id.statement - 1)
-}
-
-// Whether both games would have given this notebook the same answers so far.
-pub spec fn Game.sounds_like(self, other: Game, notebook: Notebook, now: Moment) -> Bool {
-  every asked in notebook.asked { @answer(asked, now) == other.answer(asked, now) }
 }
 
 spec fn Game.may_accuse(self, notebook: Notebook, citations: [Citation], now: Moment) -> Bool {

@@ -5,8 +5,8 @@ import server/verbs { Verbs }
 import ./access { Viewer }
 import ./clock_time { ClockTime }
 import ./closing
-import ./game { Standing }
 import ./mystery { Clue, Solution }
+import ./ranking { Standing }
 import ./refusals
 import ./setting { Setting }
 import ./spelling { Name }
@@ -28,7 +28,7 @@ fn show_standings(caller: SignedIn<Text>, request: Request, club: Str, id: Str) 
 }
 
 pub fn read_standings(state: State, viewer: Viewer, id: Str) -> Standings {
-  Standings { standings: game.ranked(access.standings(state, viewer, id)) }
+  Standings { standings: ranking.ranked(access.standings(state, viewer, id)) }
 }
 
 data ClueView { question: Text, statement: StatementView }
