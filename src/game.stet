@@ -2,6 +2,7 @@
 part proofs/game
 
 import server/store
+import ./citation { Citation, Heard }
 import ./evening { Span }
 import ./mystery { Mystery, Solution, Verdict }
 import ./schedule { Day, DayCount, Schedule }
@@ -142,25 +143,6 @@ pub fn Game.answer(self, asked: Asked, now: Moment) -> List<Statement>? {
   if now < @schedule.end_of(asked.day) { none } else { @mystery.answer(asked.question) }
 }
 
-// A question in a notebook, and a statement in its answer. Both count from 1, as in "3.2".
-pub data Citation { question: Size, statement: Size }
-
-pub Citation is Shown {
-  fn text(self) -> Text { "{@question}.{@statement}" }
-}
-
-pub Citation is FromText {
-  misfit = "must be a statement's id, such as 3.2"
-
-  fn read(text: Str) -> Citation? {
-    (question, some(statement)) = text.cut('.') else return none
-    Citation {
-      question: try Size.of(try question.to_int()),
-      statement: try Size.of(try statement.to_int()),
-    }
-  }
-}
-
 // Whether the citation names a statement in an answer that has reached this notebook.
 spec fn Game.has_told(self, notebook: Notebook, citation: Citation, now: Moment) -> Bool {
   notebook.asked.get(citation.question - 1) is some(asked)
@@ -185,13 +167,10 @@ fn Game.cited(self, notebook: Notebook, citations: [Citation], now: Moment) -> L
 }
 
 fn Game.look_up(self, notebook: Notebook, citation: Citation, now: Moment) -> Statement? {
-  asked = try notebook.asked.get(citation.question - 1)
-  statements = try @answer(asked, now)
-  statements.get(citation.statement - 1)
+  (question_at, statement_at) = citation.positions()
+  statements = try @answer(try notebook.asked.get(question_at), now)
+  statements.get(statement_at)
 }
-
-// A statement in a notebook.
-pub data Heard { id: Citation, said: Statement }
 
 // The statements of the answers that have come, in the notebook's order.
 pub fn Game.heard(self, notebook: Notebook, now: Moment) -> List<Heard> {
@@ -201,31 +180,7 @@ pub fn Game.heard(self, notebook: Notebook, now: Moment) -> List<Heard> {
     @has_told(notebook, id, now) == any each in result { each.id == id }
   }
 
-  numbered(notebook.asked.map(asked => @answer(asked, now)))
-}
-
-fn numbered(answers: [List<Statement>?]) -> List<Heard> {
-  claim every each in result { statement_at(answers, each.id) == each.said }
-  claim every id: Citation {
-    if statement_at(answers, id) is not none {
-      any each in result { each.id == id }
-    }
-  }
-
-  var heard = List<Heard>()
-  for number, answer in answers {
-    statements = answer else continue
-    for at, said in statements {
-      heard.push(Heard { id: Citation { question: number + 1, statement: at + 1 }, said })
-    }
-  }
-
-  heard
-}
-
-spec fn statement_at(answers: [List<Statement>?], id: Citation) -> Statement? {
-  statements = try (try answers.get(id.question - 1))
-  statements.get(id.statement - 1)
+  citation.numbered(notebook.asked.map(asked => @answer(asked, now)))
 }
 
 spec fn Game.may_accuse(self, notebook: Notebook, citations: [Citation], now: Moment) -> Bool {

@@ -1,8 +1,9 @@
 // Who Took the Crown: a server of backstage mysteries for drama clubs.
 //
 // The game uses no ports. In the order to read them, its modules are theater, spelling, setting,
-// evening, testimony, contradiction, simulation, plot, mystery, schedule, game, ranking, snapshot,
-// timeline and names. The routes are in accounts, clubs, mysteries, play, results and timelines.
+// evening, testimony, contradiction, simulation, plot, mystery, schedule, citation, game, ranking,
+// snapshot, timeline and names. The routes are in accounts, clubs, mysteries, play, results and
+// timelines.
 //
 // What must never happen, and what stops it:
 // - An innocent character lies, or holds something back. See the claims on `testify` and

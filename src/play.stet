@@ -5,8 +5,9 @@ import json { Json }
 import server/http { Accepted, Created, Reply, Request, Response, SignedIn }
 import server/verbs { Verbs }
 import ./access { Viewer }
+import ./citation { Citation }
 import ./clock_time { ClockTime }
-import ./game { Accusation, Asked, Citation, Game }
+import ./game { Accusation, Asked, Game }
 import ./names
 import ./refusals
 import ./setting { Person, Prop, Setting }
@@ -59,8 +60,8 @@ pub fn leave_question(
   var notebook = access.notebook(state, viewer, id)
   game.ask(edit notebook, question, now) catch refusal { fail refusals.of_move(refusal) }
   access.save_notebook(edit state, viewer, id, notebook)
-  number = notebook.asked.size
-  question_view(game, number, notebook.asked[number - 1], now)
+  last = notebook.asked.size - 1
+  question_view(game, last, notebook.asked[last], now)
 }
 
 // `statements` is left out until the answer is due.
@@ -72,7 +73,7 @@ pub data QuestionView is Json {
   statements: List<StatementView>?,
 }
 
-fn question_view(game: Game, number: Size, asked: Asked, now: Moment) -> QuestionView {
+fn question_view(game: Game, question_at: Size, asked: Asked, now: Moment) -> QuestionView {
   claim result.statements?.size == game.answer(asked, now)?.size
 
   // Nobody is shown without a room unless they say that they were in the corridors.
@@ -81,11 +82,11 @@ fn question_view(game: Game, number: Size, asked: Asked, now: Moment) -> Questio
   }
 
   statements = game.answer(asked, now).map(answer => List.filled_by(answer.size, at => {
-    statement_view(game.setting(), answer[at], Citation { question: number, statement: at + 1 })
+    statement_view(game.setting(), answer[at], Citation.of_positions(question_at, at))
   }))
 
   QuestionView {
-    number,
+    number: citation.question_number(question_at),
     day: asked.day,
     text: wording.question(game.setting(), asked.question),
     answer_at: game.schedule.end_of(asked.day),
@@ -169,7 +170,7 @@ pub fn read_notebook(state: State, viewer: Viewer, id: Str, now: Moment) -> Note
     questions_left_today: game.questions_left(notebook, now),
     questions: List.filled_by(
       notebook.asked.size,
-      at => question_view(game, at + 1, notebook.asked[at], now),
+      at => question_view(game, at, notebook.asked[at], now),
     ),
     accusations: notebook.accusations.map(each => accusation_view(game.setting(), each)),
   }

@@ -2,8 +2,8 @@
 // what it's told: it doesn't judge between accounts, or infer anything from walking times.
 part proofs/snapshot
 
+import ./citation { Citation, Heard }
 import ./evening { Evening, Minute, Spot }
-import ./game { Citation, Heard }
 import ./setting { Person, Prop, Setting, Traveler }
 import ./testimony { Sighting, Statement }
 import ./theater { max_rooms, Room, Theater }

@@ -1,8 +1,8 @@
+import ./citation { Citation, Heard }
 import ./clock_time { ClockTime }
 import ./evening { Spot }
 import ./fixtures { barnaby, cressida, fitz, minute_at, olga, playhouse, rapier, skull, tybalt }
 import ./fixtures { foyer, gallery, stage, wings }
-import ./game { Citation, Heard }
 import ./testimony { Scene, Sighting, Statement }
 
 fn between(from: Str, to: Str) -> Span { Span { first: minute_at(from), last: minute_at(to) } }

@@ -3,10 +3,10 @@ import json { Json }
 import server/http { Request, SignedIn }
 import server/verbs { Verbs }
 import ./access { Viewer }
+import ./citation { Citation }
 import ./clock_time { ClockTime }
 import ./closing
 import ./evening { evening_minutes, Span }
-import ./game { Citation }
 import ./names
 import ./refusals
 import ./setting { Prop, Setting }

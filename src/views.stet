@@ -1,8 +1,8 @@
 // Statements as they're sent to players.
 import json { Json }
+import ./citation { Citation }
 import ./clock_time { ClockTime }
 import ./evening { Spot }
-import ./game { Citation }
 import ./setting { Setting }
 import ./spelling { Name }
 import ./testimony { Statement }
