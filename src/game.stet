@@ -107,6 +107,7 @@ pub fn Game.questions_left(self, notebook: Notebook, now: Moment) -> Int {
   @schedule.questions_per_day - notebook.asked.count(asked => asked.day == day)
 }
 
+// The last day is left out, so that no question is wasted on an answer that would come too late.
 spec fn Game.may_ask(self, notebook: Notebook, question: Question, now: Moment) -> Bool {
   @schedule.phase(now) is :open(day)
     and day < @schedule.days
@@ -124,9 +125,6 @@ pub fn Game.ask(self, edit notebook: Notebook, question: Question, now: Moment) 
       and notebook.asked == old notebook.asked + [Asked { day, question }]
       and notebook.asked.count(asked => asked.day == day) <= @schedule.questions_per_day
   }
-
-  // No question is wasted on an answer that would come too late to use.
-  claim if succeeds { @schedule.phase(now) is :open(day) and day < @schedule.days }
 
   day = @playing_day(notebook, now)
   if day == @schedule.days { fail Refusal.last_day }

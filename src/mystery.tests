@@ -82,12 +82,10 @@ fn any_topic(edit rng: Rng, setting: Setting) -> Topic {
 
 // A statement from about the time of the theft, which is when the thief lies.
 fn Mystery.any_statement(self, edit rng: Rng) -> Statement {
-  loop {
-    speaker = if rng.chance(0.3) { @plot.thief } else { rng.below(@setting.characters.size) }
-    from = @plot.theft.first + rng.between(-15, 10)
-    answer = @answer(Question { speaker, topic: any_topic(edit rng, @setting), from })
-    return rng.choice(answer) else continue
-  }
+  speaker = if rng.chance(0.3) { @plot.thief } else { rng.below(@setting.characters.size) }
+  from = @plot.theft.first + rng.between(-15, 10)
+  answer = @answer(Question { speaker, topic: any_topic(edit rng, @setting), from })
+  rng.choice(answer) else panic("every answer has a statement")
 }
 
 test "any argument from real answers gets the verdict that the model gives it" (seed: Int) {

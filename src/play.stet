@@ -95,12 +95,10 @@ fn question_view(game: Game, question_at: Size, asked: Asked, now: Moment) -> Qu
 }
 
 // Two statements are always enough. The limit stops a player from citing their whole notebook, and
-// leaving the detective work to the judge.
-type Citations = List<Citation> where 2 <= it.size <= 4
-
-// A statement can't clash with itself, so citing just one would waste the day's accusation.
-type Argument = Citations
-  where it.any(cited => cited != it[0]), "must have two different statements"
+// leaving the detective work to the judge. A statement can't clash with itself, so citing just one
+// would waste the day's accusation.
+type Argument = List<Citation>
+  where 2 <= it.size <= 4, it.any(cited => cited != it[0]), "must have two different statements"
 
 pub data NewAccusation is Json { suspect: Name, statements: Argument }
 

@@ -45,7 +45,13 @@ test "a character says that they were in the corridors only if they were in no r
     }
 
     wait(day)
-    expect not ann.get("{mystery}/notebook").body.contains("note")
+
+    // Nothing is told beside the statements, where a player couldn't cite it.
+    for question in json.parse(ann.get("{mystery}/notebook").body).at("questions").items() {
+      expect question.decode<Map<Text, json.RawJson>>().keys()
+        == ["number", "day", "text", "answer_at", "statements"]
+    }
+
     answers = answers_heard(ann, mystery)
     expect answers.size == 14
     in_rooms = answers[0] + answers[1]
@@ -195,6 +201,8 @@ test "citing one statement twice costs nothing, and a repeat beside another chan
     for statements in repeats {
       refused = scenes.accuse(ann, mystery, thief, statements)
       expect refused.status() == 400 and refused.text_at("field") == "statements"
+      reason = if statements.size == 1 { "2 to 4 items" } else { "two different statements" }
+      expect refused.text_at("message") == "statements: must have {reason}"
     }
 
     expect ann.get("{mystery}/notebook").int_at("accusations.size") == 0

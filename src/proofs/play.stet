@@ -40,7 +40,8 @@ pub fn accusing_is_recorded(
       and played.schedule.phase(now) == :open(made.day)
   }
 
-  // Nobody uses it up on fewer than two different statements, which could never clash.
+  // Nobody uses it up on fewer than two different statements, which could never clash. `Argument`
+  // ensures that, so the prover calls this claim empty. It's here to fail if that type is loosened.
   claim if succeeds {
     any one in new.statements {
       any other in new.statements { one != other }
