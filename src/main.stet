@@ -25,7 +25,8 @@
 // - The real evening contradicts an innocent or the confession. See `Mystery.solution`.
 // - A reply or a refusal gives away the thief. See secrecy.stet.
 // - The thief claims to handle props as no innocent does. See the tests in plot.tests.
-// - Names that look the same are told apart, or a saved one stops being found. See spelling.stet.
+// - Names that look the same are told apart, or a saved one stops being found. See spelling.stet
+//   and names.stet.
 // - An outsider sees a club, or a player runs one. See the first claim below, and `State.rules`.
 // - One director's setting holds up everyone else's moves. See the last two claims below.
 

@@ -10,7 +10,7 @@ import ./clock_time { ClockTime }
 import ./game { Accusation, Asked, Game }
 import ./names
 import ./refusals
-import ./setting { Person, Prop, Setting }
+import ./setting { Person, Setting }
 import ./spelling { Name }
 import ./state { database, State }
 import ./testimony { Question, Topic }

@@ -7,7 +7,7 @@ import random { Rng }
 import ./evening { Evening, evening_minutes, Span, Spot }
 import ./setting { Person, Prop, Setting }
 import ./simulation { Stay }
-import ./theater { max_walk, Room }
+import ./theater { max_walk }
 
 pub const window_minutes = 30
 

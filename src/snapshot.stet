@@ -4,7 +4,7 @@ part proofs/snapshot
 
 import ./citation { Citation, Heard }
 import ./evening { Evening, Minute, Spot }
-import ./setting { Person, Prop, Setting, Traveler }
+import ./setting { Person, Setting, Traveler }
 import ./testimony { Sighting, Statement }
 import ./theater { max_rooms, Room, Theater }
 

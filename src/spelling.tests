@@ -6,8 +6,8 @@ import unicode
 import server/scenarios { day, move_clock, Reply, TestClient }
 import ./fixtures { playhouse_draft }
 import ./scenes {
-  accuse, ask, found_club, mystery_path, named, playhouse_request, refusal, renaming, sign_up,
-  stage_mystery, try_staging, with_server,
+  accuse, ask, found_club, mystery_path, named, refusal, renaming, sign_up, stage_mystery,
+  try_staging, with_server,
 }
 import ./setting { Draft, Flaw, Setting }
 

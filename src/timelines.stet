@@ -9,7 +9,7 @@ import ./closing
 import ./evening { evening_minutes, Span }
 import ./names
 import ./refusals
-import ./setting { Prop, Setting }
+import ./setting { Setting }
 import ./snapshot { Source }
 import ./spelling { Name }
 import ./state { database, State }

@@ -4,7 +4,7 @@ import ./contradiction { Clash }
 import ./evening { Span, Spot }
 import ./mystery { Verdict }
 import ./names
-import ./setting { Person, Setting, Traveler }
+import ./setting { Person, Setting }
 import ./testimony { Question, Sighting, Statement }
 import ./theater { Room }
 
