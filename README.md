@@ -1,36 +1,63 @@
 # Who Took the Crown
 
-An HTTP service that gives a drama club a fresh backstage mystery for each rehearsal week. The
+This HTTP service gives a drama club a fresh backstage mystery for each rehearsal week. The
 director supplies characters, rooms and props, and the service simulates an evening in which one
 character steals the crown. Players leave a few questions each day, read the answers the next, and
 win by citing statements that break the thief's alibi.
 
 ## Running it
 
+Build the server and start it:
+
     stet build
     tmp/main
 
 It listens on `HOST` and `PORT` (127.0.0.1:8080), and keeps its data in the folder `DATA` (data/).
-This founds a club, stages [the sample mystery](samples/playhouse.json) and asks a question:
+
+### Today: stage a mystery and ask
+
+Paste this into a second terminal, in the project's folder. It needs curl and jq. It founds a club,
+stages [the sample mystery](samples/playhouse.json), and asks two questions about the time of the crime.
 
 ```sh
-field() { python3 -c "import json, sys; print(json.load(sys.stdin)['$1'])"; }
-call() { route=$1; shift; curl -s "127.0.0.1:8080$route" -H "Authorization: Bearer $token" "$@"; }
+call() { route=$1; shift; curl -s "127.0.0.1:8080$route" -H "Authorization: Bearer $token" "$@" | jq .; }
+token=$(curl -s 127.0.0.1:8080/join --json '{"name": "ann", "password": "a long password"}' | jq -r .token)
+club=/clubs/$(call /clubs --json '{"name": "Footlights"}' | jq -r .id)
+mystery=$club/mysteries/$(call $club/mysteries --json @samples/playhouse.json | jq -r .id)
 
-token=$(curl -s 127.0.0.1:8080/join --json '{"name": "ann", "password": "a long password"}' | field token)
-club=/clubs/$(call /clubs --json '{"name": "Footlights"}' | field id)
-mystery=$club/mysteries/$(call $club/mysteries --json @samples/playhouse.json | field id)
-
-call $mystery    # The briefing: where and when the crown went, the cast and the map
-call $mystery/questions --json '{"ask": "Fitz", "about": "whereabouts", "from": "20:00"}'
-
-# Tomorrow:
-call $mystery/notebook
-call "$mystery/timeline?about=Fitz&from=20:00&to=20:29"
-call $mystery/accusations --json '{"suspect": "Fitz", "statements": ["1.1", "1.2"]}'
+call $mystery | jq .crime
+from=$(call $mystery | jq .crime.from)
+call $mystery/questions --json '{"ask": "Fitz", "about": "whereabouts", "from": '$from'}'
+call $mystery/questions --json '{"ask": "Tybalt", "about": "Fitz", "from": '$from'}'
 ```
 
-Before you host it:
+### Tomorrow: read the answers and accuse
+
+The answers come 24 hours after the mystery opened, and can't be cited before then. This logs in
+again, reads them, and accuses Fitz by citing the first statement of each.
+
+```sh
+call() { route=$1; shift; curl -s "127.0.0.1:8080$route" -H "Authorization: Bearer $token" "$@" | jq .; }
+token=$(curl -s 127.0.0.1:8080/login --json '{"name": "ann", "password": "a long password"}' | jq -r .token)
+club=/clubs/$(call /clubs | jq -r '.clubs[0].id')
+mystery=$club/mysteries/$(call $club/mysteries | jq -r '.mysteries[0].id')
+
+call "$mystery/timeline?about=Fitz"
+call $mystery/notebook | jq -r '.questions[].statements[] | "\(.id) \(.speaker): \(.text)"'
+call $mystery/accusations --json '{"suspect": "Fitz", "statements": ["1.1", "2.1"]}'
+```
+
+In one mystery where Fitz was the thief, those two statements were:
+
+    1.1 Fitz: I was in the green room from 20:29 to 20:33, empty-handed.
+    2.1 Tybalt: I was in the green room from 20:29 to 20:34, empty-handed. There was no sign of Fitz.
+
+They can't both be true, so the verdict was `caught`: "Tybalt, in the green room, would have seen Fitz
+there. The alibi is broken: Fitz took the crown!" Every mystery is new, so yours will most likely get
+`alibi_stands`. Keep asking until you have such a pair, with one statement from your suspect and one
+from a witness.
+
+### Before you host it
 
 - **It's meant for people who trust each other.** Anyone who can reach it may sign up. It doesn't guard
   against second accounts, which get their own questions, or against strangers filling its memory.

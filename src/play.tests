@@ -193,6 +193,25 @@ test "a player who compares the statements catches the thief" {
   })
 }
 
+test "the pair of statements that README.md shows does win" {
+  with_mystery(seed: 207, (ann, _, mystery) => {
+    from = ann.get(mystery).text_at("crime.from")
+    expect scenes.ask(ann, mystery, "Fitz", "whereabouts", from).status() == 202
+    expect scenes.ask(ann, mystery, "Tybalt", "Fitz", from).status() == 202
+    scenarios.move_clock(day)
+    expect answers_heard(ann, mystery).map(answer => answer[0].text) == [
+      "I was in the green room from 20:29 to 20:33, empty-handed.",
+      "I was in the green room from 20:29 to 20:34, empty-handed. There was no sign of Fitz.",
+    ]
+
+    won = scenes.accuse(ann, mystery, "Fitz", ["1.1", "2.1"])
+    expect won.text_at("verdict") == "caught"
+    expect won.text_at("text")
+      == "Tybalt, in the green room, would have seen Fitz there. "
+        + "The alibi is broken: Fitz took the crown!"
+  })
+}
+
 test "citing one statement twice costs nothing, and a repeat beside another changes nothing" {
   with_mystery(seed: 1, (ann, _, mystery) => {
     (thief, cited) = scenes.ask_for_proof(ann, mystery, 1)
