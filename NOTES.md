@@ -26,24 +26,15 @@
     saved mystery goes on finding that one.
 
 ## Other rules
-- A day lasts 24 hours from the mystery's opening, so `opens_at` sets the hour when answers come.
-- Unused questions aren't saved up, even for a player who joins late.
-- The last day is for accusations only, since an answer would come too late.
 - A question that's refused, or that the player has asked before, costs nothing. Nor does an
   accusation that's refused, as for citing a statement that they haven't heard.
 - Statements are different if their ids are, even where two answers have the same words. "01.1" is
   the same id as "1.1". A repeat counts toward the limit of four.
-- A player who has won can't ask or accuse again, and the others play on.
 - Solvers are ranked by fewest failed accusations, then earliest day, then fewest questions. The
   rest follow by name, whatever its case. Only current members who have asked something are listed.
 - The director may play, and learns the solution no sooner than anyone else.
 - A player who leaves a club and comes back has the same notebook.
 - A director can't leave their club. Deleting their account deletes it, with all of its mysteries.
-- No two characters, rooms or props share a name, as README.md compares them. None may be called
-  "whereabouts" or "everyone", no prop "the crown" or "crown", and no room "the corridors" or
-  "corridors".
-- The line and paragraph separators (U+2028 and U+2029) are line breaks, so a new name that has one
-  gets 400.
 - Where an old mystery has names that are now the same, a spelling finds the one that it matches but
   for case, accents' encoding and space at the ends. Failing that, it finds the first that it could
   mean: a kind of question, then a character, a prop or a room, in the briefing's order.

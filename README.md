@@ -77,7 +77,9 @@ You ask a character about a stretch of time, and the more you ask for, the short
 | A prop | 15 minutes | whom they saw carrying it, or that nobody in view had it |
 | `everyone` | 5 minutes | whom they saw, and whom they didn't |
 
-Answers reach your notebook when the day ends, as statements with ids such as `3.2`:
+You get the mystery's `questions_per_day` on each day but the last, which is for accusations only.
+Unused ones aren't saved up, and you can't ask the same question twice. A day lasts 24 hours, counted
+from the opening. When it ends, its answers reach your notebook, as statements with ids such as `3.2`:
 
 > I was on the stage at 19:56, empty-handed. I could see Tybalt in the wings, carrying the skull.
 
@@ -85,8 +87,8 @@ A statement's `did_not_see` names the people that it denies seeing, or the prop:
 
 > I was in the wings from 20:02 to 20:05, carrying the skull. I saw nobody carrying the rapier.
 
-An answer skips the minutes that its speaker spent in the corridors. If that's all of them, it's one
-statement, which has no `room` and says nothing of what they carried:
+An answer skips the minutes that its speaker spent in the corridors, so you can't cite those. But if
+that's all of them, it's one statement, which has no `room` and says nothing of what they carried:
 
 > I was in the corridors from 21:09 to 21:13, and saw nobody.
 
@@ -109,6 +111,11 @@ get 400, and cost nothing. Accusing the innocent side of a real clash loses.
 | `caught` | One of the suspect's statements clashes with another, and they're the thief. You win |
 | `wrong_suspect` | It clashes, but the other speaker is the liar |
 | `alibi_stands` | None of the suspect's statements clashes. That says nothing of their guilt |
+
+Once you've won you can't ask or accuse again, and the others play on until the mystery closes.
+
+A thief only claims to handle props in ways that innocents do, unless the mystery is older than that
+rule. Some of those ways are still likelier in a thief's alibi.
 
 ## The timeline
 
@@ -146,7 +153,7 @@ Bodies are JSON. A refusal has an `error` code and a `message`.
 | `POST /join`, `POST /login` | Takes `name` and `password`, and returns a bearer `token` |
 | `POST /logout`, `DELETE /me` | Ends the session, or deletes the account, given its `password` |
 | `POST /clubs` | Founds a club with this `name`, which you direct |
-| `GET /clubs`, `GET /clubs/:club` | Shows your clubs. Pass a page's `next` as `?from=` |
+| `GET /clubs`, `GET /clubs/:club` | Shows your clubs, 50 at a time, or one of them. Pass a page's `next` as `?from=` |
 | `DELETE /clubs/:club` | Deletes it (director) |
 | `POST /clubs/:club/players` | Adds the account with this `name` (director) |
 | `DELETE /clubs/:club/players/:name` | Removes a player (director, or that player) |
@@ -166,18 +173,22 @@ Bodies are JSON. A refusal has an `error` code and a `message`.
 ## Directing
 
 You add players by their account names, without their consent, and a player may leave. You stage each
-mystery yourself, ahead of time if you like. None starts by itself.
+mystery yourself, ahead of time if you like. None starts by itself. You may direct up to 10 clubs, each
+with up to 100 members and 100 mysteries.
 
 To stage a mystery, send a `title` and a `setting` like the sample's. The same setting gives a new
 mystery each time. It needs 3 to 20 characters, 3 to 24 rooms that are all within 15 minutes of each
-other, and two rooms with no view of the crown's. No room may be called "the corridors". It may have
-up to 40 props, and the crown isn't one of them. You can also set `opens_at` (now, or a time in the
-coming year), `days` (7, or 2 to 14) and `questions_per_day` (half the cast but at least 3, or 3 to
-20).
+other, and two rooms with no view of the crown's. It may have up to 40 props. You can also set
+`opens_at` (now, or a time in the coming year), `days` (7, or 2 to 14) and `questions_per_day` (half the
+cast, rounded up and at least 3, or any number from 3 to 20).
 
-A new title, club name or name in a setting gets 400 if it has nothing but white space and invisible
-characters, or has a control character, such as a tab or a line break. The message says which field is
-wrong, and why. This comes before any 422. Names that are already saved stay as they are.
+No two characters, rooms or props may share a name. None may be called "whereabouts" or "everyone", no
+prop "the crown" or "crown", and no room "the corridors" or "corridors". Their names have up to 80
+characters, and a title or a club's name has up to 120.
+
+A new name or title gets 400 if it has nothing but white space and invisible characters, or has a
+control character, such as a tab or a line break. U+2028 and U+2029 are line breaks. The message says
+which field is wrong, and why. This comes before any 422. Names that are already saved stay as they are.
 
 Names of characters, rooms and props are the same if they differ only in case, in how an accent is
 encoded, in spacing, or in invisible characters (those that Unicode calls default ignorable). Any run of
@@ -185,10 +196,12 @@ white space counts as one space, and as none at either end. That goes for the se
 questions, accusations and timelines. Replies keep your spelling. Letters of different alphabets stay
 different, however alike they look, such as a Latin "a" and a Cyrillic "а".
 
+People are said to be "on the stage", but a room that's pasted as "the stage" with a no-break space
+still reads "in the stage".
+
 Every mystery has three questions that win it, but finding them may take luck, and the allowance is
-yours to choose. Each player gets `questions_per_day` on every day but the last. This is roughly how
-many it takes to find a clash in the sample's building, by hearing every alibi and then asking who saw
-whom. A second witness takes at least one more.
+yours to choose. This is roughly how many it takes to find a clash in the sample's building, by hearing
+every alibi and then asking who saw whom. A second witness takes at least one more.
 
 | Cast | Typically | Nine times in ten |
 |-|-|-|
@@ -208,87 +221,53 @@ A total that isn't a whole number from 2 to 14 gets 400, and one below the prese
 
 ## What's proved, and what isn't
 
-The proofs are about the game and its saved data, and they trust sign-in and the store. What joins the
-game to HTTP is only tested: reading the names and numbers in a request, passing on the right time,
-not refusing a request that the game allows, and writing the reply's sentences and JSON.
+The proofs are about the game and its saved data. They trust sign-in and the store, and don't cover
+what joins the game to HTTP.
 
-Proved:
+### Proved
 
-- **Innocents tell the whole truth.** Each of their statements is true of the simulated evening. An
-  answer leaves out no minute in a room, and no sighting or denial that was asked for. They say that
-  they were in the corridors exactly when they spent all of the question's minutes there.
-- **You can cite what an answer tells you, except for the minutes that it skips.** For each other minute,
-  its statements settle where the speaker was, and whether each person or prop that you asked about was
-  in view. This supposes that the evening holds just the cast, which is only tested.
-- **Stories don't change.** In one mystery, a question gets the same answer whoever asks it, and
-  whenever. That this lasts through an upgrade is only tested.
-- **Only a saved mystery's length can change,** whatever the route. Its days never go down or pass 14,
-  and none are added once it has closed.
-- **An extension gives the mystery that would have been staged with that many days.** Until the close,
-  the game accepts any higher total up to 14. An accepted one is saved, and a refusal changes nothing.
-  Any move that was allowed is still allowed, and every answer is the same and comes at the same time.
-- **An accusation wins exactly when** it names the thief, and its statements can't all be true in any
-  evening that obeys the laws. `caught` and `wrong_suspect` both mean that a lie of the thief's was
-  cited. This supposes that the real evening obeys the laws, which is checked at run time.
-- **The map is right.** Each walking time is that of the quickest chain of walks, and a room sees just
-  itself and along its sight lines. A building is refused for its distances exactly when two of its
-  rooms aren't within 15 minutes of each other.
-- **The game accepts a move exactly when the rules allow it:** while the mystery is open, until the
-  player has won, and within the day's allowance. A question must be new and come before the last day,
-  and an accusation must cite only what the player has heard. An accepted move is saved under the day
-  on which it was made, and changes nothing else in the notebook.
-- **An accusation is never spent on fewer than two different ids.**
-- **Nothing comes early.** The game gives no answer before its day ends, and no solution before the close.
-- **A timeline says what your statements say, and no more.** It's drawn from exactly the statements
-  that you can cite. Each entry cites just the statements that say so, and true statements never give a
-  false entry. A row has just the entries that name it, and just its witnesses. Its stretches cover the
-  minutes once, in order, hold in each of their minutes, and are as long as they can be. Each of these
-  steps is proved by itself. Joining them up, and keeping the lists in order and free of repeats, are
-  only tested.
-- **The real evening agrees with every innocent statement, and with the confession.** It places each
-  character once in each minute. That it's right about the rest of the thief's evening, and that the
-  confession includes the theft, are only tested.
-- **A saved notebook only grows,** and only by its own player's requests, whatever the route. Removing
-  a whole notebook is checked at run time.
-- **Only the director runs a club:** no route lets anyone but its founder delete it, stage, extend or
-  delete its mysteries, or change its players, except to leave.
-- **A route can only open a club's data for one of its members.** That members can't read each other's
-  notebooks is only tested.
-- **Replies don't give away the thief.** Swap a mystery for any other with the same title, schedule,
-  setting and half hour of the crime. The briefing, the standings, the replies to a question and an
-  extension, and the refusals of the sealed solution and real evening stay the same. If your answers
-  so far are the same, so are your notebook, your timeline, and any accusation that's refused or gets
-  `alibi_stands`. The proof doesn't cover the reply to staging, the list of mysteries, or a leak of
-  another player's verdict. Nor does it cover how long a reply takes, or how the half hour is chosen.
+- **Innocents tell the whole truth.** Their statements are true, and leave out no minute in a room and
+  no sighting or denial that was asked for. The real evening agrees with them, and with the confession.
+- **Stories don't change.** A question gets the same answer whoever asks it, and whenever.
+- **An accusation wins exactly when** it names the thief and its statements can't all be true, given
+  that the real evening obeys the laws. Both `caught` and `wrong_suspect` mean that you cited a lie.
+- **The map is right.** Each walking time is the quickest, and a room sees just itself and along its
+  sight lines.
+- **The game accepts a move exactly when the rules allow it,** and saves it under that day. An
+  accusation is never spent on fewer than two different ids.
+- **Nothing comes early.** No answer comes before its day ends, and no solution before the close.
+- **Each step of a timeline is right.** It takes exactly the statements that you can cite, enters just
+  what they say, and gives each row its own entries, witnesses and stretches.
+- **Only a saved mystery's length can change.** Its days never go down or pass 14, and none are added
+  after the close. An extension takes away no move, and changes no answer.
+- **A saved notebook only grows,** and only by its own player's requests.
+- **Only a club's members can open its data, and only its director runs it.**
+- **These replies don't give away the thief:** the briefing, the standings, the replies to a question
+  and an extension, and the refusals of what's sealed. Your notebook, your timeline and an accusation
+  that finds no clash tell you no more than your answers do.
 
-Checked at run time:
+### Checked as the server runs
 
-- Before a mystery is saved: its real evening obeys the laws, and two different innocent witnesses
-  have statements that win against one answer of the thief's. Both checks are proved to mean that.
-  A mystery isn't checked again when it's read, so one that's older than the first check hasn't had it.
-- On every write: a notebook is only removed with its mystery or its player's account, and the limits
-  on clubs, players and mysteries hold.
+- Before a new mystery is saved, its real evening has to obey the laws, and two innocent witnesses
+  have to be able to expose its thief. Mysteries that are older than the first check haven't had it.
+- On every write, the limits on clubs, players and mysteries have to hold, and a notebook can only be
+  removed with its mystery or its player's account.
 
-Only tested:
+### Only tested
 
-- Every valid setting gives a mystery that passes those checks. Three questions single out its thief,
-  whose story holds up until someone else is asked.
-- The thief really is in the crown's room, unseen, within the briefing's half hour, and denies it.
-  The solution says who and when.
-- The thief only claims to handle props in ways that innocents do, so nobody goes straight from one
-  prop to another. A mystery that was saved with such a story keeps it.
-- In generated buildings, the briefing's map and the verdicts match those of a plain model, which
-  works from the director's own lists.
-- In generated mysteries, both timelines match those of a plain model. The player's is drawn from
-  the notebook that they're sent.
-- Two whole servers with different thieves send the director and another player the same replies,
-  even once someone has caught the thief. That includes the standings and the list of mysteries.
-- A notebook that was saved before denials and corridor statements gains them, and keeps its ids and
-  verdicts.
-- An extension that's still being saved at the close doesn't let the solution or the real evening out,
-  and no reply calls its mystery closed. Reading an open mystery doesn't wait for the disk.
-- Names are checked and compared as described above, and those in older mysteries are still found as
-  they were.
-- Checking a setting takes time in proportion to its size.
-- The wording and the JSON, the ranking, and the lengths of a day and of each kind of question.
-- Notebooks and timelines stay private, and requests behave under races, crashes and a failing disk.
+- The routes read names and numbers correctly, pass on the right time, and refuse nothing that the game
+  allows. The wording, the JSON, the ranking and the lengths of days and questions are right.
+- Every valid setting gives a mystery, and is checked in time that's in proportion to its size.
+- The evening holds just the cast. The thief takes the crown unseen, within the briefing's half hour,
+  denies it and later confesses it. Their story holds up alone, and handles props as innocents do.
+  Three questions single them out.
+- Whole timelines match those of a slow, plain model, order included. So do maps and verdicts.
+- Members can't read each other's notebooks. Neither the list of mysteries nor another player's win
+  gives away the thief.
+- A mystery isn't unsealed or called closed while an extension is being saved, and reading an open one
+  doesn't wait for the disk.
+- Older data keeps its stories, ids, verdicts and names through an upgrade.
+- Requests behave under races, crashes and a failing disk.
+
+No proof rules out a hint in the reply to staging, in how long a reply takes, or in how the crime's
+half hour is chosen.
