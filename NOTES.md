@@ -47,4 +47,3 @@
   extension. So they get 503 while a failing disk leaves one in doubt. A full disk doesn't stop them.
 - A briefing or a list waits in the same way, and can get that 503, if it's the first since the server
   started to show one of its mysteries as closed.
-- A member directs up to 10 clubs, each with up to 100 members and 100 mysteries.

@@ -241,7 +241,7 @@ what joins the game to HTTP.
 - **Only a saved mystery's length can change.** Its days never go down or pass 14, and none are added
   after the close. An extension takes away no move, and changes no answer.
 - **A saved notebook only grows,** and only by its own player's requests.
-- **Only a club's members can open its data, and only its director runs it.**
+- **Only a club's members can open its data, and only its director runs it,** though a player may leave.
 - **These replies don't give away the thief:** the briefing, the standings, the replies to a question
   and an extension, and the refusals of what's sealed. Your notebook, your timeline and an accusation
   that finds no clash tell you no more than your answers do.
@@ -257,10 +257,11 @@ what joins the game to HTTP.
 
 - The routes read names and numbers correctly, pass on the right time, and refuse nothing that the game
   allows. The wording, the JSON, the ranking and the lengths of days and questions are right.
-- Every valid setting gives a mystery, and is checked in time that's in proportion to its size.
+- Names are checked and compared as described above. Every valid setting gives a mystery, and checking
+  one takes time in proportion to its size.
 - The evening holds just the cast. The thief takes the crown unseen, within the briefing's half hour,
-  denies it and later confesses it. Their story holds up alone, and handles props as innocents do.
-  Three questions single them out.
+  denies it and later confesses it. Their story holds up alone, and in it they only handle props in
+  ways that innocents do. Three questions single them out.
 - Whole timelines match those of a slow, plain model, order included. So do maps and verdicts.
 - Members can't read each other's notebooks. Neither the list of mysteries nor another player's win
   gives away the thief.
