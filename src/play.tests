@@ -158,7 +158,10 @@ test "leaving the club and coming back gains no questions" {
 }
 
 test "whatever fails, an accepted question is kept, and a retry isn't counted twice" {
-  with_mystery((_, bo, mystery) => {
+  with_server(() => {
+    // It opens as it's staged, so the faults that set the clock back can't make it upcoming again.
+    (ann, bo) = (sign_up("ann"), sign_up("bo"))
+    mystery = stage_mystery(ann, found_club(ann, ["bo"]))
     replies = simulate(() => tasks.map_index(2, i => ask_fitz(bo, mystery, i)))
     saved = bo.get("{mystery}/notebook")
     for i, reply in replies {
